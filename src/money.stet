@@ -1,0 +1,19 @@
+// Exact amounts of money.
+
+pub type Money = Decimal(2)
+pub type Amount = Money where it >= 0
+
+// Reads digits with at most two decimal places. It refuses a sign, a separator or an exponent,
+// since a spreadsheet that writes 1.2E+11 has already dropped digits.
+pub fn parse(text: Str) -> Amount? {
+  (whole, fraction) = text.cut('.')
+  if not is_digits(whole) { return none }
+  if fraction is some(cents) and not (is_digits(cents) and cents.size <= 2) { return none }
+  Amount.of(try Money.read(text))
+}
+
+fn is_digits(text: Str) -> Bool {
+  not text.is_empty() and text.bytes.all(byte => byte.is_digit())
+}
+
+pub fn show(amount: Money) -> Text { amount.text().with_commas() }

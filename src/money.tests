@@ -1,0 +1,15 @@
+test "an amount has at most two decimal places" {
+  expect parse("1234.56") == 1234.56
+  expect parse("1234.5") == 1234.50
+  expect parse("0") == 0
+  expect parse("92233720368547758.07") == Money.units(Int.max_value())
+}
+
+test "anything else is refused, and never rounded" {
+  text = each("", ".5", "1.", "1.500", "-1", "+1", "1,000", "1e3", "$5", "92233720368547758.08")
+  expect parse(text) is none
+}
+
+test "every amount reads back" (amount: Amount) { expect parse(amount.text()) == amount }
+
+expect show(1234567.5) == "1,234,567.50"
