@@ -1,0 +1,65 @@
+// Weekdays, and the months, quarters and years of the calendar.
+import time { Date }
+
+pub data PastLastDate {}
+
+pub fn day_after(date: Date) -> Date { date.plus_days(1) else fail PastLastDate {} }
+
+pub table Weekday | title: Str {
+  mon             | "Mon"
+  tue             | "Tue"
+  wed             | "Wed"
+  thu             | "Thu"
+  fri             | "Fri"
+  sat             | "Sat"
+  sun             | "Sun"
+}
+
+pub fn weekday(date: Date) -> Weekday { Weekday.all[date.weekday() - 1] }
+
+pub fn with_weekday(date: Date) -> Text { "{weekday(date).title} {date}" }
+
+pub type Length = month | quarter | year
+
+pub type Quarter = Int where 1 <= it <= 4
+
+// One month, quarter or year of the calendar.
+pub type Period = month(time.Year, time.Month) | quarter(time.Year, Quarter) | year(time.Year)
+
+pub fn period_of(date: Date, length: Length) -> Period {
+  match length {
+    :month => :month(date.year, date.month)
+    :quarter => :quarter(date.year, (date.month + 2) / 3)
+    :year => :year(date.year)
+  }
+}
+
+pub fn Period.first_day(self) -> Date {
+  match self {
+    :month(year, month) => Date { year, month, day: 1 }
+    :quarter(year, quarter) => Date { year, month: quarter * 3 - 2, day: 1 }
+    :year(year) => Date { year, month: 1, day: 1 }
+  }
+}
+
+pub fn Period.last_day(self) -> Date {
+  match self {
+    :month(year, month) => end_of_month(year, month)
+    :quarter(year, quarter) => end_of_month(year, quarter * 3)
+    :year(year) => end_of_month(year, 12)
+  }
+}
+
+fn end_of_month(year: time.Year, month: time.Month) -> Date {
+  Date { year, month, day: time.days_in_month(year, month) }
+}
+
+pub Period is Shown {
+  fn text(self) -> Text {
+    match self {
+      :month(year, month) => "{year.zero_pad(4)}-{month.zero_pad(2)}"
+      :quarter(year, quarter) => "{year.zero_pad(4)}-Q{quarter}"
+      :year(year) => year.zero_pad(4)
+    }
+  }
+}
