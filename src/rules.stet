@@ -1,0 +1,163 @@
+// The staff's table of rules. Each row sets one rule from a given day on, and none has a default.
+import time { Date }
+import ./dates { Length, Weekday }
+import ./history { Citation, History, Version }
+import ./money { Amount, Money }
+import ./sheet { Row }
+
+pub type Count = Int where it >= 0
+pub type Positive = Int where it >= 1
+
+// These two limits make sure that a search for the next such day ends.
+pub type Weekend = List<Weekday> where not Weekday.all.all(day => it.has(day))
+pub type ClosingDays = List<Weekday> where it.size > 0
+
+pub type Threshold = over(Amount) | at_least(Amount)
+
+pub fn Threshold.is_crossed_by(self, total: Money) -> Bool {
+  match self {
+    :over(limit) => total > limit
+    :at_least(limit) => total >= limit
+  }
+}
+
+// When the twice-weekly schedule starts, counted from the day of a large accumulation.
+pub type SwitchStart = after_days(Positive) | next(Length) | not_at_all
+
+// Each field is named as its rule is in the table. README.md says what they mean.
+pub data Rules {
+  reporting_period: History<Length> = History.new("reporting_period"),
+  weekend: History<Weekend> = History.new("weekend"),
+  lookback_months: History<Positive> = History.new("lookback_months"),
+  lookback_gap_months: History<Count> = History.new("lookback_gap_months"),
+  lookback_threshold: History<Threshold> = History.new("lookback_threshold"),
+  lookback_total: History<Amount> = History.new("lookback_total"),
+  monthly_due_day: History<time.Day> = History.new("monthly_due_day"),
+  twice_weekly_closes: History<ClosingDays> = History.new("twice_weekly_closes"),
+  twice_weekly_business_days: History<Positive> = History.new("twice_weekly_business_days"),
+  twice_weekly_until: History<Date> = History.new("twice_weekly_until"),
+  next_day_threshold: History<Threshold> = History.new("next_day_threshold"),
+  switch_starts: History<SwitchStart> = History.new("switch_starts"),
+  switch_years: History<Count> = History.new("switch_years"),
+}
+
+pub fn parse(text: Str) -> Rules {
+  var rules = Rules {}
+  sheet.each_row(text, ["rule", "from", "value"], row => rules.add_row(row))
+  check_reporting_periods(rules.reporting_period.versions)
+  rules
+}
+
+fn Rules.add_row(edit self, row: Row) {
+  match row.cell("rule") {
+    "reporting_period" => add(edit @reporting_period, row, length(row))
+    "weekend" => add(edit @weekend, row, weekend(row))
+    "lookback_months" => add(edit @lookback_months, row, positive(row))
+    "lookback_gap_months" => add(edit @lookback_gap_months, row, count(row))
+    "lookback_threshold" => add(edit @lookback_threshold, row, threshold(row))
+    "lookback_total" => add(edit @lookback_total, row, row.amount("value"))
+    "monthly_due_day" => add(edit @monthly_due_day, row, day_of_month(row))
+    "twice_weekly_closes" => add(edit @twice_weekly_closes, row, closing_days(row))
+    "twice_weekly_business_days" => add(edit @twice_weekly_business_days, row, positive(row))
+    "twice_weekly_until" => add(edit @twice_weekly_until, row, last_day(row))
+    "next_day_threshold" => add(edit @next_day_threshold, row, threshold(row))
+    "switch_starts" => add(edit @switch_starts, row, switch_start(row))
+    "switch_years" => add(edit @switch_years, row, count(row))
+    else => fail row.mistake("there is no rule called \"{row.cell("rule")}\"")
+  }
+}
+
+fn add<T>(edit versions: History<T>, row: Row, take value: T) {
+  rule = row.cell("rule")
+  from = row.date("from")
+  citation = Citation { rule, line: row.line, source: row.cell("source") }
+  if not versions.add(Version { from, value, citation }) {
+    fail row.mistake("another row already sets {rule} from {from}")
+  }
+}
+
+// A change at any other time would put some days in two reporting periods.
+fn check_reporting_periods(versions: [Version<Length>]) {
+  for at in 1..versions.size {
+    (earlier, later) = (versions[at - 1].value, versions[at].value)
+    from = versions[at].from
+    if earlier != later and not (starts_period(from, earlier) and starts_period(from, later)) {
+      fail sheet.BadLine {
+        line: versions[at].citation.line,
+        message: "{from} has to start both a {earlier.name} and a {later.name}",
+      }
+    }
+  }
+}
+
+fn starts_period(date: Date, length: Length) -> Bool {
+  dates.period_of(date, length).first_day() == date
+}
+
+fn value(row: Row) -> Text { row.cell("value").lower_ascii() }
+
+fn length(row: Row) -> Length {
+  Length.from_name(value(row)) else fail row.unexpected("value", "month, quarter or year")
+}
+
+fn count(row: Row) -> Count {
+  if value(row).to_int() is some(number) and number >= 0 { return number }
+  fail row.unexpected("value", "a whole number, 0 or more")
+}
+
+fn positive(row: Row) -> Positive {
+  if value(row).to_int() is some(number) and number >= 1 { return number }
+  fail row.unexpected("value", "a whole number, 1 or more")
+}
+
+fn day_of_month(row: Row) -> time.Day {
+  if value(row).to_int() is some(number) and 1 <= number <= 31 { return number }
+  fail row.unexpected("value", "a day of the month, from 1 to 31")
+}
+
+fn last_day(row: Row) -> Date {
+  date = row.date("value")
+  if date < row.date("from") {
+    fail row.unexpected("value", "a date no earlier than \"from\"")
+  }
+
+  date
+}
+
+fn weekend(row: Row) -> Weekend {
+  if value(row) == "none" { return [] }
+  if weekdays(value(row)) is some(days) and Weekend.of(days) is some(closed) { return closed }
+  fail row.unexpected("value", "one to six weekdays such as \"sat sun\", or \"none\"")
+}
+
+fn closing_days(row: Row) -> ClosingDays {
+  weekdays(value(row)) else fail row.unexpected("value", "weekdays such as \"tue fri\"")
+}
+
+fn weekdays(text: Str) -> ClosingDays? {
+  var days = List<Weekday>()
+  for word in text.words() { days.push_unique(try Weekday.from_name(word)) }
+  ClosingDays.of(days)
+}
+
+// The comparison has to be spelled out, since a total can land exactly on a round threshold.
+fn threshold(row: Row) -> Threshold {
+  match value(row).words().list() {
+    ["over", limit] if money.parse(limit) is some(amount) => :over(amount)
+    ["at", "least", limit] if money.parse(limit) is some(amount) => :at_least(amount)
+    else => fail row.unexpected("value", "\"over AMOUNT\" or \"at least AMOUNT\"")
+  }
+}
+
+fn switch_start(row: Row) -> SwitchStart {
+  match value(row).words().list() {
+    ["next", "day"] => :after_days(1)
+    ["next", name] if Length.from_name(name) is some(period) => :next(period)
+    ["after", number, "days"] if number.to_int() is some(days) and days >= 1 => :after_days(days)
+    ["never"] => :not_at_all
+    else => fail row.unexpected(
+      "value",
+      "\"next day\" (or month, quarter or year), \"after N days\" or \"never\"",
+    )
+  }
+}

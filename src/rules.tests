@@ -1,0 +1,59 @@
+import ./samples { date, rules_with }
+
+test "every rule is read" {
+  rules =
+    parse(rules_with("lookback_total,2027-01-01,9.50\ntwice_weekly_until,2027-01-01,2027-12-31"))
+  day = date("2027-01-07")
+  expect rules.reporting_period.on(day).value == :quarter
+  expect rules.weekend.on(day).value == [:sat, :sun]
+  expect rules.lookback_months.on(day).value == 12
+  expect rules.lookback_gap_months.on(day).value == 6
+  expect rules.lookback_threshold.on(day).value == :over(50_000)
+  expect rules.lookback_total.on(day).value == 9.50
+  expect rules.monthly_due_day.on(day).value == 15
+  expect rules.twice_weekly_closes.on(day).value == [:tue, :fri]
+  expect rules.twice_weekly_business_days.on(day).value == 3
+  expect rules.twice_weekly_until.on(day).value == date("2027-12-31")
+  expect rules.next_day_threshold.on(day).value == :at_least(100_000)
+  expect rules.switch_starts.on(day).value == :after_days(1)
+  expect rules.switch_years.on(day).value == 1
+}
+
+test "a rule keeps its line and its source" {
+  rules = parse("rule,from,value,source\n\nweekend,2027-01-01,None,\"Manual, part 4\"\n")
+  version = rules.weekend.on(date("2027-01-01"))
+  expect version.value.is_empty()
+  expect version.citation == Citation { rule: "weekend", line: 3, source: "Manual, part 4" }
+}
+
+test "a row that makes no sense is refused" {
+  row = each(
+    "next_day_treshold,2027-01-01,over 5",
+    "next_day_threshold,2027-01-01,100000",
+    "next_day_threshold,2027-01-01,over -1",
+    "next_day_threshold,,over 5",
+    "next_day_threshold,2000-01-01,over 5",
+    "reporting_period,2027-01-01,week",
+    "reporting_period,2027-04-01,year",
+    "reporting_period,2027-02-01,month",
+    "weekend,2027-01-01,",
+    "weekend,2027-01-01,mon tue wed thu fri sat sun",
+    "twice_weekly_closes,2027-01-01,none",
+    "twice_weekly_business_days,2027-01-01,0",
+    "twice_weekly_until,2027-01-01,2026-12-31",
+    "monthly_due_day,2027-01-01,32",
+    "switch_starts,2027-01-01,after 0 days",
+    "switch_years,2027-01-01,-1",
+  )
+  expect parse(rules_with(row)) fails sheet.BadLine { line: 13, .. }
+}
+
+test "the reporting period may change where both the old and the new one start" {
+  rules = parse(rules_with("reporting_period,2027-04-01,month\nreporting_period,2028-01-01,year"))
+  expect rules.reporting_period.versions.size == 3
+}
+
+expect not Threshold.over(100).is_crossed_by(100)
+expect Threshold.over(100).is_crossed_by(100.01)
+expect Threshold.at_least(100).is_crossed_by(100)
+expect not Threshold.at_least(100).is_crossed_by(99.99)
