@@ -34,6 +34,8 @@ pub fn period_of(date: Date, length: Length) -> Period {
   }
 }
 
+pub fn Period.has(self, date: Date) -> Bool { @first_day() <= date <= @last_day() }
+
 pub fn Period.first_day(self) -> Date {
   match self {
     :month(year, month) => Date { year, month, day: 1 }

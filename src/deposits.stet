@@ -1,0 +1,85 @@
+// Groups the daily totals into deposits.
+import time { Date }
+import ./dates { Period, day_after }
+import ./deadlines { Calendar, Deadline, DepositPeriod }
+import ./ledger { Ledger, Withholding }
+import ./money { Money }
+import ./schedules { Cause, Schedules }
+
+pub type Deposit {
+  pub readonly days: List<Withholding>,
+  pub readonly reporting_period: Period,
+  pub readonly deadline: Deadline,
+  pub readonly cause: Cause,
+}
+  claim @days.size > 0
+  // No deposit mixes two reporting periods.
+  claim every day in @days { @reporting_period.has(day.date) }
+
+pub fn Deposit.amount(self) -> Money { @days.sum(day => day.amount) }
+
+pub fn Deposit.first_day(self) -> Date { @days[0].date }
+
+pub fn Deposit.last_day(self) -> Date { @days[@days.size - 1].date }
+
+// A run of daily totals that accumulate together, and so share a deadline.
+data Accumulation { day_count: Size, period: DepositPeriod }
+
+// Returns the deposits in the order in which they were withheld.
+pub fn plan(ledger: Ledger, calendar: Calendar) -> List<Deposit> {
+  // Every cent withheld belongs to exactly one deposit.
+  claim if succeeds { result.flat_map(deposit => deposit.days) == ledger.days }
+
+  var deposits = List<Deposit>(), done = 0
+  known = Schedules(calendar.rules, ledger)
+  while done < ledger.days.size {
+    run = accumulate(ledger.days[done..], calendar, known)
+    deposits.append(split(ledger.days[done..done + run.day_count], run, calendar, known))
+    done += run.day_count
+  }
+
+  deposits
+}
+
+// Finds the accumulation that starts with the first of `days`.
+fn accumulate(days: [Withholding], calendar: Calendar, known: Schedules) -> Accumulation {
+  require days.size > 0
+
+  var date = days[0].date, day_count = 1
+  period = calendar.deposit_period(known.cause_on(date).schedule(), date)
+  while date < period.last_day {
+    date = day_after(date)
+
+    // A day under another schedule is left for the next accumulation, and so are all after it.
+    if days.get(day_count) is some(day)
+        and day.date == date
+        and known.cause_on(date).schedule() == period.schedule {
+      day_count += 1
+    }
+  }
+
+  Accumulation { day_count, period }
+}
+
+// Makes one deposit for each reporting period that an accumulation's `days` fall in.
+fn split(
+  days: [Withholding],
+  run: Accumulation,
+  calendar: Calendar,
+  known: Schedules,
+) -> List<Deposit> {
+  deadline = calendar.normal_deadline(run.period)
+  var deposits = List<Deposit>(), start = 0
+  while start < days.size {
+    first_day = days[start].date
+    reporting_period =
+      dates.period_of(first_day, calendar.rules.reporting_period.on(first_day).value)
+    var end = start + 1
+    while end < days.size and reporting_period.has(days[end].date) { end += 1 }
+    cause = known.cause_on(first_day)
+    deposits.push(Deposit { days: days[start..end], reporting_period, deadline, cause })
+    start = end
+  }
+
+  deposits
+}

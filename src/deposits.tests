@@ -1,0 +1,52 @@
+import ./samples { date, rules_with }
+import ./rules
+
+const monthly = "lookback_total,2027-01-01,50000\n"
+const twice_weekly = "lookback_total,2027-01-01,50000.01\n"
+
+// `withheld` has a "date,amount" word for each day.
+fn planned(withheld: Str, more_rules: Str) -> List<Deposit> {
+  calendar = Calendar { rules: rules.parse(rules_with(more_rules)), holidays: Set() }
+  plan(ledger.parse("date,amount\n{withheld.replace(" ", "\n")}"), calendar)
+}
+
+fn listed(withheld: Str, more_rules: Str) -> List<Text> {
+  planned(withheld, more_rules).map(deposit => {
+    "{deposit.reporting_period} {deposit.amount()} due {deposit.deadline.date}"
+  })
+}
+
+test "nothing withheld needs no deposit, and no lookback" {
+  expect planned(each("", "2027-03-01,0"), "").is_empty()
+}
+
+test "a monthly deposit holds one month" {
+  expect listed("2027-02-01,1 2027-02-28,2.50 2027-03-01,4", monthly)
+    == ["2027-Q1 3.50 due 2027-03-15", "2027-Q1 4.00 due 2027-04-15"]
+}
+
+test "twice-weekly deposits close on Tuesday and Friday" {
+  expect listed("2027-03-02,1 2027-03-03,2 2027-03-05,4 2027-03-06,8", twice_weekly)
+    == ["2027-Q1 1.00 due 2027-03-05", "2027-Q1 6.00 due 2027-03-10", "2027-Q1 8.00 due 2027-03-12"]
+}
+
+test "a period that straddles two quarters makes two deposits with one deadline" {
+  expect listed("2027-03-31,1 2027-04-01,2 2027-04-02,4", twice_weekly)
+    == ["2027-Q1 1.00 due 2027-04-07", "2027-Q2 6.00 due 2027-04-07"]
+}
+
+test "a new year's schedule starts on January 1, even inside a twice-weekly period" {
+  years = "lookback_total,2026-01-01,60000\n{monthly}"
+  expect listed("2026-12-31,1 2027-01-01,2", years)
+    == ["2026-Q4 1.00 due 2027-01-06", "2027-Q1 2.00 due 2027-02-15"]
+}
+
+test "a year with nothing withheld needs no lookback, though a period runs into it" {
+  expect listed("2026-12-31,1", "lookback_total,2026-01-01,60000")
+    == ["2026-Q4 1.00 due 2027-01-06"]
+}
+
+test "a lower lookback threshold leaves what was withheld before it alone" {
+  expect listed("2027-03-09,1 2027-03-10,2", "{monthly}lookback_threshold,2027-03-10,over 40000")
+    == ["2027-Q1 1.00 due 2027-04-15", "2027-Q1 2.00 due 2027-03-17"]
+}
