@@ -4,13 +4,16 @@ import ./dates { Period, day_after }
 import ./deadlines { Calendar, Deadline, DepositPeriod }
 import ./ledger { Ledger, Withholding }
 import ./money { Money }
-import ./schedules { Cause, Schedules }
+import ./schedules { Cause, Crossing, Schedules }
+
+// Why a deposit is due when it is.
+pub type Reason = scheduled(Cause) | next_day(Crossing)
 
 pub type Deposit {
   pub readonly days: List<Withholding>,
   pub readonly reporting_period: Period,
   pub readonly deadline: Deadline,
-  pub readonly cause: Cause,
+  pub readonly reason: Reason,
 }
   claim @days.size > 0
   // No deposit mixes two reporting periods.
@@ -23,7 +26,7 @@ pub fn Deposit.first_day(self) -> Date { @days[0].date }
 pub fn Deposit.last_day(self) -> Date { @days[@days.size - 1].date }
 
 // A run of daily totals that accumulate together, and so share a deadline.
-data Accumulation { day_count: Size, period: DepositPeriod }
+data Accumulation { day_count: Size, period: DepositPeriod, crossing: Crossing? }
 
 // Returns the deposits in the order in which they were withheld.
 pub fn plan(ledger: Ledger, calendar: Calendar) -> List<Deposit> {
@@ -41,24 +44,39 @@ pub fn plan(ledger: Ledger, calendar: Calendar) -> List<Deposit> {
   deposits
 }
 
-// Finds the accumulation that starts with the first of `days`.
+// Finds the accumulation that starts with the first of `days`. It visits the days with nothing
+// withheld too, since a lower threshold may take effect on one.
 fn accumulate(days: [Withholding], calendar: Calendar, known: Schedules) -> Accumulation {
   require days.size > 0
 
-  var date = days[0].date, day_count = 1
+  var date = days[0].date, total: Money = days[0].amount, day_count = 1
   period = calendar.deposit_period(known.cause_on(date).schedule(), date)
-  while date < period.last_day {
+  loop {
+    crossing = schedules.crossing(date, total, calendar.rules)
+    if crossing is not none or date >= period.last_day {
+      return Accumulation { day_count, period, crossing }
+    }
+
     date = day_after(date)
 
     // A day under another schedule is left for the next accumulation, and so are all after it.
     if days.get(day_count) is some(day)
         and day.date == date
         and known.cause_on(date).schedule() == period.schedule {
+      total += day.amount
       day_count += 1
     }
   }
+}
 
-  Accumulation { day_count, period }
+fn Accumulation.deadline(self, calendar: Calendar) -> Deadline {
+  crossing = @crossing else return calendar.normal_deadline(@period)
+  calendar.next_day_deadline(crossing.date)
+}
+
+fn Accumulation.reason(self, first_day: Date, known: Schedules) -> Reason {
+  crossing = @crossing else return :scheduled(known.cause_on(first_day))
+  :next_day(crossing)
 }
 
 // Makes one deposit for each reporting period that an accumulation's `days` fall in.
@@ -68,7 +86,7 @@ fn split(
   calendar: Calendar,
   known: Schedules,
 ) -> List<Deposit> {
-  deadline = calendar.normal_deadline(run.period)
+  deadline = run.deadline(calendar)
   var deposits = List<Deposit>(), start = 0
   while start < days.size {
     first_day = days[start].date
@@ -76,8 +94,8 @@ fn split(
       dates.period_of(first_day, calendar.rules.reporting_period.on(first_day).value)
     var end = start + 1
     while end < days.size and reporting_period.has(days[end].date) { end += 1 }
-    cause = known.cause_on(first_day)
-    deposits.push(Deposit { days: days[start..end], reporting_period, deadline, cause })
+    reason = run.reason(first_day, known)
+    deposits.push(Deposit { days: days[start..end], reporting_period, deadline, reason })
     start = end
   }
 

@@ -50,3 +50,39 @@ test "a lower lookback threshold leaves what was withheld before it alone" {
   expect listed("2027-03-09,1 2027-03-10,2", "{monthly}lookback_threshold,2027-03-10,over 40000")
     == ["2027-Q1 1.00 due 2027-04-15", "2027-Q1 2.00 due 2027-03-17"]
 }
+
+test "reaching the next-day threshold speeds up all that has accumulated, and starts afresh" {
+  expect listed("2027-03-03,60000 2027-03-04,40000 2027-03-05,99999.99", twice_weekly)
+    == ["2027-Q1 100000.00 due 2027-03-05", "2027-Q1 99999.99 due 2027-03-10"]
+}
+
+test "amounts in different deposit periods don't accumulate" {
+  expect listed("2027-03-02,95000 2027-03-03,10000", twice_weekly)
+    == ["2027-Q1 95000.00 due 2027-03-05", "2027-Q1 10000.00 due 2027-03-10"]
+}
+
+test "an accumulation across two quarters makes two next-day deposits, which name its total" {
+  withheld = "2027-03-31,60000 2027-04-01,50000"
+  expect listed(withheld, twice_weekly)
+    == ["2027-Q1 60000.00 due 2027-04-02", "2027-Q2 50000.00 due 2027-04-02"]
+  for deposit in planned(withheld, twice_weekly) {
+    expect deposit.reason is :next_day(crossing) and crossing.total == 110_000
+  }
+}
+
+test "a lower next-day threshold takes effect on its day, even with nothing withheld on it" {
+  lower = "{monthly}next_day_threshold,2027-03-10,at least 75000"
+  expect listed("2027-03-01,80000", lower) == ["2027-Q1 80000.00 due 2027-03-11"]
+}
+
+test "it does so even after the schedule has changed" {
+  lower = "lookback_threshold,2027-03-08,over 1\nnext_day_threshold,2027-03-10,at least 75000"
+  expect listed("2027-03-01,80000 2027-03-08,5", "{monthly}{lower}")
+    == ["2027-Q1 80000.00 due 2027-03-11", "2027-Q1 5.00 due 2027-03-12"]
+}
+
+test "a higher next-day threshold doesn't reach back" {
+  higher = "{monthly}next_day_threshold,2027-03-10,at least 200000"
+  expect listed("2027-03-09,150000", higher) == ["2027-Q1 150000.00 due 2027-03-10"]
+  expect listed("2027-03-10,150000", higher) == ["2027-Q1 150000.00 due 2027-04-15"]
+}
