@@ -34,10 +34,11 @@ pub fn plan(ledger: Ledger, calendar: Calendar) -> List<Deposit> {
   claim if succeeds { result.flat_map(deposit => deposit.days) == ledger.days }
 
   var deposits = List<Deposit>(), done = 0
-  known = Schedules(calendar.rules, ledger)
+  var known = Schedules(calendar.rules, ledger)
   while done < ledger.days.size {
     run = accumulate(ledger.days[done..], calendar, known)
     deposits.append(split(ledger.days[done..done + run.day_count], run, calendar, known))
+    if run.crossing is some(crossing) { known.add_switch(crossing) }
     done += run.day_count
   }
 

@@ -86,3 +86,58 @@ test "a higher next-day threshold doesn't reach back" {
   expect listed("2027-03-09,150000", higher) == ["2027-Q1 150000.00 due 2027-03-10"]
   expect listed("2027-03-10,150000", higher) == ["2027-Q1 150000.00 due 2027-04-15"]
 }
+
+// Names the schedule of each deposit.
+fn schedules_of(withheld: Str, more_rules: Str) -> Text {
+  years = "{monthly}lookback_total,2028-01-01,0\nlookback_total,2029-01-01,0\n"
+  names = planned(withheld, "{years}{more_rules}").map(deposit => match deposit.reason {
+    :scheduled(cause) => cause.schedule().name
+    :next_day(_) => "next_day"
+  })
+
+  names.join(" ")
+}
+
+test "a crossing switches to twice-weekly from the next day to the end of the next year" {
+  expect schedules_of("2027-02-26,1 2027-03-09,100000 2027-03-10,1 2028-12-31,1 2029-01-01,1", "")
+    == "monthly next_day twice_weekly twice_weekly monthly"
+}
+
+test "a switch starts on the day that its rule says" {
+  (rule, eve, first_day) = each(
+    ("after 5 days", "2027-02-13", "2027-02-14"),
+    ("next month", "2027-02-28", "2027-03-01"),
+    ("next quarter", "2027-03-31", "2027-04-01"),
+    ("next year", "2027-12-31", "2028-01-01"),
+  )
+  expect schedules_of("2027-02-09,100000 {eve},1 {first_day},1", "switch_starts,2027-01-01,{rule}")
+    == "next_day monthly twice_weekly"
+}
+
+test "a switch may never start" {
+  rule = each("never", "after {Int.max_value()} days")
+  expect schedules_of("2027-02-09,100000 2027-02-10,1", "switch_starts,2027-01-01,{rule}")
+    == "next_day monthly"
+}
+
+test "a switch lasts as long as its rule says" {
+  withheld = "2027-02-09,100000 2027-12-31,1 2028-01-01,1 2029-01-01,1"
+  expect schedules_of(withheld, "switch_years,2027-01-01,0")
+    == "next_day twice_weekly monthly monthly"
+  expect schedules_of(withheld, "switch_years,2027-01-01,{Int.max_value()}")
+    == "next_day twice_weekly twice_weekly twice_weekly"
+}
+
+test "a second crossing extends a switch" {
+  expect schedules_of("2027-02-09,100000 2028-02-09,100000 2029-06-01,1", "")
+    == "next_day next_day twice_weekly"
+}
+
+test "an accumulation from before the records carries its switch into them" {
+  expect schedules_of("2027-12-31,1 2028-01-01,1", "earlier_accumulation,2026-05-04,120000")
+    == "twice_weekly monthly"
+  expect schedules_of(
+    "2027-12-31,1",
+    "earlier_accumulation,2026-05-04,12000",
+  ) fails schedules.BelowThreshold { .. }
+}

@@ -35,10 +35,10 @@ pub data Rules {
   monthly_due_day: History<time.Day> = History.new("monthly_due_day"),
   twice_weekly_closes: History<ClosingDays> = History.new("twice_weekly_closes"),
   twice_weekly_business_days: History<Positive> = History.new("twice_weekly_business_days"),
-  twice_weekly_until: History<Date> = History.new("twice_weekly_until"),
   next_day_threshold: History<Threshold> = History.new("next_day_threshold"),
   switch_starts: History<SwitchStart> = History.new("switch_starts"),
   switch_years: History<Count> = History.new("switch_years"),
+  earlier_accumulation: History<Amount> = History.new("earlier_accumulation"),
 }
 
 pub fn parse(text: Str) -> Rules {
@@ -59,10 +59,10 @@ fn Rules.add_row(edit self, row: Row) {
     "monthly_due_day" => add(edit @monthly_due_day, row, day_of_month(row))
     "twice_weekly_closes" => add(edit @twice_weekly_closes, row, closing_days(row))
     "twice_weekly_business_days" => add(edit @twice_weekly_business_days, row, positive(row))
-    "twice_weekly_until" => add(edit @twice_weekly_until, row, last_day(row))
     "next_day_threshold" => add(edit @next_day_threshold, row, threshold(row))
     "switch_starts" => add(edit @switch_starts, row, switch_start(row))
     "switch_years" => add(edit @switch_years, row, count(row))
+    "earlier_accumulation" => add(edit @earlier_accumulation, row, row.amount("value"))
     else => fail row.mistake("there is no rule called \"{row.cell("rule")}\"")
   }
 }
@@ -113,15 +113,6 @@ fn positive(row: Row) -> Positive {
 fn day_of_month(row: Row) -> time.Day {
   if value(row).to_int() is some(number) and 1 <= number <= 31 { return number }
   fail row.unexpected("value", "a day of the month, from 1 to 31")
-}
-
-fn last_day(row: Row) -> Date {
-  date = row.date("value")
-  if date < row.date("from") {
-    fail row.unexpected("value", "a date no earlier than \"from\"")
-  }
-
-  date
 }
 
 fn weekend(row: Row) -> Weekend {

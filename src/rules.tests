@@ -2,7 +2,7 @@ import ./samples { date, rules_with }
 
 test "every rule is read" {
   rules =
-    parse(rules_with("lookback_total,2027-01-01,9.50\ntwice_weekly_until,2027-01-01,2027-12-31"))
+    parse(rules_with("lookback_total,2027-01-01,9.50\nearlier_accumulation,2026-05-04,120000"))
   day = date("2027-01-07")
   expect rules.reporting_period.on(day).value == :quarter
   expect rules.weekend.on(day).value == [:sat, :sun]
@@ -13,7 +13,7 @@ test "every rule is read" {
   expect rules.monthly_due_day.on(day).value == 15
   expect rules.twice_weekly_closes.on(day).value == [:tue, :fri]
   expect rules.twice_weekly_business_days.on(day).value == 3
-  expect rules.twice_weekly_until.on(day).value == date("2027-12-31")
+  expect rules.earlier_accumulation.on(day).value == 120_000
   expect rules.next_day_threshold.on(day).value == :at_least(100_000)
   expect rules.switch_starts.on(day).value == :after_days(1)
   expect rules.switch_years.on(day).value == 1
@@ -40,7 +40,7 @@ test "a row that makes no sense is refused" {
     "weekend,2027-01-01,mon tue wed thu fri sat sun",
     "twice_weekly_closes,2027-01-01,none",
     "twice_weekly_business_days,2027-01-01,0",
-    "twice_weekly_until,2027-01-01,2026-12-31",
+    "earlier_accumulation,2026-05-04,lots",
     "monthly_due_day,2027-01-01,32",
     "switch_starts,2027-01-01,after 0 days",
     "switch_years,2027-01-01,-1",
