@@ -34,6 +34,19 @@ pub fn period_of(date: Date, length: Length) -> Period {
   }
 }
 
+// Reads a period as it's printed: 2027-03, 2027-Q1 or 2027.
+pub fn parse_period(text: Str) -> Period? {
+  if time.YearMonth.parse(text) is some(month) { return :month(month.year, month.month) }
+  (digits, rest) = text.cut('-')
+  if digits.size != 4 { return none }
+  year = try time.Year.of(try digits.parse_digits(10))
+  suffix = rest else return :year(year)
+  :quarter(
+    year,
+    1 + try ["Q1", "Q2", "Q3", "Q4"].find_where(name => suffix.equals_no_case_ascii(name)),
+  )
+}
+
 pub fn Period.has(self, date: Date) -> Bool { @first_day() <= date <= @last_day() }
 
 pub fn Period.first_day(self) -> Date {

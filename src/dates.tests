@@ -13,3 +13,9 @@ expect describe("2027-07-04", :year) == "2027: 2027-01-01 to 2027-12-31"
 expect with_weekday(date("2027-01-07")) == "Thu 2027-01-07"
 expect day_after(date("2027-12-31")) == date("2028-01-01")
 expect day_after(date("9999-12-31")) fails PastLastDate {}
+
+test "every period reads back" (period: Period) { expect parse_period("{period}") == period }
+
+test "anything else isn't a period" {
+  expect parse_period(each("", "27", "2027-", "2027-13", "2027-Q0", "2027-Q5", "+027")) is none
+}

@@ -1,0 +1,57 @@
+// The payments that staff have recorded.
+import time { Date }
+import ./dates { Period }
+import ./money { Amount, Money }
+import ./sheet { Row }
+
+// When the tax that a payment is for was withheld.
+pub type Target = day(Date) | period(Period) | any_time
+
+pub data Payment { line: Int, date: Date, amount: Amount, target: Target }
+
+pub fn parse(text: Str) -> List<Payment> {
+  var payments = List<Payment>(), total: Money = 0
+
+  // "for" may be blank, but its column is required, so that a misspelled heading isn't ignored.
+  sheet.each_row(text, ["date", "amount", "for"], row => {
+    amount = row.amount("amount")
+    total = total.checked_add(amount) else fail row.mistake("the total is too large to hold")
+    payments.push(Payment { line: row.line, date: row.date("date"), amount, target: target(row) })
+  })
+
+  payments
+}
+
+fn target(row: Row) -> Target {
+  text = row.cell("for")
+  if text.is_empty() { return :any_time }
+  if Date.parse(text) is some(date) { return :day(date) }
+  period = dates.parse_period(text)
+    else fail row.unexpected("for", "one of the forms 2027-03-05, 2027-03, 2027-Q1 and 2027")
+  :period(period)
+}
+
+pub fn Target.ends_before(self, date: Date) -> Bool {
+  match self {
+    :day(day) => day < date
+    :period(period) => period.last_day() < date
+    :any_time => false
+  }
+}
+
+pub fn Target.starts_after(self, date: Date) -> Bool {
+  match self {
+    :day(day) => day > date
+    :period(period) => period.first_day() > date
+    :any_time => false
+  }
+}
+
+// Ranks targets from the narrowest to the widest.
+pub table breadth(target: Target) -> Int {
+  :day(_)                 => 0
+  :period(:month(_, _))   => 1
+  :period(:quarter(_, _)) => 2
+  :period(:year(_))       => 3
+  :any_time               => 4
+}
