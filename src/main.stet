@@ -6,8 +6,10 @@ import ./deadlines { Calendar }
 import ./deposits { Deposit }
 import ./ledger { Ledger }
 import ./lookback
+import ./payments
 import ./report
 import ./rules
+import ./settlement
 import ./sheet
 import ./history
 import ./schedules
@@ -16,13 +18,17 @@ import ./dates
 // Lists the tax deposits that are due on amounts withheld, with each deadline and its reason.
 // Every file is CSV with a header.
 data Options {
-  withheld: cli.File,  // the daily totals, with columns date and amount
-  rules: cli.File,     // the table of rules, with columns rule, from, value and optionally source
-  holidays: cli.File,  // the holidays, with a column date
+  withheld: cli.File,   // the daily totals, with columns date and amount
+  rules: cli.File,      // the table of rules, with columns rule, from, value and optionally source
+  holidays: cli.File,   // the holidays, with a column date
+  payments: cli.File?,  // the payments made, with columns date, amount and for
 }
 
 Options is cli.Cli {
-  withheld as "WITHHELD", rules as "--rules FILE", holidays as "--holidays FILE"
+  withheld as "WITHHELD",
+  rules as "--rules FILE",
+  holidays as "--holidays FILE",
+  payments as "--payments FILE"
 }
 
 // Something in the files that staff have to correct.
@@ -63,7 +69,9 @@ fn run(options: Options) -> Text {
     holidays: load(options.holidays, deadlines.parse_holidays),
   }
 
-  report.render(plan(withheld, calendar, options.rules.text()))
+  recorded = if options.payments is some(file) { load(file, payments.parse) } else { [] }
+  planned = plan(withheld, calendar, options.rules.text())
+  report.render(settlement.settle(planned, recorded), has_payments: options.payments is not none)
 }
 
 fn complain(exit_code: u8, message: Str) -> u8 {

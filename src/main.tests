@@ -36,6 +36,39 @@ test "deposits are listed by deadline, each with its reason" with scenarios {
   })
 }
 
+test "late, unpaid and left-over amounts are all shown" with scenarios {
+  expected = """
+    Deposits
+    No.  Deadline        Amount  Schedule      Period   Withheld    Status
+      1  Fri 2027-01-08  100.00  twice-weekly  2027-Q1  2027-01-05  paid on time
+      2  Wed 2027-01-13  200.00  twice-weekly  2027-Q1  2027-01-06  150.00 LATE, 20.00 unpaid
+         Total           300.00
+
+    Late payments
+    Line  Paid            Payment  Late part  Deposit  Deadline        Days late
+       3  Tue 2027-01-19   150.00     150.00        2  Wed 2027-01-13          6
+
+    Payments of more than was owed for their day or period
+    Line  Paid            Payment  Left over
+       4  Wed 2027-01-20     5.00       5.00
+
+    Reasons
+    """
+  with_files("2027-01-05,100\n2027-01-06,200", "", () => {
+    write_file("paid.csv", "date,amount,for\n2027-01-08,130,\n2027-01-19,150,\n2027-01-20,5,2026\n")
+    result = run_command("{arguments} --payments paid.csv")
+    expect result.exit_code == 0 and result.stdout.first_bytes(expected.size) == expected
+  })
+}
+
+test "with no late payment, it says so" with scenarios {
+  with_files("2027-01-05,100", "", () => {
+    write_file("paid.csv", "date,amount,for\n2027-01-08,100,2027-Q1\n")
+    printed = run_command("{arguments} --payments paid.csv").stdout
+    expect printed.contains("\nNo recorded payment was late.\n")
+  })
+}
+
 test "with nothing withheld, it says so" with scenarios {
   with_files("", "", () => {
     expect run_command(arguments)

@@ -1,32 +1,46 @@
 // Lays out the calendar for people to read.
+import time
 import unicode
 import ./dates { with_weekday }
 import ./deposits { Deposit }
-import ./money { show }
+import ./money { Money, show }
 import ./reasons
+import ./settlement { Account, Settlement, Share }
 
-pub fn render(planned: [Deposit]) -> Text {
-  if planned.is_empty() { return "Nothing was withheld, so no deposit is due.\n" }
-
+// Without `has_payments`, it doesn't know what has been paid, and says nothing about that.
+pub fn render(settled: Settlement, has_payments: Bool) -> Text {
   // A next-day deposit can fall due before one that was withheld earlier.
-  by_deadline = planned.sorted_by(deposit => deposit.deadline.date)
-  [calendar_table(by_deadline), explanations(by_deadline)].join("\n")
+  listed = settled.accounts.sorted_by(account => account.deposit.deadline.date)
+  sections = [
+    calendar_table(listed, has_payments),
+    if has_payments { late_payments(listed) } else { "" },
+    left_over_payments(settled.left_over),
+    explanations(listed),
+  ]
+
+  sections.filter(section => not section.is_empty()).join("\n")
 }
 
-fn calendar_table(listed: [Deposit]) -> Text {
+fn calendar_table(listed: [Account], has_payments: Bool) -> Text {
+  if listed.is_empty() { return "Nothing was withheld, so no deposit is due.\n" }
+
   var rows: List<List<Text>> = [["No.", "Deadline", "Amount", "Schedule", "Period", "Withheld"]]
-  for at, deposit in listed {
-    rows.push([
+  if has_payments { rows[0].push("Status") }
+  for at, account in listed {
+    deposit = account.deposit
+    var row: List<Text> = [
       "{at + 1}",
       with_weekday(deposit.deadline.date),
       show(deposit.amount()),
       schedule_name(deposit),
       "{deposit.reporting_period}",
       days_withheld(deposit),
-    ])
+    ]
+    if has_payments { row.push(status(account)) }
+    rows.push(row)
   }
 
-  rows.push(["", "Total", show(listed.sum(deposit => deposit.amount()))])
+  rows.push(["", "Total", show(listed.sum(account => account.deposit.amount()))])
   "Deposits\n{unicode.format_table(rows, [:right, :left, :right])}"
 }
 
@@ -43,11 +57,52 @@ fn days_withheld(deposit: Deposit) -> Text {
   if first == last { "{first}" } else { "{first} to {last}" }
 }
 
-fn explanations(listed: [Deposit]) -> Text {
+fn status(account: Account) -> Text {
+  late: Money = account.late_shares().sum(share => share.amount)
+  var problems = List<Text>()
+  if late > 0 { problems.push("{show(late)} LATE") }
+  if account.unpaid > 0 { problems.push("{show(account.unpaid)} unpaid") }
+  if problems.is_empty() { "paid on time" } else { problems.join(", ") }
+}
+
+fn late_payments(listed: [Account]) -> Text {
+  var rows: List<List<Text>> = [
+    ["Line", "Paid", "Payment", "Late part", "Deposit", "Deadline", "Days late"],
+  ]
+  for at, account in listed {
+    deadline = account.deposit.deadline.date
+    for share in account.late_shares() {
+      days_late = time.days_between(deadline, share.payment.date)
+      rows.push(share_cells(share) + ["{at + 1}", with_weekday(deadline), "{days_late}"])
+    }
+  }
+
+  if rows.size == 1 { return "No recorded payment was late.\n" }
+  lines = unicode.format_table(rows, [:right, :left, :right, :right, :right, :left, :right])
+  "Late payments\n{lines}"
+}
+
+fn left_over_payments(left_over: [Share]) -> Text {
+  if left_over.is_empty() { return "" }
+
+  var rows: List<List<Text>> = [["Line", "Paid", "Payment", "Left over"]]
+  for share in left_over.sorted_by(share => share.payment.line) { rows.push(share_cells(share)) }
+  lines = unicode.format_table(rows, [:right, :left, :right, :right])
+  "Payments of more than was owed for their day or period\n{lines}"
+}
+
+fn share_cells(share: Share) -> List<Text> {
+  payment = share.payment
+  ["{payment.line}", with_weekday(payment.date), show(payment.amount), show(share.amount)]
+}
+
+fn explanations(listed: [Account]) -> Text {
+  if listed.is_empty() { return "" }
+
   var text = "Reasons\n"
-  for at, deposit in listed {
-    text.add("Deposit {at + 1}, due {with_weekday(deposit.deadline.date)}\n")
-    for sentence in reasons.explain(deposit) { text.add("  {sentence}\n") }
+  for at, account in listed {
+    text.add("Deposit {at + 1}, due {with_weekday(account.deposit.deadline.date)}\n")
+    for sentence in reasons.explain(account.deposit) { text.add("  {sentence}\n") }
   }
 
   text
