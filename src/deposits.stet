@@ -12,6 +12,7 @@ pub type Reason = scheduled(Cause) | next_day(Crossing)
 pub type Deposit {
   pub readonly days: List<Withholding>,
   pub readonly reporting_period: Period,
+  pub readonly period: DepositPeriod,
   pub readonly deadline: Deadline,
   pub readonly reason: Reason,
 }
@@ -96,7 +97,14 @@ fn split(
     var end = start + 1
     while end < days.size and reporting_period.has(days[end].date) { end += 1 }
     reason = run.reason(first_day, known)
-    deposits.push(Deposit { days: days[start..end], reporting_period, deadline, reason })
+    deposits.push(Deposit {
+      days: days[start..end],
+      reporting_period,
+      period: run.period,
+      deadline,
+      reason,
+    })
+
     start = end
   }
 

@@ -11,6 +11,7 @@ import ./report
 import ./rules
 import ./settlement
 import ./sheet
+import ./warnings
 import ./history
 import ./schedules
 import ./dates
@@ -71,7 +72,11 @@ fn run(options: Options) -> Text {
 
   recorded = if options.payments is some(file) { load(file, payments.parse) } else { [] }
   planned = plan(withheld, calendar, options.rules.text())
-  report.render(settlement.settle(planned, recorded), has_payments: options.payments is not none)
+  report.render(
+    settlement.settle(planned, recorded),
+    has_payments: options.payments is not none,
+    warnings: warnings.find(planned, withheld, calendar.holidays),
+  )
 }
 
 fn complain(exit_code: u8, message: Str) -> u8 {

@@ -54,7 +54,7 @@ test "late, unpaid and left-over amounts are all shown" with scenarios {
 
     Reasons
     """
-  with_files("2027-01-05,100\n2027-01-06,200", "", () => {
+  with_files("2027-01-05,100\n2027-01-06,200\n2027-01-08,0", "", () => {
     write_file("paid.csv", "date,amount,for\n2027-01-08,130,\n2027-01-19,150,\n2027-01-20,5,2026\n")
     result = run_command("{arguments} --payments paid.csv")
     expect result.exit_code == 0 and result.stdout.first_bytes(expected.size) == expected
@@ -66,6 +66,12 @@ test "with no late payment, it says so" with scenarios {
     write_file("paid.csv", "date,amount,for\n2027-01-08,100,2027-Q1\n")
     printed = run_command("{arguments} --payments paid.csv").stdout
     expect printed.contains("\nNo recorded payment was late.\n")
+  })
+}
+
+test "a warning follows the table" with scenarios {
+  with_files("2027-01-06,100", "", () => {
+    expect run_command(arguments).stdout.contains("100.00\n\nWarning: The daily totals end on")
   })
 }
 

@@ -8,11 +8,12 @@ import ./reasons
 import ./settlement { Account, Settlement, Share }
 
 // Without `has_payments`, it doesn't know what has been paid, and says nothing about that.
-pub fn render(settled: Settlement, has_payments: Bool) -> Text {
+pub fn render(settled: Settlement, has_payments: Bool, warnings: [Text]) -> Text {
   // A next-day deposit can fall due before one that was withheld earlier.
   listed = settled.accounts.sorted_by(account => account.deposit.deadline.date)
   sections = [
     calendar_table(listed, has_payments),
+    warnings.map(warning => "Warning: {warning}\n").join(""),
     if has_payments { late_payments(listed) } else { "" },
     left_over_payments(settled.left_over),
     explanations(listed),
