@@ -37,6 +37,9 @@ pub fn plan(ledger: Ledger, calendar: Calendar) -> List<Deposit> {
   var deposits = List<Deposit>(), done = 0
   var known = Schedules(calendar.rules, ledger)
   while done < ledger.days.size {
+    invariant 0 <= done <= ledger.days.size
+    invariant deposits.flat_map(deposit => deposit.days) == ledger.days[..done]
+
     run = accumulate(ledger.days[done..], calendar, known)
     deposits.append(split(ledger.days[done..done + run.day_count], run, calendar, known))
     if run.crossing is some(crossing) { known.add_switch(crossing) }
@@ -50,6 +53,7 @@ pub fn plan(ledger: Ledger, calendar: Calendar) -> List<Deposit> {
 // withheld too, since a lower threshold may take effect on one.
 fn accumulate(days: [Withholding], calendar: Calendar, known: Schedules) -> Accumulation {
   require days.size > 0
+  claim if succeeds { 1 <= result.day_count <= days.size }
 
   var date = days[0].date, total: Money = days[0].amount, day_count = 1
   period = calendar.deposit_period(known.cause_on(date).schedule(), date)
@@ -88,9 +92,14 @@ fn split(
   calendar: Calendar,
   known: Schedules,
 ) -> List<Deposit> {
+  claim if succeeds { result.flat_map(deposit => deposit.days) == days }
+
   deadline = run.deadline(calendar)
   var deposits = List<Deposit>(), start = 0
   while start < days.size {
+    invariant 0 <= start <= days.size
+      and deposits.flat_map(deposit => deposit.days) == days[..start]
+
     first_day = days[start].date
     reporting_period =
       dates.period_of(first_day, calendar.rules.reporting_period.on(first_day).value)

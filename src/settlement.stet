@@ -49,7 +49,9 @@ pub fn settle(planned: [Deposit], recorded: [Payment]) -> Settlement {
 
   // Narrow payments go first, so that a wider one doesn't take the deposit that they were for.
   ordered = recorded.sorted_by(payment => (payments.breadth(payment.target), payment.date))
-  for payment in ordered {
+  for at, payment in ordered {
+    invariant applied(accounts) + total(left_over) == ordered[..at].sum(each => each.amount)
+
     edit queue = queues.get_or_insert_by(payment.target, () => candidates(planned, payment.target))
     amount = apply(payment, edit queue, edit accounts)
     if amount > 0 { left_over.push(Share { payment, amount }) }
@@ -73,8 +75,13 @@ fn candidates(planned: [Deposit], target: Target) -> List<Size> {
 
 // Pays the accounts in `queue`, dropping each once it's settled, and returns what's left over.
 fn apply(payment: Payment, edit queue: List<Size>, edit accounts: List<Account>) -> Amount {
+  claim applied(accounts) + result == applied(old accounts) + payment.amount
+  claim accounts.map(account => account.deposit) == (old accounts).map(account => account.deposit)
+
   var available = payment.amount
   while available > 0 and queue.last() is some(at) {
+    invariant applied(accounts) + available == applied(old accounts) + payment.amount
+
     available = accounts[at].accept(payment, available)
     if accounts[at].unpaid == 0 { _ = queue.pop() }
   }
