@@ -12,6 +12,7 @@ import ./samples { date }
 type Offset = Int where 0 <= it <= 45
 type Small = Int where 1 <= it <= 6
 type Few = Int where 0 <= it <= 2
+type Months = Int where 1 <= it <= 13
 
 data When { is_second_year: Bool, offset: Offset }
 
@@ -35,7 +36,7 @@ fn Limit.cell(self) -> Text {
 
 // One value for each rule that may change on any day.
 data Terms {
-  lookback_months: Small,
+  lookback_months: Months,
   lookback_gap: Few,
   lookback: Limit,
   next_day: Limit,
@@ -214,7 +215,7 @@ test "the deposits, deadlines and causes match the model's" (
   var rules_text =
     "rule,from,value\nreporting_period,2026-01-01,{["month", "quarter", "year"][reporting]}\n"
   for day, terms in world.terms { rules_text.add(terms.rows(date_of(day))) }
-  var withheld_text = "date,amount\n2025-01-01,0\n"
+  var withheld_text = "date,amount\n2024-01-01,0\n"
   for day, amount in world.withheld { withheld_text.add("{date_of(day)},{amount}\n") }
   calendar = Calendar {
     rules: rules.parse(rules_text),
