@@ -3,7 +3,14 @@ import time { Date }
 
 pub data PastLastDate {}
 
-pub fn day_after(date: Date) -> Date { date.plus_days(1) else fail PastLastDate {} }
+pub fn day_after(date: Date) -> Date {
+  claim if succeeds { result > date }
+  claim if succeeds {
+    every other: Date { not (date < other < result) }
+  }
+
+  date.plus_days(1) else fail PastLastDate {}
+}
 
 pub table Weekday | title: Str {
   mon             | "Mon"
@@ -47,7 +54,15 @@ pub fn parse_period(text: Str) -> Period? {
   )
 }
 
-pub fn Period.has(self, date: Date) -> Bool { @first_day() <= date <= @last_day() }
+pub fn Period.has(self, date: Date) -> Bool {
+  claim result == match self {
+    :month(year, month) => date.year == year and date.month == month
+    :quarter(year, quarter) => date.year == year and (date.month - 1) / 3 + 1 == quarter
+    :year(year) => date.year == year
+  }
+
+  @first_day() <= date <= @last_day()
+}
 
 pub fn Period.first_day(self) -> Date {
   match self {

@@ -10,6 +10,9 @@ pub data Version<T> { from: Date, value: T, citation: Citation }
 pub data NotInForce { rule: Text, date: Date }
 
 pub type History<T> { rule: Text, pub readonly versions: List<Version<T>> = [] }
+  claim every later in 0..@versions.size {
+    every earlier in 0..later { @versions[earlier].from < @versions[later].from }
+  }
 
 pub fn History.new<T>(rule: Str) -> History<T> { History { rule } }
 
@@ -21,8 +24,18 @@ pub fn History.add(edit self, take version: Version<T>) -> Bool {
   true
 }
 
+// A version is in force once it has started, and until a later one starts.
+pub spec fn History.is_in_force(self, version: Version<T>, date: Date) -> Bool {
+  version.from <= date
+    and (any other in @versions { identical(other, version) })
+    and every other in @versions { not (version.from < other.from <= date) }
+}
+
 // The last version to have started by `date`.
 pub fn History.latest(self, date: Date) -> read Version<T>? {
+  claim (result is none) == every version in @versions { date < version.from }
+  claim if result is some(found) { @is_in_force(found, date) }
+
   started = @versions.partition_point(version => version.from <= date)
   if started == 0 { return none }
   @versions[started - 1]
@@ -30,5 +43,8 @@ pub fn History.latest(self, date: Date) -> read Version<T>? {
 
 // The same, for a rule that the program can't do without.
 pub fn History.on(self, date: Date) -> read Version<T> {
+  claim fails == every version in @versions { date < version.from }
+  claim if succeeds { @is_in_force(result, date) }
+
   @latest(date) else fail NotInForce { rule: @rule, date }
 }

@@ -33,6 +33,18 @@ pub fn Cause.schedule(self) -> Schedule {
 }
 
 pub fn crossing(date: Date, total: Money, rules: Rules) -> Crossing? {
+  // A total is judged by the threshold that's in force on that day, and by no other.
+  claim if succeeds {
+    every version in rules.next_day_threshold.versions {
+      if rules.next_day_threshold.is_in_force(version, date) {
+        (result is not none) == match version.value {
+          :over(limit) => total > limit
+          :at_least(limit) => total >= limit
+        }
+      }
+    }
+  }
+
   threshold = rules.next_day_threshold.on(date)
   if threshold.value.is_crossed_by(total) { Crossing { date, total, threshold } } else { none }
 }
