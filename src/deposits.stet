@@ -19,6 +19,8 @@ pub type Deposit {
   claim @days.size > 0
   // No deposit mixes two reporting periods.
   claim every day in @days { @reporting_period.has(day.date) }
+  // Nothing is due before it has been withheld.
+  claim every day in @days { day.date < @deadline.date }
 
 pub fn Deposit.amount(self) -> Money { @days.sum(day => day.amount) }
 
@@ -29,10 +31,17 @@ pub fn Deposit.last_day(self) -> Date { @days[@days.size - 1].date }
 // A run of daily totals that accumulate together, and so share a deadline.
 data Accumulation { day_count: Size, period: DepositPeriod, crossing: Crossing? }
 
+spec fn Accumulation.ends_on(self) -> Date {
+  if @crossing is some(crossing) { crossing.date } else { @period.last_day }
+}
+
 // Returns the deposits in the order in which they were withheld.
 pub fn plan(ledger: Ledger, calendar: Calendar) -> List<Deposit> {
   // Every cent withheld belongs to exactly one deposit.
   claim if succeeds { result.flat_map(deposit => deposit.days) == ledger.days }
+  claim if succeeds {
+    every deposit in result { not calendar.is_day_off(deposit.deadline.date) }
+  }
 
   var deposits = List<Deposit>(), done = 0
   var known = Schedules(calendar.rules, ledger)
@@ -54,10 +63,22 @@ pub fn plan(ledger: Ledger, calendar: Calendar) -> List<Deposit> {
 fn accumulate(days: [Withholding], calendar: Calendar, known: Schedules) -> Accumulation {
   require days.size > 0
   claim if succeeds { 1 <= result.day_count <= days.size }
+  claim if succeeds {
+    every day in days[..result.day_count] { day.date <= result.ends_on() }
+  }
+
+  claim if succeeds { result.ends_on() <= result.period.last_day }
+  claim if succeeds and result.crossing is some(crossing) {
+    crossing.total == days[..result.day_count].sum(day => day.amount)
+  }
 
   var date = days[0].date, total: Money = days[0].amount, day_count = 1
   period = calendar.deposit_period(known.cause_on(date).schedule(), date)
   loop {
+    invariant 1 <= day_count <= days.size and date <= period.last_day
+    invariant every day in days[..day_count] { day.date <= date }
+    invariant total == days[..day_count].sum(day => day.amount)
+
     crossing = schedules.crossing(date, total, calendar.rules)
     if crossing is not none or date >= period.last_day {
       return Accumulation { day_count, period, crossing }
@@ -76,6 +97,10 @@ fn accumulate(days: [Withholding], calendar: Calendar, known: Schedules) -> Accu
 }
 
 fn Accumulation.deadline(self, calendar: Calendar) -> Deadline {
+  claim if succeeds {
+    result.date > @ends_on() and not calendar.is_day_off(result.date)
+  }
+
   crossing = @crossing else return calendar.normal_deadline(@period)
   calendar.next_day_deadline(crossing.date)
 }
@@ -92,7 +117,11 @@ fn split(
   calendar: Calendar,
   known: Schedules,
 ) -> List<Deposit> {
+  proved require every day in days { day.date <= run.ends_on() }
   claim if succeeds { result.flat_map(deposit => deposit.days) == days }
+  claim if succeeds {
+    every deposit in result { not calendar.is_day_off(deposit.deadline.date) }
+  }
 
   deadline = run.deadline(calendar)
   var deposits = List<Deposit>(), start = 0
