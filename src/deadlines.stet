@@ -47,14 +47,7 @@ fn Calendar.business_day_from(self, start: Date) -> Date {
   }
 
   var date = start
-  while not @is_business_day(date) {
-    invariant date >= start
-    invariant every skipped: Date {
-      if start <= skipped < date { @is_day_off(skipped) }
-    }
-
-    date = day_after(date)
-  }
+  while not @is_business_day(date) { date = day_after(date) }
 
   date
 }

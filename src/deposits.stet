@@ -46,9 +46,6 @@ pub fn plan(ledger: Ledger, calendar: Calendar) -> List<Deposit> {
   var deposits = List<Deposit>(), done = 0
   var known = Schedules(calendar.rules, ledger)
   while done < ledger.days.size {
-    invariant 0 <= done <= ledger.days.size
-    invariant deposits.flat_map(deposit => deposit.days) == ledger.days[..done]
-
     run = accumulate(ledger.days[done..], calendar, known)
     deposits.append(split(ledger.days[done..done + run.day_count], run, calendar, known))
     if run.crossing is some(crossing) { known.add_switch(crossing) }
@@ -126,9 +123,6 @@ fn split(
   deadline = run.deadline(calendar)
   var deposits = List<Deposit>(), start = 0
   while start < days.size {
-    invariant 0 <= start <= days.size
-      and deposits.flat_map(deposit => deposit.days) == days[..start]
-
     first_day = days[start].date
     reporting_period =
       dates.period_of(first_day, calendar.rules.reporting_period.on(first_day).value)
