@@ -1,3 +1,4 @@
+import time
 import ./deadlines { Calendar }
 import ./ledger
 import ./rules
@@ -51,4 +52,62 @@ test "a missed deposit that is made up by name doesn't make the others late" {
 test "the earliest deadline is paid first, even if it was withheld later" {
   expect outcome("2027-03-02,50 2027-03-03,100000", "2027-03-04,100000, 2027-03-05,50,", 60_000)
     == ["0.00 late, 0.00 unpaid", "0.00 late, 0.00 unpaid"]
+}
+
+// The model's days are counted from 2027-03-25, so that they cross the end of a quarter.
+type Offset = Int where 0 <= it <= 14
+type Units = Int where 1 <= it <= 5
+type Breadth = Int where 0 <= it <= 4
+
+data Paid { on: Offset, units: Units, about: Offset, breadth: Breadth }
+
+fn day_at(offset: Offset) -> time.Date {
+  samples.date("2027-03-25").plus_days(offset) else panic("that's in 2027")
+}
+
+// What the column "for" would say of a day, at each breadth.
+fn label(day: time.Date, breadth: Breadth) -> Text {
+  [
+    "{day}",
+    "{day.year_month()}",
+    if day.month == 3 { "2027-Q1" } else { "2027-Q2" },
+    "2027",
+    "",
+  ][breadth]
+}
+
+test "payments go where a model that pays one unit at a time puts them" (
+  withheld: Map<Offset, Units>,
+  paid: List<Paid>,
+) {
+  rules_text = rules_with("lookback_total,2027-01-01,60000\nnext_day_threshold,2027-01-01,over 4")
+  rows = withheld.map((offset, units) => "{day_at(offset)},{units}\n").join("")
+  planned = deposits.plan(ledger.parse("date,amount\n{rows}"), Calendar {
+    rules: rules.parse(rules_text),
+    holidays: Set(),
+  })
+
+  var owed = planned.map(deposit => deposit.amount()), late = List.filled(planned.size, Money(0))
+  for payment in paid.sorted_by(each => (each.breadth, each.on)) {
+    target = label(day_at(payment.about), payment.breadth)
+    for _ in 0..payment.units {
+      var first: Int? = none
+      for at, deposit in planned {
+        days = deposit.first_day().through(deposit.last_day())
+        if owed[at] == 0 or not days.any(day => label(day, payment.breadth) == target) { continue }
+        if first is some(best) and planned[best].deadline.date <= deposit.deadline.date { continue }
+        first = at
+      }
+
+      chosen = first else break
+      owed[chosen] -= 1
+      if day_at(payment.on) > planned[chosen].deadline.date { late[chosen] += 1 }
+    }
+  }
+
+  lines =
+    paid.map(each => "{day_at(each.on)},{each.units},{label(day_at(each.about), each.breadth)}\n")
+  accounts = settle(planned, payments.parse("date,amount,for\n{lines.join("")}")).accounts
+  expect accounts.map(account => Money(account.unpaid)) == owed
+  expect accounts.map(account => account.late_shares().sum(share => share.amount)) == late
 }
