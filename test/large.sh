@@ -1,0 +1,48 @@
+#!/bin/sh
+# Runs $PROGRAM on YEARS years of totals for 28 days a month, each of which is due the next business
+# day. Each is paid on its own day, except for the last, which is paid a year later.
+set -eu
+years=${YEARS:-300}
+
+cat > rules.csv <<'END'
+rule,from,value
+reporting_period,2000-01-01,quarter
+weekend,2000-01-01,sat sun
+lookback_months,2000-01-01,12
+lookback_gap_months,2000-01-01,6
+lookback_threshold,2000-01-01,over 50000
+monthly_due_day,2000-01-01,15
+twice_weekly_closes,2000-01-01,tue fri
+twice_weekly_business_days,2000-01-01,3
+next_day_threshold,2000-01-01,at least 100000
+switch_starts,2000-01-01,next day
+switch_years,2000-01-01,1
+END
+
+awk -v years="$years" 'BEGIN {
+  print "date,amount\n1998-07-01,0" > "withheld.csv"
+  print "date,amount,for" > "payments.csv"
+  print "date" > "holidays.csv"
+  for (year = 2000; year < 2000 + years; year++) {
+    print year "-01-01" > "holidays.csv"
+    for (month = 1; month <= 12; month++) for (day = 1; day <= 28; day++) {
+      date = sprintf("%d-%02d-%02d", year, month, day)
+      is_last = year == 1999 + years && month == 12 && day == 28
+      print date ",100000.00" > "withheld.csv"
+      print (is_last ? (year + 1) "-12-28" : date) ",100000.00," > "payments.csv"
+    }
+  }
+}'
+
+"$PROGRAM" withheld.csv --rules rules.csv --holidays holidays.csv --payments payments.csv > out
+
+expect_count() {
+  found=$(grep -c -- "$1" out || true)
+  [ "$found" = "$2" ] || { echo "expected $2 lines with '$1', but found $found"; exit 1; }
+}
+
+days=$((years * 12 * 28))
+expect_count ' next-day ' "$days"
+expect_count 'paid on time$' $((days - 1))
+expect_count '100,000.00 LATE$' 1
+[ "$(awk '$1 == "Total" { gsub(",", "", $2); print $2 }' out)" = "${days}00000.00" ]
