@@ -25,3 +25,27 @@ SPEC.md leaves these open. Where one answer gives earlier deadlines, the program
 6. A payment is called late exactly when it was made after the deadline, and no cent of it is lost
    or counted twice.
 7. A missing rule or lookback total is never guessed.
+
+## Other rules
+- The schedule is that of the day on which the tax was withheld, so a new year or a new lookback
+  threshold can change it inside a deposit period. What was withheld before keeps its period and
+  deadline. It no longer accumulates with later amounts, but is still compared with the next-day
+  threshold until that period ends.
+- A lower next-day threshold catches what has already accumulated, on its first day, even if
+  nothing is withheld then.
+- A deposit period takes the due day or the count of business days that is in force on its last day.
+  A switch takes the rules in force on the day of the accumulation.
+- A month that is too short for `monthly_due_day` uses its last day.
+- The reporting period may only change on a day that starts both the old kind and the new.
+- Where several causes make a day twice-weekly, the reason names the lookback total, or else the
+  switch that started first.
+- A row of zero makes no deposit, but shows how far the daily totals reach. Between their first and
+  last rows they are taken to be complete.
+- A repeated date or a negative amount in the daily totals is refused, so a correction has to be
+  made in the day's own row. An `earlier_accumulation` that doesn't cross the threshold is refused.
+- A payment covers each deposit whose first to last days overlap its `for`. It may be dated before
+  the tax was withheld. What's left over isn't carried outside its `for`.
+- The program doesn't know today's date, so it shows an amount as unpaid, and never as overdue.
+  "Days late" counts calendar days.
+- The calendar warns if the daily totals stop before the last deposit period does, and if a
+  deadline falls in a year with no holiday listed.

@@ -125,3 +125,23 @@ test "output that is lost exits with 3" with scenarios {
     expect process.wait_for_exit(1m) == 3
   })
 }
+
+const example_files = embed "../example/"
+
+test "the example in README.md" with scenarios {
+  expected = """
+    Deposits
+    No.  Deadline            Amount  Schedule      Period  Withheld                  Status
+      1  Tue 2026-02-17    4,160.25  monthly       2026    2026-01-15 to 2026-01-30  paid on time
+      2  Wed 2026-07-01  103,650.75  next-day      2026    2026-06-15 to 2026-06-30  103,650.75 LATE
+      3  Wed 2026-07-08      640.10  twice-weekly  2026    2026-07-02                paid on time
+      4  Wed 2027-01-06    8,900.00  twice-weekly  2026    2026-12-31                paid on time
+      5  Wed 2027-01-06       75.40  twice-weekly  2027    2027-01-01                75.40 unpaid
+         Total           117,426.50
+    """
+  scenarios.run(main, autostart: false, () => {
+    for (name, contents) in example_files { write_file("./{name}", contents) }
+    result = run_command("{arguments} --payments payments.csv")
+    expect result.exit_code == 0 and result.stdout.first_bytes(expected.size) == expected
+  })
+}
