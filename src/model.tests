@@ -7,18 +7,20 @@ import ./ledger
 import ./rules
 import ./samples { date }
 
-// Days are counted from 2026-01-01, a Thursday. Events crowd around two year ends, so that they
-// often meet.
+// Days are counted from 2026-01-01, a Thursday. Events crowd around two year ends and the quarter
+// end between them, so that they often meet.
 type Offset = Int where 0 <= it <= 45
 type Small = Int where 1 <= it <= 6
 type Few = Int where 0 <= it <= 2
 type Months = Int where 1 <= it <= 13
+type Total = Int where 0 <= it <= 13
 
-data When { is_second_year: Bool, offset: Offset }
+data When { season: Few, offset: Offset }
 
-fn When.day(self) -> Int {
-  355 + @offset + if @is_second_year { 365 } else { 0 }
-}
+// 2027-01-01, 2027-04-01 and 2028-01-01.
+const turns: [Int; 3] = [365, 455, 730]
+
+fn When.day(self) -> Int { turns[@season] - 10 + @offset }
 
 const last_day = 820
 
@@ -71,15 +73,35 @@ fn Terms.rows(self, from: Date) -> Text {
     """
 }
 
+table Reporting | months: Int {
+  month         | 1
+  quarter       | 3
+  year          | 12
+}
+
+// Each Map's keys are days.
 data World {
-  months_per_report: Int,
+  reporting: Map<Int, Reporting>,
   terms: Map<Int, Terms>,
-  withheld: Map<Int, Int>,
+  lookback_totals: Map<Int, Int> = Map(),
+  earlier_accumulations: Map<Int, Int> = Map(),
+  withheld: Map<Int, Int> = Map(),
   holidays: Set<Int>,
 }
 
+fn latest(starts: [Int], day: Int) -> Int? { starts.filter(from => from <= day).max() }
+
 fn World.terms_on(self, day: Int) -> Terms {
-  @terms[@terms.keys().filter(from => from <= day).max() else panic("day 0 has terms")]
+  @terms[latest(@terms.keys(), day) else panic("day 0 has terms")]
+}
+
+fn World.reporting_label(self, day: Int) -> Text {
+  month = date_of(day).year_month()
+  match @reporting[latest(@reporting.keys(), day) else panic("day 0 has a reporting period")] {
+    :month => "{month}"
+    :quarter => "{month.year}-Q{(month.month - 1) / 3 + 1}"
+    :year => "{month.year}"
+  }
 }
 
 fn month_of(day: Int) -> Int { date_of(day).year * 12 + date_of(day).month - 1 }
@@ -115,15 +137,29 @@ fn World.switched_since(self, crossed: Int, day: Int) -> Int? {
   if start <= day { start } else { none }
 }
 
+fn World.lookback_total(self, day: Int) -> Int {
+  year = date_of(day).year
+  if latest(@lookback_totals.keys().filter(from => date_of(from).year == year), day) is some(from) {
+    return @lookback_totals[from]
+  }
+
+  terms = @terms_on(day)
+  end = year * 12 - terms.lookback_gap
+  @total(@withheld.keys().filter(past => end - terms.lookback_months <= month_of(past) < end))
+}
+
+// The day and the total of each large accumulation, with the stated ones first.
+fn World.crossings(self, pots: [Pot]) -> List<(Int, Int)> {
+  @earlier_accumulations.map((day, total) => (day, total)).sorted()
+    + pots.filter_map(pot => (try pot.crossed, @total(pot.days)))
+}
+
 // Whether `day` is under the monthly schedule, and the amount that decided it.
 fn World.schedule(self, day: Int, pots: [Pot]) -> (Bool, Int) {
-  terms = @terms_on(day)
-  end = date_of(day).year * 12 - terms.lookback_gap
-  total =
-    @total(@withheld.keys().filter(past => end - terms.lookback_months <= month_of(past) < end))
-  if terms.lookback.is_met(total) { return (false, total) }
+  total = @lookback_total(day)
+  if @terms_on(day).lookback.is_met(total) { return (false, total) }
 
-  switches = pots.filter_map(pot => (try @switched_since(try pot.crossed, day), @total(pot.days)))
+  switches = @crossings(pots).filter_map(((on, amount)) => (try @switched_since(on, day), amount))
   first = switches.min_by(switch => switch.0) else return (true, total)
   (false, first.1)
 }
@@ -176,9 +212,10 @@ fn World.expected(self) -> List<Text> {
   pots = @pots()
   var lines = List<Text>()
   for pot in pots {
-    for _, days in pot.days.group_by(day => month_of(day) / @months_per_report) {
+    for label, days in pot.days.group_by(day => @reporting_label(day)) {
       cause = if pot.crossed is none { @schedule(days[0], pots).1 } else { @total(pot.days) }
-      lines.push("{days.map(day => date_of(day))} due {date_of(@deadline(pot))} for {cause}.00")
+      due = date_of(@deadline(pot))
+      lines.push("{label} {days.map(day => date_of(day))} due {due} for {cause}.00")
     }
   }
 
@@ -192,36 +229,74 @@ fn describe(deposit: Deposit) -> Text {
     :next_day(crossing) => crossing.total
   }
 
-  "{deposit.days.map(day => day.date)} due {deposit.deadline.date} for {cause}"
+  days = deposit.days.map(day => day.date)
+  "{deposit.reporting_period} {days} due {deposit.deadline.date} for {cause}"
 }
 
-test "the deposits, deadlines and causes match the model's" (
-  reporting: Few,
+// What a test generates. `reporting` has the first length, and then one for each of the `turns`.
+data Story {
+  reporting: [Reporting; 4],
   first_terms: Terms,
   changes: List<(When, Terms)>,
+  lookback_totals: List<(When, Total)> where it.size <= 3,
+  earlier_accumulations: List<(When, Few)> where it.size <= 2,
   amounts: List<(When, Small)>,
   holidays: List<When>,
-) {
+}
+
+fn Story.world(self) -> World {
   var world = World {
-    months_per_report: [1, 3, 12][reporting],
-    terms: Map.of_pairs([(0, first_terms)]),
-    withheld: Map(),
-    holidays: Set.of(holidays.map(when => when.day())),
+    reporting: Map.of_pairs([(0, @reporting[0])]),
+    terms: Map.of_pairs([(0, @first_terms)]),
+    holidays: Set.of(@holidays.map(when => when.day())),
   }
 
-  for (when, terms) in changes { world.terms[when.day()] = terms }
-  for (when, amount) in amounts { world.withheld[when.day()] = amount }
+  // The rules table refuses a change on a day that doesn't start both kinds of period.
+  var length = @reporting[0]
+  for at, day in turns {
+    next = @reporting[at + 1]
+    if month_of(day) % max(length.months, next.months) != 0 { continue }
+    world.reporting[day] = next
+    length = next
+  }
 
-  var rules_text =
-    "rule,from,value\nreporting_period,2026-01-01,{["month", "quarter", "year"][reporting]}\n"
-  for day, terms in world.terms { rules_text.add(terms.rows(date_of(day))) }
-  var withheld_text = "date,amount\n2024-01-01,0\n"
-  for day, amount in world.withheld { withheld_text.add("{date_of(day)},{amount}\n") }
+  for (when, terms) in @changes { world.terms[when.day()] = terms }
+  for (when, total) in @lookback_totals { world.lookback_totals[when.day()] = total }
+  for (when, amount) in @amounts { world.withheld[when.day()] = amount }
+
+  // These may come before the daily totals. Each is `excess` above the least that crosses.
+  for (when, excess) in @earlier_accumulations {
+    day = when.day() - 30
+    limit = world.terms_on(day).next_day
+    world.earlier_accumulations[day] = limit.halves * 2 + Int(not limit.is_inclusive) + excess
+  }
+
+  world
+}
+
+fn World.rules_file(self) -> Text {
+  var text = "rule,from,value\n"
+  for day, length in @reporting { text.add("reporting_period,{date_of(day)},{length.name}\n") }
+  for day, terms in @terms { text.add(terms.rows(date_of(day))) }
+  for day, total in @lookback_totals { text.add("lookback_total,{date_of(day)},{total}\n") }
+  for day, total in @earlier_accumulations {
+    text.add("earlier_accumulation,{date_of(day)},{total}\n")
+  }
+
+  text
+}
+
+fn World.planned(self) -> List<Deposit> {
+  rows = @withheld.map((day, amount) => "{date_of(day)},{amount}\n")
   calendar = Calendar {
-    rules: rules.parse(rules_text),
-    holidays: Set.of(holidays.map(when => date_of(when.day()))),
+    rules: rules.parse(@rules_file()),
+    holidays: Set.of(@holidays.map(day => date_of(day))),
   }
 
-  planned = deposits.plan(ledger.parse(withheld_text), calendar)
-  expect planned.map(deposit => describe(deposit)) == world.expected()
+  deposits.plan(ledger.parse("date,amount\n2024-01-01,0\n{rows.join("")}"), calendar)
+}
+
+test "the deposits, deadlines and causes match the model's" (story: Story) {
+  world = story.world()
+  expect world.planned().map(deposit => describe(deposit)) == world.expected()
 }
