@@ -4,8 +4,10 @@ import time { Date }
 import ./deadlines { Calendar }
 import ./deposits { Deposit }
 import ./ledger
+import ./report
 import ./rules
 import ./samples { date }
+import ./settlement
 
 // Days are counted from 2026-01-01, a Thursday. Events crowd around two year ends and the quarter
 // end between them, so that they often meet.
@@ -28,9 +30,18 @@ fn date_of(day: Int) -> Date { Date.from_day_number(date("2026-01-01").day_numbe
 
 fn weekday_of(day: Int) -> Str { ["thu", "fri", "sat", "sun", "mon", "tue", "wed"][day % 7] }
 
+fn with_weekday(day: Int) -> Text {
+  "{weekday_of(day)[..1].upper_ascii()}{weekday_of(day)[1..]} {date_of(day)}"
+}
+
 data Limit { is_inclusive: Bool, halves: Small }
 
 fn Limit.is_met(self, total: Int) -> Bool { total + Int(@is_inclusive) > @halves * 2 }
+
+fn Limit.verdict(self, total: Int) -> Text {
+  words = if @is_inclusive { ["under", "at least"] } else { ["not over", "over"] }
+  "{words[Int(@is_met(total))]} {@halves * 2}.00"
+}
 
 fn Limit.cell(self) -> Text {
   "{if @is_inclusive { "at least" } else { "over" }} {@halves * 2}"
@@ -57,20 +68,22 @@ const switch_starts: [Str; 6] = [
   "next day", "after 4 days", "next month", "next quarter", "next year", "never",
 ]
 
-fn Terms.rows(self, from: Date) -> Text {
-  """
-    lookback_months,{from},{@lookback_months}
-    lookback_gap_months,{from},{@lookback_gap}
-    lookback_threshold,{from},{@lookback.cell()}
-    next_day_threshold,{from},{@next_day.cell()}
-    monthly_due_day,{from},{@due_day}
-    twice_weekly_closes,{from},{closing_days[@closes]}
-    twice_weekly_business_days,{from},{@business_days}
-    weekend,{from},{weekends[@weekend]}
-    switch_starts,{from},{switch_starts[@switch_start - 1]}
-    switch_years,{from},{@switch_years}
+// A row of the rules table.
+data Row { rule: Text, from: Int, value: Text }
 
-    """
+fn Terms.rows(self, from: Int) -> List<Row> {
+  [
+    Row { rule: "lookback_months", from, value: "{@lookback_months}" },
+    Row { rule: "lookback_gap_months", from, value: "{@lookback_gap}" },
+    Row { rule: "lookback_threshold", from, value: @lookback.cell() },
+    Row { rule: "next_day_threshold", from, value: @next_day.cell() },
+    Row { rule: "monthly_due_day", from, value: "{@due_day}" },
+    Row { rule: "twice_weekly_closes", from, value: closing_days[@closes] },
+    Row { rule: "twice_weekly_business_days", from, value: "{@business_days}" },
+    Row { rule: "weekend", from, value: weekends[@weekend] },
+    Row { rule: "switch_starts", from, value: switch_starts[@switch_start - 1] },
+    Row { rule: "switch_years", from, value: "{@switch_years}" },
+  ]
 }
 
 table Reporting | months: Int {
@@ -95,6 +108,35 @@ fn World.terms_on(self, day: Int) -> Terms {
   @terms[latest(@terms.keys(), day) else panic("day 0 has terms")]
 }
 
+// The rows are in no order of date. One that would repeat a value is left out on odd days, so that
+// the rules don't all change together.
+fn World.rows(self) -> List<Row> {
+  var rows =
+    @reporting.map((from, length) => Row { rule: "reporting_period", from, value: length.name })
+  for from, terms in @terms {
+    for at, row in terms.rows(from) {
+      if from % 2 == 0 or @terms_on(from - 1).rows(from)[at] != row { rows.push(row) }
+    }
+  }
+
+  for from, total in @lookback_totals {
+    rows.push(Row { rule: "lookback_total", from, value: "{total}" })
+  }
+
+  for from, total in @earlier_accumulations {
+    rows.push(Row { rule: "earlier_accumulation", from, value: "{total}" })
+  }
+
+  rows
+}
+
+// Names the row of `rule` that's in force on `day`.
+fn World.cite(self, rule: Str, day: Int) -> Text {
+  at = @rows().find_max_by(row => if row.rule == rule and row.from <= day { row.from } else { -1 })
+    else panic("there are rows")
+  "[{rule}, line {at + 2}: page {at}]"
+}
+
 fn World.reporting_label(self, day: Int) -> Text {
   month = date_of(day).year_month()
   match @reporting[latest(@reporting.keys(), day) else panic("day 0 has a reporting period")] {
@@ -105,6 +147,10 @@ fn World.reporting_label(self, day: Int) -> Text {
 }
 
 fn month_of(day: Int) -> Int { date_of(day).year * 12 + date_of(day).month - 1 }
+
+fn first_of(month: Int) -> Int {
+  time.days_between(date_of(0), Date { year: month / 12, month: month % 12 + 1, day: 1 })
+}
 
 fn World.is_working(self, day: Int) -> Bool {
   not @holidays.has(day) and not weekends[@terms_on(day).weekend].contains(weekday_of(day))
@@ -137,15 +183,23 @@ fn World.switched_since(self, crossed: Int, day: Int) -> Int? {
   if start <= day { start } else { none }
 }
 
-fn World.lookback_total(self, day: Int) -> Int {
+// The lookback total for `day`, and where it comes from.
+fn World.lookback(self, day: Int) -> (Int, Text) {
   year = date_of(day).year
   if latest(@lookback_totals.keys().filter(from => date_of(from).year == year), day) is some(from) {
-    return @lookback_totals[from]
+    return (@lookback_totals[from], "as stated {@cite("lookback_total", day)}")
   }
 
   terms = @terms_on(day)
   end = year * 12 - terms.lookback_gap
-  @total(@withheld.keys().filter(past => end - terms.lookback_months <= month_of(past) < end))
+  start = end - terms.lookback_months
+  total = @total(@withheld.keys().filter(past => start <= month_of(past) < end))
+  (total, "withheld from {date_of(first_of(start))} to {date_of(first_of(end) - 1)}")
+}
+
+fn World.crossing_sentence(self, day: Int, total: Int) -> Text {
+  verdict = "{@terms_on(day).next_day.verdict(total)} {@cite("next_day_threshold", day)}"
+  "On {date_of(day)}, {total}.00 had accumulated, which is {verdict}."
 }
 
 // The day and the total of each large accumulation, with the stated ones first.
@@ -154,14 +208,22 @@ fn World.crossings(self, pots: [Pot]) -> List<(Int, Int)> {
     + pots.filter_map(pot => (try pot.crossed, @total(pot.days)))
 }
 
-// Whether `day` is under the monthly schedule, and the amount that decided it.
-fn World.schedule(self, day: Int, pots: [Pot]) -> (Bool, Int) {
-  total = @lookback_total(day)
-  if @terms_on(day).lookback.is_met(total) { return (false, total) }
+// Whether `day` is under the monthly schedule, and the sentences that say why.
+fn World.schedule(self, day: Int, pots: [Pot]) -> (Bool, List<Text>) {
+  (total, origin) = @lookback(day)
+  limit = @terms_on(day).lookback
+  switches =
+    @crossings(pots).filter_map(((on, amount)) => (try @switched_since(on, day), on, amount))
+  if not limit.is_met(total) and switches.min_by(switch => switch.0) is some((first, on, amount)) {
+    start = "{date_of(first)} {@cite("switch_starts", on)}"
+    end = "{date_of(on).year + @terms_on(on).switch_years} {@cite("switch_years", on)}"
+    span = "That makes it twice-weekly from {start} to the end of {end}."
+    return (false, [@crossing_sentence(on, amount), span])
+  }
 
-  switches = @crossings(pots).filter_map(((on, amount)) => (try @switched_since(on, day), amount))
-  first = switches.min_by(switch => switch.0) else return (true, total)
-  (false, first.1)
+  found = "The lookback total for {date_of(day).year} is {total}.00, {origin}."
+  verdict = "That is {limit.verdict(total)} {@cite("lookback_threshold", day)}."
+  (not limit.is_met(total), [found, verdict])
 }
 
 fn World.pots(self) -> List<Pot> {
@@ -191,46 +253,70 @@ fn World.pots(self) -> List<Pot> {
   pots
 }
 
-fn World.deadline(self, pot: Pot) -> Int {
+// The deadline, the schedule's name, and the sentence that says how the deadline was counted.
+fn World.deadline(self, pot: Pot) -> (Int, Text, Text) {
   closed = pot.closed else panic("every period has ended by the last day")
   terms = @terms_on(closed)
-  if pot.crossed is not none { return first_after(closed, day => @is_working(day)) }
+  if pot.crossed is not none {
+    sentence = "It is due on the first business day after {with_weekday(closed)}."
+    return (first_after(closed, day => @is_working(day)), "next-day", sentence)
+  }
+
   if pot.is_monthly {
     due = first_after(
       closed,
       day => date_of(day).day == terms.due_day or month_of(day + 1) != month_of(day),
     )
-    return first_after(due - 1, day => @is_working(day))
+    rule = "day {terms.due_day} of the next month {@cite("monthly_due_day", closed)}"
+    moved = if @is_working(due) { "" } else { ", but {date_of(due)} isn't a business day" }
+    return (first_after(due - 1, day => @is_working(day)), "monthly", "It is due on {rule}{moved}.")
   }
 
   var due = closed
   for _ in 0..terms.business_days { due = first_after(due, day => @is_working(day)) }
-  due
+  days = "{terms.business_days} business {if terms.business_days == 1 { "day" } else { "days" }}"
+  rule = @cite("twice_weekly_business_days", closed)
+  (due, "twice-weekly", "It is due {days} after {with_weekday(closed)} {rule}.")
 }
 
-fn World.expected(self) -> List<Text> {
+// A deposit, as the model sees it.
+data Entry { days: List<Int>, label: Text, due: Int, schedule: Text, reasons: List<Text> }
+
+fn World.entries(self) -> List<Entry> {
   pots = @pots()
-  var lines = List<Text>()
+  var entries = List<Entry>()
   for pot in pots {
+    (due, schedule, timing) = @deadline(pot)
     for label, days in pot.days.group_by(day => @reporting_label(day)) {
-      cause = if pot.crossed is none { @schedule(days[0], pots).1 } else { @total(pot.days) }
-      due = date_of(@deadline(pot))
-      lines.push("{label} {days.map(day => date_of(day))} due {due} for {cause}.00")
+      cause: List<Text> = if pot.crossed is some(day) {
+        [@crossing_sentence(day, @total(pot.days))]
+      } else {
+        @schedule(days[0], pots).1
+      }
+
+      entries.push(Entry { days, label, due, schedule, reasons: cause + [timing] })
     }
   }
 
-  lines
+  entries
 }
 
-fn describe(deposit: Deposit) -> Text {
-  cause = match deposit.reason {
-    :scheduled(:lookback(found)) => found.total
-    :scheduled(:switch(switch)) => switch.crossing.total
-    :next_day(crossing) => crossing.total
+// The lines of the calendar, with one space between words.
+fn World.printed(self, entries: [Entry]) -> List<Text> {
+  if entries.is_empty() { return ["Nothing was withheld, so no deposit is due."] }
+
+  var listing: List<Text> = ["Deposits", "No. Deadline Amount Schedule Period Withheld"]
+  var reasons: List<Text> = ["Reasons"]
+  for at, entry in entries.sorted_by(entry => entry.due) {
+    Entry { days, label, due, schedule, .. } = entry
+    var withheld = "{date_of(days[0])}"
+    if days.size > 1 { withheld.add(" to {date_of(days[days.size - 1])}") }
+    listing.push("{at + 1} {with_weekday(due)} {@total(days)}.00 {schedule} {label} {withheld}")
+    reasons.push("Deposit {at + 1}, due {with_weekday(due)}")
+    reasons.extend(entry.reasons)
   }
 
-  days = deposit.days.map(day => day.date)
-  "{deposit.reporting_period} {days} due {deposit.deadline.date} for {cause}"
+  listing + ["Total {@total(@withheld.keys())}.00", ""] + reasons
 }
 
 // What a test generates. `reporting` has the first length, and then one for each of the `turns`.
@@ -275,12 +361,9 @@ fn Story.world(self) -> World {
 }
 
 fn World.rules_file(self) -> Text {
-  var text = "rule,from,value\n"
-  for day, length in @reporting { text.add("reporting_period,{date_of(day)},{length.name}\n") }
-  for day, terms in @terms { text.add(terms.rows(date_of(day))) }
-  for day, total in @lookback_totals { text.add("lookback_total,{date_of(day)},{total}\n") }
-  for day, total in @earlier_accumulations {
-    text.add("earlier_accumulation,{date_of(day)},{total}\n")
+  var text = "rule,from,value,source\n"
+  for at, row in @rows() {
+    text.add("{row.rule},{date_of(row.from)},{row.value},page {at}\n")
   }
 
   text
@@ -296,7 +379,12 @@ fn World.planned(self) -> List<Deposit> {
   deposits.plan(ledger.parse("date,amount\n2024-01-01,0\n{rows.join("")}"), calendar)
 }
 
-test "the deposits, deadlines and causes match the model's" (story: Story) {
+test "the deposits, deadlines and reasons match the model's" (story: Story) {
   world = story.world()
-  expect world.planned().map(deposit => describe(deposit)) == world.expected()
+  (planned, entries) = (world.planned(), world.entries())
+  expect planned.map(deposit => deposit.days.map(day => day.date))
+    == entries.map(entry => entry.days.map(day => date_of(day)))
+
+  printed = report.render(settlement.settle(planned, []), has_payments: false, warnings: [])
+  expect printed.lines().map(line => line.words().list().join(" ")) == world.printed(entries)
 }
