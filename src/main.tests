@@ -1,6 +1,7 @@
 // These tests run the real main on a simulated machine.
 import server/scenarios { CommandResult, run_command, start_command, write_file }
-import ./samples { rules_with }
+import ./printed { read_calendar }
+import ./samples { date, rules_with }
 
 const arguments = "withheld.csv --rules rules.csv --holidays holidays.csv"
 
@@ -143,5 +144,91 @@ test "the example in README.md" with scenarios {
     for (name, contents) in example_files { write_file("./{name}", contents) }
     result = run_command("{arguments} --payments payments.csv")
     expect result.exit_code == 0 and result.stdout.first_bytes(expected.size) == expected
+  })
+}
+
+// The days run from 2027-12-01 into 2028. The amounts reach past the next-day threshold.
+type Offset = Int where 0 <= it <= 70
+type Cents = Int where 0 <= it <= 12_345_678
+type Target = Int where 0 <= it <= 3
+
+data Paid { on: Offset, cents: Cents, about: Offset, target: Target }
+
+// The ways in which a spreadsheet may write the same daily totals.
+data Style { is_amount_first: Bool, is_quoted: Bool, drops_zeros: Bool, has_crlf: Bool }
+
+fn day_at(offset: Offset) -> Text {
+  "{date("2027-12-01").plus_days(offset) else panic("that's in 2028")}"
+}
+
+fn amount_cell(cents: Cents) -> Text { "{cents / 100}.{(cents % 100).zero_pad(2)}" }
+
+fn Style.line(self, day: Str, amount: Str) -> Text {
+  short = if @drops_zeros { amount.trim_suffix("0").trim_suffix(".0") } else { amount }
+  cell = if @is_quoted { "\" {short} \"" } else { "{short}" }
+  cells = if @is_amount_first { "{cell},,{day}" } else { "{day},{cell}" }
+  "{cells}{if @has_crlf { "\r\n" } else { "\n" }}"
+}
+
+fn Paid.line(self) -> Text {
+  about = day_at(@about)
+  "{day_at(@on)},{amount_cell(@cents)},{about[..[10, 7, 4, 0][@target]]}\n"
+}
+
+fn quarter_of(day: Str) -> Text { "{day[..4]}-Q{(date(day).month + 2) / 3}" }
+
+fn expect_every_cent_withheld(calendar: printed.Printed, withheld: Map<Offset, Cents>) {
+  var found = List.filled(calendar.deposits.size, 0)
+  for offset, cents in withheld {
+    if cents == 0 { continue }
+    day = day_at(offset)
+    expect calendar.deposits.count(row => row.first_day <= day <= row.last_day) == 1
+    for at, row in calendar.deposits {
+      if not (row.first_day <= day <= row.last_day) { continue }
+      expect row.period == quarter_of(day) and day < row.deadline
+      found[at] += cents
+    }
+  }
+
+  expect calendar.deposits.map(row => row.cents) == found
+  expect calendar.total_cents == found.sum()
+}
+
+fn expect_every_cent_paid(calendar: printed.Printed, paid: [Paid]) {
+  received = calendar.deposits.sum(row => row.cents - row.unpaid_cents)
+  expect received + calendar.left_over.sum(share => share.cents) == paid.sum(each => each.cents)
+
+  for share in calendar.late + calendar.left_over {
+    payment = paid[share.line - 2]
+    expect share.paid == day_at(payment.on) and share.payment_cents == payment.cents
+  }
+
+  for at, row in calendar.deposits {
+    late = calendar.late.filter(share => share.deposit == at + 1)
+    expect late.sum(share => share.cents) == row.late_cents
+    expect late.all(share => share.paid > row.deadline)
+
+    // No more is shown as paid on time than had been paid by then.
+    due = calendar.deposits.filter(other => other.deadline <= row.deadline)
+    expect due.sum(other => other.cents - other.late_cents - other.unpaid_cents)
+      <= paid.filter(each => day_at(each.on) <= row.deadline).sum(each => each.cents)
+  }
+}
+
+test "every cent in the files is in the printed tables, once" (
+  withheld: Map<Offset, Cents>,
+  style: Style,
+  paid: List<Paid>,
+) with scenarios {
+  with_files("", "lookback_total,2028-01-01,0", () => {
+    rows = withheld.map((offset, cents) => style.line(day_at(offset), amount_cell(cents)))
+    write_file("withheld.csv", style.line("date", "amount") + rows.join(""))
+    write_file("paid.csv", "date,amount,for\n" + paid.map(each => each.line()).join(""))
+    result = run_command("{arguments} --payments paid.csv")
+    expect result.exit_code == 0
+
+    calendar = read_calendar(result.stdout)
+    expect_every_cent_withheld(calendar, withheld)
+    expect_every_cent_paid(calendar, paid)
   })
 }
