@@ -33,7 +33,17 @@ pub type Quarter = Int where 1 <= it <= 4
 // One month, quarter or year of the calendar.
 pub type Period = month(time.Year, time.Month) | quarter(time.Year, Quarter) | year(time.Year)
 
+pub spec fn Period.length(self) -> Length {
+  match self {
+    :month(_, _) => :month
+    :quarter(_, _) => :quarter
+    :year(_) => :year
+  }
+}
+
 pub fn period_of(date: Date, length: Length) -> Period {
+  claim result.has(date) and result.length() == length
+
   match length {
     :month => :month(date.year, date.month)
     :quarter => :quarter(date.year, (date.month + 2) / 3)

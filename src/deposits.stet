@@ -4,6 +4,7 @@ import ./dates { Period, day_after }
 import ./deadlines { Calendar, Deadline, DepositPeriod }
 import ./ledger { Ledger, Withholding }
 import ./money { Money }
+import ./rules { Rules }
 import ./schedules { Cause, Crossing, Schedules }
 
 // Why a deposit is due when it is.
@@ -22,6 +23,11 @@ pub type Deposit {
   // Nothing is due before it has been withheld.
   claim every day in @days { day.date < @deadline.date }
 
+// Each day is in the reporting period that the rules give it, which is the deposit's.
+pub spec fn Deposit.is_reported_by(self, rules: Rules) -> Bool {
+  every day in @days { rules.reports_in(@reporting_period, day.date) }
+}
+
 pub fn Deposit.amount(self) -> Money { @days.sum(day => day.amount) }
 
 pub fn Deposit.first_day(self) -> Date { @days[0].date }
@@ -39,6 +45,12 @@ spec fn Accumulation.ends_on(self) -> Date {
 pub fn plan(ledger: Ledger, calendar: Calendar) -> List<Deposit> {
   // Every cent withheld belongs to exactly one deposit.
   claim if succeeds { result.flat_map(deposit => deposit.days) == ledger.days }
+
+  // No deposit mixes two of the reporting periods that the rules ask for.
+  claim if succeeds {
+    every deposit in result { deposit.is_reported_by(calendar.rules) }
+  }
+
   claim if succeeds {
     every deposit in result { not calendar.is_day_off(deposit.deadline.date) }
   }
@@ -117,6 +129,10 @@ fn split(
   proved require every day in days { day.date <= run.ends_on() }
   claim if succeeds { result.flat_map(deposit => deposit.days) == days }
   claim if succeeds {
+    every deposit in result { deposit.is_reported_by(calendar.rules) }
+  }
+
+  claim if succeeds {
     every deposit in result { not calendar.is_day_off(deposit.deadline.date) }
   }
 
@@ -124,10 +140,13 @@ fn split(
   var deposits = List<Deposit>(), start = 0
   while start < days.size {
     first_day = days[start].date
-    reporting_period =
-      dates.period_of(first_day, calendar.rules.reporting_period.on(first_day).value)
+    reporting_period = calendar.rules.reporting_period_of(first_day)
     var end = start + 1
-    while end < days.size and reporting_period.has(days[end].date) { end += 1 }
+    while end < days.size
+        and calendar.rules.reporting_period_of(days[end].date) == reporting_period {
+      end += 1
+    }
+
     reason = run.reason(first_day, known)
     deposits.push(Deposit {
       days: days[start..end],

@@ -31,8 +31,19 @@ pub spec fn History.is_in_force(self, version: Version<T>, date: Date) -> Bool {
     and every other in @versions { not (version.from < other.from <= date) }
 }
 
+// The one version that's in force on `date`. Other modules' claims name a rule's row by this.
+pub spec fn History.in_force(self, date: Date) -> Version<T>? {
+  opaque
+
+  claim (result is none) == every version in @versions { date < version.from }
+  claim if result is some(found) { @is_in_force(found, date) }
+
+  @versions.last_where(version => version.from <= date)
+}
+
 // The last version to have started by `date`.
 pub fn History.latest(self, date: Date) -> read Version<T>? {
+  claim identical(result, @in_force(date))
   claim (result is none) == every version in @versions { date < version.from }
   claim if result is some(found) { @is_in_force(found, date) }
 
@@ -45,6 +56,7 @@ pub fn History.latest(self, date: Date) -> read Version<T>? {
 pub fn History.on(self, date: Date) -> read Version<T> {
   claim fails == every version in @versions { date < version.from }
   claim if succeeds { @is_in_force(result, date) }
+  claim if succeeds { identical(some(result), @in_force(date)) }
 
   @latest(date) else fail NotInForce { rule: @rule, date }
 }

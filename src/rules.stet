@@ -1,6 +1,6 @@
 // The staff's table of rules. Each row sets one rule from a given day on, and none has a default.
 import time { Date }
-import ./dates { Length, Weekday }
+import ./dates { Length, Period, Weekday }
 import ./history { Citation, History, Version }
 import ./money { Amount, Money }
 import ./sheet { Row }
@@ -39,6 +39,19 @@ pub data Rules {
   switch_starts: History<SwitchStart> = History.new("switch_starts"),
   switch_years: History<Count> = History.new("switch_years"),
   earlier_accumulation: History<Amount> = History.new("earlier_accumulation"),
+}
+
+// `period` holds `date`, and has the length that the rules ask for on that day.
+pub spec fn Rules.reports_in(self, period: Period, date: Date) -> Bool {
+  @reporting_period.in_force(date) is some(rule)
+    and period.length() == rule.value
+    and period.has(date)
+}
+
+pub fn Rules.reporting_period_of(self, date: Date) -> Period {
+  claim if succeeds { @reports_in(result, date) }
+
+  dates.period_of(date, @reporting_period.on(date).value)
 }
 
 pub fn parse(text: Str) -> Rules {
