@@ -14,10 +14,30 @@ pub type Ledger {
   // For each n up to days.size, the total of the first n days.
   running_totals: List<Money>,
 }
+  claim is_in_order(@days)
+  claim @running_totals.size == @days.size + 1
+  claim every n in 0..=@days.size { @running_totals[n] == sum_of(@days[..n]) }
+
+// Earliest first, with no date twice.
+pub spec fn is_in_order(days: [Withholding]) -> Bool {
+  every later in 0..days.size {
+    every earlier in 0..later { days[earlier].date < days[later].date }
+  }
+}
+
+pub spec fn sum_of(days: [Withholding]) -> Money { days.sum(day => day.amount) }
+
+spec fn has_distinct_dates(rows: [Withholding]) -> Bool {
+  every later in 0..rows.size {
+    every earlier in 0..later { rows[earlier].date != rows[later].date }
+  }
+}
 
 pub fn parse(text: Str) -> Ledger {
   var rows = List<Withholding>(), lines = Map<Date, Int>(), total: Money = 0
   sheet.each_row(text, ["date", "amount"], row => {
+    invariant has_distinct_dates(rows) and every other in rows { lines.has(other.date) }
+
     day = Withholding { date: row.date("date"), amount: row.amount("amount") }
     if lines.get(day.date) is some(line) {
       fail row.mistake("{day.date} already has a total, on line {line}")
@@ -29,6 +49,22 @@ pub fn parse(text: Str) -> Ledger {
     rows.push(day)
   })
 
+  Ledger.new(rows)
+}
+
+fn Ledger.new(take rows: List<Withholding>) -> Ledger {
+  proved require has_distinct_dates(rows)
+
+  // Only the rows of zero are left out, and nothing is added.
+  claim every row in old rows { result.days.has(row) == (row.amount > 0) }
+  claim every day in result.days { (old rows).has(day) }
+  claim sum_of(result.days) == sum_of(old rows)
+
+  // The records start with the earliest row, even if that is zero.
+  claim every date: Date {
+    result.starts_by(date) == any row in old rows { row.date <= date }
+  }
+
   rows.sort_by(day => day.date)
   days = rows.filter(day => day.amount > 0)
   var running_totals: List<Money> = [0]
@@ -36,10 +72,20 @@ pub fn parse(text: Str) -> Ledger {
   Ledger { days, first_date: rows.first()?.date, last_date: rows.last()?.date, running_totals }
 }
 
+pub spec fn Ledger.starts_by(self, date: Date) -> Bool {
+  @first_date is some(first) and first <= date
+}
+
+pub spec fn Ledger.withheld(self, first: Date, last: Date) -> Money {
+  sum_of(@days.filter(day => first <= day.date <= last))
+}
+
 // The total withheld from `first` to `last`, including both. It's none if the records start after
 // `first`, because what was withheld before them is unknown, and not zero.
 pub fn Ledger.total(self, first: Date, last: Date) -> Money? {
   require first <= last
+  claim (result is not none) == @starts_by(first)
+  claim if result is some(total) { total == @withheld(first, last) }
 
   if first < try @first_date { return none }
   start = @days.partition_point(day => day.date < first)

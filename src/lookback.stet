@@ -14,8 +14,39 @@ pub data Lookback { year: time.Year, total: Money, origin: Origin, threshold: Ve
 // would be before the year 0.
 pub data UnknownTotal { year: time.Year, first: Date? }
 
+// Counts months from January of the year 0.
+spec fn month_number(date: Date) -> Int { date.year * 12 + date.month - 1 }
+
+// The rules in force on `date` make `first` to `last` the lookback period of that day's year.
+spec fn is_lookback_period(first: Date, last: Date, date: Date, rules: Rules) -> Bool {
+  rules.lookback_months.in_force(date) is some(months)
+    and rules.lookback_gap_months.in_force(date) is some(gap)
+    and month_number(last) + 1 + gap.value == date.year * 12
+    and month_number(first) + months.value == month_number(last) + 1
+    and first.day == 1
+    and last.day == time.days_in_month(last.year, last.month)
+}
+
+// This has the threshold that's in force on `date`, and the total that's stated for that day's
+// year, or else all that was withheld in a lookback period which the records cover.
+pub spec fn Lookback.applies_on(self, date: Date, rules: Rules, ledger: Ledger) -> Bool {
+  stated = rules.lookback_total.in_force(date)
+  @year == date.year
+    and rules.lookback_threshold.in_force(date) == @threshold
+    and if stated is some(row) and row.from.year == date.year {
+      @origin == :stated(row.citation) and @total == row.value
+    } else {
+      @origin is :added_up(first, last)
+        and is_lookback_period(first, last, date, rules)
+        and ledger.starts_by(first)
+        and @total == ledger.withheld(first, last)
+    }
+}
+
 // The lookback that applies to tax withheld on `date`.
 pub fn on(date: Date, rules: Rules, ledger: Ledger) -> Lookback {
+  claim if succeeds { result.applies_on(date, rules, ledger) }
+
   year = date.year
   threshold = rules.lookback_threshold.on(date)
   if rules.lookback_total.latest(date) is some(stated) and stated.from.year == year {
@@ -38,5 +69,7 @@ fn period(year: time.Year, months: rules.Positive, gap_months: rules.Count) -> (
 }
 
 pub fn Lookback.schedule(self) -> Schedule {
+  claim (result == :twice_weekly) == @threshold.value.is_met_by(@total)
+
   if @threshold.value.is_crossed_by(@total) { :twice_weekly } else { :monthly }
 }

@@ -14,7 +14,17 @@ pub type ClosingDays = List<Weekday> where it.size > 0
 
 pub type Threshold = over(Amount) | at_least(Amount)
 
+// What claims mean by crossing a threshold. It's kept apart from the code that it judges.
+pub spec fn Threshold.is_met_by(self, total: Money) -> Bool {
+  match self {
+    :over(limit) => limit < total
+    :at_least(limit) => limit <= total
+  }
+}
+
 pub fn Threshold.is_crossed_by(self, total: Money) -> Bool {
+  claim result == @is_met_by(total)
+
   match self {
     :over(limit) => total > limit
     :at_least(limit) => total >= limit
