@@ -22,7 +22,16 @@ pub table Weekday | title: Str {
   sun             | "Sun"
 }
 
-pub fn weekday(date: Date) -> Weekday { Weekday.all[date.weekday() - 1] }
+pub fn weekday(date: Date) -> Weekday {
+  claim result == [Weekday.mon, :tue, :wed, :thu, :fri, :sat, :sun][time.weekday_of(date) - 1]
+
+  Weekday.all[date.weekday() - 1]
+}
+
+// Counts months from January of the year 0.
+pub spec fn month_number(date: Date) -> Int { date.year * 12 + date.month - 1 }
+
+pub spec fn ends_month(date: Date) -> Bool { date.day == time.month_length(date.year, date.month) }
 
 pub fn with_weekday(date: Date) -> Text { "{weekday(date).title} {date}" }
 

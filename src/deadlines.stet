@@ -1,6 +1,6 @@
 // Business days, deposit periods, and the deadline that follows each period.
 import time { Date }
-import ./dates { day_after }
+import ./dates { day_after, ends_month, month_number }
 import ./history { Version }
 import ./rules { Positive, Rules }
 import ./sheet
@@ -32,14 +32,72 @@ pub spec fn Calendar.is_day_off(self, date: Date) -> Bool {
   }
 }
 
+// Without a rule for the weekend, no day is known to be a business day.
+pub spec fn Calendar.is_open(self, date: Date) -> Bool {
+  @rules.weekend.in_force(date) is not none and not @is_day_off(date)
+}
+
+pub spec fn Calendar.is_next_business_day(self, after: Date, date: Date) -> Bool {
+  after < date and @is_open(date) and every skipped: Date {
+    if after < skipped < date { @is_day_off(skipped) }
+  }
+}
+
+spec fn Calendar.is_business_days_after(self, start: Date, count: Int, date: Date) -> Bool {
+  if count <= 0 { return date == start }
+  any previous: Date {
+    @is_business_days_after(start, count - 1, previous) and @is_next_business_day(previous, date)
+  }
+}
+
+spec fn Calendar.closes_on(self, schedule: Schedule, date: Date) -> Bool {
+  match schedule {
+    :monthly => ends_month(date)
+    :twice_weekly => @rules.twice_weekly_closes.in_force(date) is some(rule)
+      and rule.value.has(dates.weekday(date))
+  }
+}
+
+// `period` runs from `date` to the first day on which its schedule closes.
+pub spec fn Calendar.is_period_from(self, date: Date, period: DepositPeriod) -> Bool {
+  date <= period.last_day and @closes_on(period.schedule, period.last_day) and every earlier: Date {
+    if date <= earlier < period.last_day { not @closes_on(period.schedule, earlier) }
+  }
+}
+
+// `deadline` names the row that's in force on the period's last day, and is counted as that says.
+pub spec fn Calendar.is_normal_deadline(self, deadline: Deadline, period: DepositPeriod) -> Bool {
+  match deadline.timing {
+    :day_of_next_month(rule, unmoved) => period.schedule == :monthly
+      and @rules.monthly_due_day.in_force(period.last_day) == rule
+      and month_number(unmoved) == month_number(period.last_day) + 1
+      and unmoved.day == min(rule.value, time.month_length(unmoved.year, unmoved.month))
+      and if @is_day_off(unmoved) {
+        @is_next_business_day(unmoved, deadline.date)
+      } else {
+        deadline.date == unmoved and @is_open(unmoved)
+      }
+    :business_days(rule, after) => period.schedule == :twice_weekly
+      and @rules.twice_weekly_business_days.in_force(period.last_day) == rule
+      and after == period.last_day
+      and @is_business_days_after(after, rule.value, deadline.date)
+    :next_business_day(_) => false
+  }
+}
+
+pub spec fn Calendar.is_next_day_deadline(self, deadline: Deadline, crossed: Date) -> Bool {
+  deadline.timing == :next_business_day(crossed) and @is_next_business_day(crossed, deadline.date)
+}
+
 fn Calendar.is_business_day(self, date: Date) -> Bool {
   claim if succeeds { result == not @is_day_off(date) }
+  claim if succeeds { result == @is_open(date) }
 
   not @holidays.has(date) and not @rules.weekend.on(date).value.has(dates.weekday(date))
 }
 
 fn Calendar.business_day_from(self, start: Date) -> Date {
-  claim if succeeds { result >= start and not @is_day_off(result) }
+  claim if succeeds { result >= start and @is_open(result) }
   claim if succeeds {
     every skipped: Date {
       if start <= skipped < result { @is_day_off(skipped) }
@@ -54,7 +112,9 @@ fn Calendar.business_day_from(self, start: Date) -> Date {
 
 // The period in which `date` falls under `schedule`.
 pub fn Calendar.deposit_period(self, schedule: Schedule, date: Date) -> DepositPeriod {
-  claim if succeeds { result.last_day >= date }
+  claim if succeeds {
+    result.schedule == schedule and @is_period_from(date, result)
+  }
 
   last_day = match schedule {
     :monthly => dates.period_of(date, :month).last_day()
@@ -65,7 +125,12 @@ pub fn Calendar.deposit_period(self, schedule: Schedule, date: Date) -> DepositP
 }
 
 fn Calendar.closing_day_from(self, start: Date) -> Date {
-  claim if succeeds { result >= start }
+  claim if succeeds { result >= start and @closes_on(:twice_weekly, result) }
+  claim if succeeds {
+    every earlier: Date {
+      if start <= earlier < result { not @closes_on(:twice_weekly, earlier) }
+    }
+  }
 
   var date = start
   while not @rules.twice_weekly_closes.on(date).value.has(dates.weekday(date)) {
@@ -77,6 +142,7 @@ fn Calendar.closing_day_from(self, start: Date) -> Date {
 
 // The deadline if nothing speeds it up, by the rules in force on the period's last day.
 pub fn Calendar.normal_deadline(self, period: DepositPeriod) -> Deadline {
+  claim if succeeds { @is_normal_deadline(result, period) }
   claim if succeeds {
     result.date > period.last_day and not @is_day_off(result.date)
   }
@@ -90,19 +156,19 @@ pub fn Calendar.normal_deadline(self, period: DepositPeriod) -> Deadline {
     :twice_weekly => {
       allowed = @rules.twice_weekly_business_days.on(period.last_day)
       var date = period.last_day
-      for _ in 0..allowed.value { date = @business_day_from(day_after(date)) }
+      for counted in 0..allowed.value {
+        invariant @is_business_days_after(period.last_day, counted, date)
+
+        date = @business_day_from(day_after(date))
+      }
+
       Deadline { date, timing: :business_days(allowed, period.last_day) }
     }
   }
 }
 
 pub fn Calendar.next_day_deadline(self, date: Date) -> Deadline {
-  claim if succeeds { result.date > date and not @is_day_off(result.date) }
-  claim if succeeds {
-    every skipped: Date {
-      if date < skipped < result.date { @is_day_off(skipped) }
-    }
-  }
+  claim if succeeds { @is_next_day_deadline(result, date) }
 
   Deadline { date: @business_day_from(day_after(date)), timing: :next_business_day(date) }
 }

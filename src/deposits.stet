@@ -28,6 +28,14 @@ pub spec fn Deposit.is_reported_by(self, rules: Rules) -> Bool {
   every day in @days { rules.reports_in(@reporting_period, day.date) }
 }
 
+// The deadline is exactly the one that its reason and its period call for.
+pub spec fn Deposit.is_due_by_rule(self, calendar: Calendar) -> Bool {
+  match @reason {
+    :scheduled(_) => calendar.is_normal_deadline(@deadline, @period)
+    :next_day(crossing) => calendar.is_next_day_deadline(@deadline, crossing.date)
+  }
+}
+
 pub fn Deposit.amount(self) -> Money { @days.sum(day => day.amount) }
 
 pub fn Deposit.first_day(self) -> Date { @days[0].date }
@@ -53,6 +61,10 @@ pub fn plan(ledger: Ledger, calendar: Calendar) -> List<Deposit> {
 
   claim if succeeds {
     every deposit in result { not calendar.is_day_off(deposit.deadline.date) }
+  }
+
+  claim if succeeds {
+    every deposit in result { deposit.is_due_by_rule(calendar) }
   }
 
   var deposits = List<Deposit>(), done = 0
@@ -134,6 +146,10 @@ fn split(
 
   claim if succeeds {
     every deposit in result { not calendar.is_day_off(deposit.deadline.date) }
+  }
+
+  claim if succeeds {
+    every deposit in result { deposit.is_due_by_rule(calendar) }
   }
 
   deadline = run.deadline(calendar)

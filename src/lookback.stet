@@ -1,5 +1,6 @@
 // The lookback period, whose total sets a year's normal schedule.
 import time { Date }
+import ./dates { ends_month, month_number }
 import ./deadlines { Schedule }
 import ./history { Citation, Version }
 import ./ledger { Ledger }
@@ -14,9 +15,6 @@ pub data Lookback { year: time.Year, total: Money, origin: Origin, threshold: Ve
 // would be before the year 0.
 pub data UnknownTotal { year: time.Year, first: Date? }
 
-// Counts months from January of the year 0.
-spec fn month_number(date: Date) -> Int { date.year * 12 + date.month - 1 }
-
 // The rules in force on `date` make `first` to `last` the lookback period of that day's year.
 spec fn is_lookback_period(first: Date, last: Date, date: Date, rules: Rules) -> Bool {
   rules.lookback_months.in_force(date) is some(months)
@@ -24,7 +22,7 @@ spec fn is_lookback_period(first: Date, last: Date, date: Date, rules: Rules) ->
     and month_number(last) + 1 + gap.value == date.year * 12
     and month_number(first) + months.value == month_number(last) + 1
     and first.day == 1
-    and last.day == time.days_in_month(last.year, last.month)
+    and ends_month(last)
 }
 
 // This has the threshold that's in force on `date`, and the total that's stated for that day's
