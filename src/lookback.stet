@@ -41,9 +41,19 @@ pub spec fn Lookback.applies_on(self, date: Date, rules: Rules, ledger: Ledger) 
     }
 }
 
+pub spec fn is_met_on(date: Date, rules: Rules, ledger: Ledger) -> Bool {
+  opaque
+  any found: Lookback {
+    found.applies_on(date, rules, ledger) and found.threshold.value.is_met_by(found.total)
+  }
+}
+
 // The lookback that applies to tax withheld on `date`.
 pub fn on(date: Date, rules: Rules, ledger: Ledger) -> Lookback {
   claim if succeeds { result.applies_on(date, rules, ledger) }
+  claim if succeeds {
+    (result.schedule() == :twice_weekly) == is_met_on(date, rules, ledger)
+  }
 
   year = date.year
   threshold = rules.lookback_threshold.on(date)
