@@ -1,6 +1,7 @@
 // Groups the daily totals into deposits.
 import time { Date }
-import ./dates { Period, day_after }
+import ./accumulations { Accumulation }
+import ./dates { Period }
 import ./deadlines { Calendar, Deadline, DepositPeriod }
 import ./ledger { Ledger, Withholding }
 import ./money { Money }
@@ -16,12 +17,19 @@ pub type Deposit {
   pub readonly period: DepositPeriod,
   pub readonly deadline: Deadline,
   pub readonly reason: Reason,
+  // What its days accumulated in. Two deposits share one if it spans two reporting periods.
+  pub readonly accumulation: ProofOnly<Accumulation>,
 }
   claim @days.size > 0
   // No deposit mixes two reporting periods.
   claim every day in @days { @reporting_period.has(day.date) }
   // Nothing is due before it has been withheld.
   claim every day in @days { day.date < @deadline.date }
+  // It's a next-day deposit exactly when its accumulation crossed, and it names that crossing.
+  claim @period == @accumulation.period and match @reason {
+    :scheduled(_) => @accumulation.crossing is none
+    :next_day(crossing) => @accumulation.crossing == crossing
+  }
 
 // Each day is in the reporting period that the rules give it, which is the deposit's.
 pub spec fn Deposit.is_reported_by(self, rules: Rules) -> Bool {
@@ -42,11 +50,21 @@ pub fn Deposit.first_day(self) -> Date { @days[0].date }
 
 pub fn Deposit.last_day(self) -> Date { @days[@days.size - 1].date }
 
-// A run of daily totals that accumulate together, and so share a deadline.
-data Accumulation { day_count: Size, period: DepositPeriod, crossing: Crossing? }
+spec fn Deposit.lies_in_accumulation(self, ledger: Ledger, calendar: Calendar) -> Bool {
+  @accumulation.fits(ledger, calendar) and every day in @days {
+    ledger.days[@accumulation.start].date <= day.date <= ledger.days[@accumulation.end - 1].date
+  }
+}
 
-spec fn Accumulation.ends_on(self) -> Date {
-  if @crossing is some(crossing) { crossing.date } else { @period.last_day }
+// The accumulations follow one another with no gap or overlap, and one is only split where the
+// reporting period changes.
+spec fn are_consecutive(deposits: [Deposit]) -> Bool {
+  every at in 1..deposits.size {
+    (before, next) = (deposits[at - 1], deposits[at])
+    before.accumulation.end == next.accumulation.start
+      or (before.accumulation == next.accumulation
+        and before.reporting_period != next.reporting_period)
+  }
 }
 
 // Returns the deposits in the order in which they were withheld.
@@ -67,67 +85,33 @@ pub fn plan(ledger: Ledger, calendar: Calendar) -> List<Deposit> {
     every deposit in result { deposit.is_due_by_rule(calendar) }
   }
 
+  // A next-day deposit crossed on the first day that it could, and no other deposit crossed at all.
+  claim if succeeds {
+    every deposit in result { deposit.accumulation.crosses_on_time(ledger, calendar.rules) }
+  }
+
+  claim if succeeds {
+    every deposit in result { deposit.lies_in_accumulation(ledger, calendar) }
+  }
+
+  claim if succeeds { are_consecutive(result) }
+
   var deposits = List<Deposit>(), done = 0
   var known = Schedules(calendar.rules, ledger)
   while done < ledger.days.size {
-    run = accumulate(ledger.days[done..], calendar, known)
-    deposits.append(split(ledger.days[done..done + run.day_count], run, calendar, known))
+    invariant if deposits.last() is some(last) { last.accumulation.end == done }
+
+    run = accumulations.find(done, ledger, calendar, known)
+    deposits.append(split(ledger.days[done..run.end], run, calendar, known))
     if run.crossing is some(crossing) { known.add_switch(crossing) }
-    done += run.day_count
+    done = run.end
   }
 
   deposits
 }
 
-// Finds the accumulation that starts with the first of `days`. It visits the days with nothing
-// withheld too, since a lower threshold may take effect on one.
-fn accumulate(days: [Withholding], calendar: Calendar, known: Schedules) -> Accumulation {
-  require days.size > 0
-  claim if succeeds { 1 <= result.day_count <= days.size }
-  claim if succeeds {
-    every day in days[..result.day_count] { day.date <= result.ends_on() }
-  }
-
-  claim if succeeds { result.ends_on() <= result.period.last_day }
-  claim if succeeds and result.crossing is some(crossing) {
-    crossing.total == days[..result.day_count].sum(day => day.amount)
-  }
-
-  var date = days[0].date, total: Money = days[0].amount, day_count = 1
-  period = calendar.deposit_period(known.cause_on(date).schedule(), date)
-  loop {
-    invariant 1 <= day_count <= days.size and date <= period.last_day
-    invariant every day in days[..day_count] { day.date <= date }
-    invariant total == days[..day_count].sum(day => day.amount)
-
-    crossing = schedules.crossing(date, total, calendar.rules)
-    if crossing is not none or date >= period.last_day {
-      return Accumulation { day_count, period, crossing }
-    }
-
-    date = day_after(date)
-
-    // A day under another schedule is left for the next accumulation, and so are all after it.
-    if days.get(day_count) is some(day)
-        and day.date == date
-        and known.cause_on(date).schedule() == period.schedule {
-      total += day.amount
-      day_count += 1
-    }
-  }
-}
-
-fn Accumulation.deadline(self, calendar: Calendar) -> Deadline {
-  claim if succeeds {
-    result.date > @ends_on() and not calendar.is_day_off(result.date)
-  }
-
-  crossing = @crossing else return calendar.normal_deadline(@period)
-  calendar.next_day_deadline(crossing.date)
-}
-
-fn Accumulation.reason(self, first_day: Date, known: Schedules) -> Reason {
-  crossing = @crossing else return :scheduled(known.cause_on(first_day))
+fn reason_for(run: Accumulation, first_day: Date, known: Schedules) -> Reason {
+  crossing = run.crossing else return :scheduled(known.cause_on(first_day))
   :next_day(crossing)
 }
 
@@ -152,9 +136,25 @@ fn split(
     every deposit in result { deposit.is_due_by_rule(calendar) }
   }
 
+  claim if succeeds {
+    every deposit in result {
+      deposit.accumulation == run and every day in deposit.days { days.has(day) }
+    }
+  }
+
+  claim if succeeds {
+    every at in 1..result.size {
+      result[at - 1].reporting_period != result[at].reporting_period
+    }
+  }
+
   deadline = run.deadline(calendar)
   var deposits = List<Deposit>(), start = 0
   while start < days.size {
+    invariant if deposits.last() is some(last) and start < days.size {
+      not calendar.rules.reports_in(last.reporting_period, days[start].date)
+    }
+
     first_day = days[start].date
     reporting_period = calendar.rules.reporting_period_of(first_day)
     var end = start + 1
@@ -163,13 +163,14 @@ fn split(
       end += 1
     }
 
-    reason = run.reason(first_day, known)
+    reason = reason_for(run, first_day, known)
     deposits.push(Deposit {
       days: days[start..end],
       reporting_period,
       period: run.period,
       deadline,
       reason,
+      accumulation: proof_only(run),
     })
 
     start = end

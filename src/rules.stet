@@ -59,7 +59,9 @@ pub spec fn Rules.reports_in(self, period: Period, date: Date) -> Bool {
 }
 
 pub fn Rules.reporting_period_of(self, date: Date) -> Period {
-  claim if succeeds { @reports_in(result, date) }
+  claim if succeeds {
+    every period: Period { @reports_in(period, date) == (period == result) }
+  }
 
   dates.period_of(date, @reporting_period.on(date).value)
 }

@@ -1,0 +1,87 @@
+// Finds the runs of daily totals that accumulate together, and the day on which each ends.
+import time { Date }
+import ./dates { day_after }
+import ./deadlines { Calendar, Deadline, DepositPeriod }
+import ./ledger { Ledger, Withholding, sum_of }
+import ./money { Money }
+import ./rules { Rules }
+import ./schedules { Crossing, Schedules, stays_below }
+
+// The ledger's days from `start` up to `end`, which accumulate together and so share a deadline.
+pub data Accumulation { start: Size, end: Size, period: DepositPeriod, crossing: Crossing? }
+
+pub spec fn Accumulation.ends_on(self) -> Date {
+  if @crossing is some(crossing) { crossing.date } else { @period.last_day }
+}
+
+// Its period is that of its first day, and all its days come by the end.
+pub spec fn Accumulation.fits(self, ledger: Ledger, calendar: Calendar) -> Bool {
+  @start < @end <= ledger.days.size
+    and calendar.is_period_from(ledger.days[@start].date, @period)
+    and ledger.days[@end - 1].date <= @ends_on() <= @period.last_day
+}
+
+// What `days` had come to by the end of `date`.
+spec fn total_by(date: Date, days: [Withholding]) -> Money {
+  days.sum(day => if day.date <= date { day.amount } else { 0 })
+}
+
+// Each day up to its crossing, or else to the end of its period, is below that day's threshold. The
+// crossing has the whole total, which meets the threshold of its own day.
+pub spec fn Accumulation.crosses_on_time(self, ledger: Ledger, rules: Rules) -> Bool {
+  opaque
+  if not (@start < @end <= ledger.days.size) { return false }
+  days = ledger.days[@start..@end]
+  (if @crossing is some(crossing) { crossing.total == sum_of(days) and crossing.follows(rules) })
+    and every date: Date {
+      if days[0].date <= date <= @ends_on() and @crossing?.date != date {
+        stays_below(date, total_by(date, days), rules)
+      }
+    }
+}
+
+// Finds the accumulation that starts with the ledger's day at `start`. It visits the days with
+// nothing withheld too, since a lower threshold may take effect on one.
+pub fn find(start: Size, ledger: Ledger, calendar: Calendar, known: Schedules) -> Accumulation {
+  require start < ledger.days.size
+  claim if succeeds { result.start == start and result.fits(ledger, calendar) }
+  claim if succeeds { result.crosses_on_time(ledger, calendar.rules) }
+
+  days = ledger.days
+  var date = days[start].date, total: Money = days[start].amount, end = start + 1
+  period = calendar.deposit_period(known.cause_on(date).schedule(), date)
+  loop {
+    invariant start < end <= days.size and days[end - 1].date <= date <= period.last_day
+    invariant total == sum_of(days[start..end])
+    invariant every earlier: Date {
+      if days[start].date <= earlier < date {
+        stays_below(earlier, total_by(earlier, days[start..end]), calendar.rules)
+      }
+    }
+
+    prove total == total_by(date, days[start..end])
+    crossing = schedules.crossing(date, total, calendar.rules)
+    if crossing is not none or date >= period.last_day {
+      return Accumulation { start, end, period, crossing }
+    }
+
+    date = day_after(date)
+
+    // A day under another schedule is left for the next accumulation, and so are all after it.
+    if days.get(end) is some(day)
+        and day.date == date
+        and known.cause_on(date).schedule() == period.schedule {
+      total += day.amount
+      end += 1
+    }
+  }
+}
+
+pub fn Accumulation.deadline(self, calendar: Calendar) -> Deadline {
+  claim if succeeds {
+    result.date > @ends_on() and not calendar.is_day_off(result.date)
+  }
+
+  crossing = @crossing else return calendar.normal_deadline(@period)
+  calendar.next_day_deadline(crossing.date)
+}
