@@ -5,7 +5,7 @@ import ./deadlines { Calendar, Deadline, DepositPeriod }
 import ./ledger { Ledger, Withholding, sum_of }
 import ./money { Money }
 import ./rules { Rules }
-import ./schedules { Crossing, Schedules, stays_below }
+import ./schedules { Crossing, Schedules, schedule_on, stays_below }
 
 // The ledger's days from `start` up to `end`, which accumulate together and so share a deadline.
 pub data Accumulation { start: Size, end: Size, period: DepositPeriod, crossing: Crossing? }
@@ -40,10 +40,32 @@ pub spec fn Accumulation.crosses_on_time(self, ledger: Ledger, rules: Rules) -> 
     }
 }
 
+// Each of its days is under its schedule. The next day comes after its end, or is under the other.
+pub spec fn Accumulation.keeps_to_schedule(
+  self,
+  crossings: [Crossing],
+  ledger: Ledger,
+  rules: Rules,
+) -> Bool {
+  opaque
+  @end <= ledger.days.size
+    and (every at in @start..@end {
+      schedule_on(ledger.days[at].date, crossings, rules, ledger) == @period.schedule
+    })
+    and if ledger.days.get(@end) is some(next) and next.date <= @ends_on() {
+      schedule_on(next.date, crossings, rules, ledger) != @period.schedule
+    }
+}
+
 // Finds the accumulation that starts with the ledger's day at `start`. It visits the days with
 // nothing withheld too, since a lower threshold may take effect on one.
 pub fn find(start: Size, ledger: Ledger, calendar: Calendar, known: Schedules) -> Accumulation {
   require start < ledger.days.size
+  proved require identical(known.rules, calendar.rules) and identical(known.ledger, ledger)
+  claim if succeeds {
+    result.keeps_to_schedule(known.crossings, ledger, calendar.rules)
+  }
+
   claim if succeeds { result.start == start and result.fits(ledger, calendar) }
   claim if succeeds { result.crosses_on_time(ledger, calendar.rules) }
 
@@ -52,6 +74,14 @@ pub fn find(start: Size, ledger: Ledger, calendar: Calendar, known: Schedules) -
   period = calendar.deposit_period(known.cause_on(date).schedule(), date)
   loop {
     invariant start < end <= days.size and days[end - 1].date <= date <= period.last_day
+    invariant every at in start..end {
+      schedule_on(days[at].date, known.crossings, calendar.rules, ledger) == period.schedule
+    }
+
+    invariant if days.get(end) is some(next) and next.date <= date {
+      schedule_on(next.date, known.crossings, calendar.rules, ledger) != period.schedule
+    }
+
     invariant total == sum_of(days[start..end])
     invariant every earlier: Date {
       if days[start].date <= earlier < date {

@@ -1,4 +1,6 @@
 // Groups the daily totals into deposits.
+part proofs/deposits
+
 import time { Date }
 import ./accumulations { Accumulation }
 import ./dates { Period }
@@ -67,6 +69,20 @@ spec fn are_consecutive(deposits: [Deposit]) -> Bool {
   }
 }
 
+// Every large accumulation: those that the rules state, and those behind the next-day deposits.
+spec fn crossings_in(deposits: [Deposit], rules: Rules) -> [Crossing] {
+  schedules.stated_crossings(rules) + deposits.filter_map(deposit => deposit.accumulation.crossing)
+}
+
+// A scheduled deposit names a cause that applies on its first day, and that gives its schedule.
+spec fn Deposit.names_its_cause(self, crossings: [Crossing], ledger: Ledger, rules: Rules) -> Bool {
+  opaque
+  if @reason is :scheduled(cause) {
+    cause.applies_on(@days[0].date, crossings, rules, ledger)
+      and cause.schedule() == schedules.schedule_on(@days[0].date, crossings, rules, ledger)
+  }
+}
+
 // Returns the deposits in the order in which they were withheld.
 pub fn plan(ledger: Ledger, calendar: Calendar) -> List<Deposit> {
   // Every cent withheld belongs to exactly one deposit.
@@ -96,17 +112,49 @@ pub fn plan(ledger: Ledger, calendar: Calendar) -> List<Deposit> {
 
   claim if succeeds { are_consecutive(result) }
 
+  // A lookback or a switch sets the schedule on just the days that its rules say.
+  claim if succeeds {
+    crossings = crossings_in(result, calendar.rules)
+    every deposit in result {
+      deposit.accumulation.keeps_to_schedule(crossings, ledger, calendar.rules)
+        and deposit.names_its_cause(crossings, ledger, calendar.rules)
+    }
+  }
+
+  claim if succeeds {
+    every crossing in crossings_in(result, calendar.rules) { crossing.follows(calendar.rules) }
+  }
+
   var deposits = List<Deposit>(), done = 0
   var known = Schedules(calendar.rules, ledger)
   while done < ledger.days.size {
     invariant if deposits.last() is some(last) { last.accumulation.end == done }
+    invariant identical(known.rules, calendar.rules) and identical(known.ledger, ledger)
+    invariant every crossing in known.crossings { crossing.follows(calendar.rules) }
+    invariant have_same_members(known.crossings, crossings_in(deposits, calendar.rules))
+    invariant every deposit in deposits {
+      deposit.accumulation.end <= done and deposit.lies_in_accumulation(ledger, calendar)
+    }
+
+    invariant are_explained(deposits, known.crossings, ledger, calendar.rules)
 
     run = accumulations.find(done, ledger, calendar, known)
-    deposits.append(split(ledger.days[done..run.end], run, calendar, known))
+    spec found = known.crossings
+    parts = split(ledger.days[done..run.end], run, calendar, known)
     if run.crossing is some(crossing) { known.add_switch(crossing) }
+    proof new_crossings(deposits, parts, run, found, known.crossings, calendar.rules)
+    deposits.append(parts)
+    proof stay_explained(deposits, found, known.crossings, ledger, calendar)
     done = run.end
   }
 
+  proof stay_explained(
+    deposits,
+    known.crossings,
+    crossings_in(deposits, calendar.rules),
+    ledger,
+    calendar,
+  )
   deposits
 }
 
@@ -148,9 +196,17 @@ fn split(
     }
   }
 
+  claim if succeeds {
+    every deposit in result {
+      deposit.names_its_cause(known.crossings, known.ledger, known.rules)
+    }
+  }
+
   deadline = run.deadline(calendar)
   var deposits = List<Deposit>(), start = 0
   while start < days.size {
+    // The prover finds this by itself, but takes several times as long.
+    invariant deposits.flat_map(deposit => deposit.days) == days[..start]
     invariant if deposits.last() is some(last) and start < days.size {
       not calendar.rules.reports_in(last.reporting_period, days[start].date)
     }

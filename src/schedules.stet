@@ -5,7 +5,7 @@ import ./deadlines { Schedule }
 import ./history { Citation, Version }
 import ./ledger { Ledger }
 import ./lookback { Lookback }
-import ./money { Money }
+import ./money { Amount, Money }
 import ./rules { Rules, SwitchStart, Threshold }
 
 // On `date`, what had accumulated in a deposit period crossed the next-day threshold.
@@ -42,10 +42,17 @@ pub spec fn stays_below(date: Date, total: Money, rules: Rules) -> Bool {
     and not threshold.value.is_met_by(total)
 }
 
-// The rules table has this as an `earlier_accumulation`.
-pub spec fn Crossing.is_stated(self, rules: Rules) -> Bool {
-  @follows(rules)
-    and any row in rules.earlier_accumulation.versions { row.from == @date and row.value == @total }
+// The `earlier_accumulation` rows, each with the threshold of its day.
+pub spec fn stated_crossings(rules: Rules) -> [Crossing] {
+  rules.earlier_accumulation.versions.filter_map(row => as_crossing(row, rules))
+}
+
+spec fn as_crossing(row: Version<Amount>, rules: Rules) -> Crossing? {
+  Crossing {
+    date: row.from,
+    total: row.value,
+    threshold: try rules.next_day_threshold.in_force(row.from),
+  }
 }
 
 spec fn has_started(start: SwitchStart, crossed: Date, date: Date) -> Bool {
@@ -156,12 +163,16 @@ pub fn Schedules.new(rules: Rules, ledger: Ledger) -> Schedules {
     identical(result.rules, rules) and identical(result.ledger, ledger)
   }
 
+  claim if succeeds { result.crossings == stated_crossings(rules) }
   claim if succeeds {
-    every earlier: Crossing { result.crossings.has(earlier) == earlier.is_stated(rules) }
+    every earlier in result.crossings { earlier.follows(rules) }
   }
 
   var known = Schedules { rules, ledger }
-  for stated in rules.earlier_accumulation.versions {
+  for at, stated in rules.earlier_accumulation.versions {
+    invariant known.crossings
+      == rules.earlier_accumulation.versions[..at].filter_map(row => as_crossing(row, rules))
+
     earlier = crossing(stated.from, stated.value, rules)
       else fail BelowThreshold { citation: stated.citation }
     known.add_switch(earlier)
