@@ -22,7 +22,7 @@ pub type Deposit {
   // What its days accumulated in. Two deposits share one if it spans two reporting periods.
   pub readonly accumulation: ProofOnly<Accumulation>,
 }
-  claim @days.size > 0
+  claim @days.size > 0 and @days[0].date <= @days[@days.size - 1].date
   // No deposit mixes two reporting periods.
   claim every day in @days { @reporting_period.has(day.date) }
   // Nothing is due before it has been withheld.
@@ -83,10 +83,18 @@ spec fn Deposit.names_its_cause(self, crossings: [Crossing], ledger: Ledger, rul
   }
 }
 
+// In the order in which they were withheld, with no two overlapping.
+pub spec fn are_in_order(deposits: [Deposit]) -> Bool {
+  every later in 0..deposits.size {
+    every earlier in 0..later { deposits[earlier].last_day() < deposits[later].first_day() }
+  }
+}
+
 // Returns the deposits in the order in which they were withheld.
 pub fn plan(ledger: Ledger, calendar: Calendar) -> List<Deposit> {
   // Every cent withheld belongs to exactly one deposit.
   claim if succeeds { result.flat_map(deposit => deposit.days) == ledger.days }
+  claim if succeeds { are_in_order(result) }
 
   // No deposit mixes two of the reporting periods that the rules ask for.
   claim if succeeds {
@@ -170,8 +178,10 @@ fn split(
   calendar: Calendar,
   known: Schedules,
 ) -> List<Deposit> {
+  proved require ledger.is_in_order(days)
   proved require every day in days { day.date <= run.ends_on() }
   claim if succeeds { result.flat_map(deposit => deposit.days) == days }
+  claim if succeeds { are_in_order(result) }
   claim if succeeds {
     every deposit in result { deposit.is_reported_by(calendar.rules) }
   }
@@ -207,6 +217,10 @@ fn split(
   while start < days.size {
     // The prover finds this by itself, but takes several times as long.
     invariant deposits.flat_map(deposit => deposit.days) == days[..start]
+    invariant every deposit in deposits {
+      if start < days.size { deposit.last_day() < days[start].date }
+    }
+
     invariant if deposits.last() is some(last) and start < days.size {
       not calendar.rules.reports_in(last.reporting_period, days[start].date)
     }

@@ -31,6 +31,27 @@ fn target(row: Row) -> Target {
   :period(period)
 }
 
+spec fn Target.includes(self, date: Date) -> Bool {
+  match self {
+    :day(day) => date == day
+    :period(period) => period.has(date)
+    :any_time => true
+  }
+}
+
+pub spec fn Target.overlaps(self, first: Date, last: Date) -> Bool {
+  opaque
+  any date: Date { first <= date <= last and @includes(date) }
+}
+
+pub proof fn overlap_is_by_ends(target: Target, first: Date, last: Date) {
+  require first <= last
+  claim target.overlaps(first, last) == not (target.starts_after(last) or target.ends_before(first))
+
+  prove if target is :period(period) { target.includes(period.first_day()) }
+  prove if not (target.starts_after(first) or target.ends_before(first)) { target.includes(first) }
+}
+
 pub fn Target.ends_before(self, date: Date) -> Bool {
   match self {
     :day(day) => day < date

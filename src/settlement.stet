@@ -37,12 +37,50 @@ fn Account.accept(edit self, payment: Payment, available: Amount) -> Amount {
   available - amount
 }
 
-// `planned` has to be in the order in which it was withheld, and the accounts keep that order.
+spec fn covers(target: Target, deposit: Deposit) -> Bool {
+  target.overlaps(deposit.first_day(), deposit.last_day())
+}
+
+// Narrower payments have their turn first, and among those that are as narrow, earlier ones.
+spec fn is_no_later_in_turn(payment: Payment, other: Payment) -> Bool {
+  (breadth, other_breadth) = (payments.breadth(payment.target), payments.breadth(other.target))
+  breadth < other_breadth or (breadth == other_breadth and payment.date <= other.date)
+}
+
+// If `payment` is for this deposit, that was paid in full by the end of the payment's turn.
+spec fn Account.has_no_need_of(self, payment: Payment) -> Bool {
+  if covers(payment.target, @deposit) {
+    @unpaid == 0 and every share in @shares { is_no_later_in_turn(share.payment, payment) }
+  }
+}
+
+// A payment only goes to a deposit that it's for, and only once those due earlier are paid.
+spec fn are_paid_in_order(accounts: [Account]) -> Bool {
+  every account in accounts {
+    every share in account.shares {
+      covers(share.payment.target, account.deposit) and every other in accounts {
+        if other.deposit.deadline.date < account.deposit.deadline.date {
+          other.has_no_need_of(share.payment)
+        }
+      }
+    }
+  }
+}
+
+// The accounts keep the order of `planned`.
 pub fn settle(planned: [Deposit], recorded: [Payment]) -> Settlement {
+  proved require deposits.are_in_order(planned)
+
   // No deposit is dropped, and no cent of a payment is lost or counted twice.
   claim result.accounts.map(account => account.deposit) == planned
   claim applied(result.accounts) + total(result.left_over)
     == recorded.sum(payment => payment.amount)
+  claim are_paid_in_order(result.accounts)
+
+  // Nothing is left over while a deposit that it's for goes unpaid, or waits for a later payment.
+  claim every share in result.left_over {
+    every account in result.accounts { account.has_no_need_of(share.payment) }
+  }
 
   var accounts = planned.map(deposit => Account { deposit, unpaid: deposit.amount() })
   var left_over = List<Share>(), queues = Map<Target, List<Size>>()
@@ -51,6 +89,14 @@ pub fn settle(planned: [Deposit], recorded: [Payment]) -> Settlement {
   ordered = recorded.sorted_by(payment => (payments.breadth(payment.target), payment.date))
   for at, payment in ordered {
     invariant applied(accounts) + total(left_over) == ordered[..at].sum(each => each.amount)
+    invariant accounts.map(account => account.deposit) == planned
+    invariant are_paid_in_order(accounts)
+    invariant every share in left_over {
+      every account in accounts { account.has_no_need_of(share.payment) }
+    }
+
+    invariant every target, waiting in queues { is_queue(waiting, target, accounts) }
+    invariant every later in at..ordered.size { has_had_no_later_than(ordered[later], accounts) }
 
     edit queue = queues.get_or_insert_by(payment.target, () => candidates(planned, payment.target))
     amount = apply(payment, edit queue, edit accounts)
@@ -64,8 +110,54 @@ spec fn total(shares: [Share]) -> Money { shares.sum(share => share.amount) }
 
 spec fn applied(accounts: [Account]) -> Money { accounts.sum(account => total(account.shares)) }
 
+// `queue` has every unpaid account that `target` covers and none that it doesn't, latest deadline
+// first.
+spec fn is_queue(queue: [Size], target: Target, accounts: [Account]) -> Bool {
+  (every at in queue { at < accounts.size and covers(target, accounts[at].deposit) })
+    and (every at, account in accounts {
+      if account.unpaid > 0 and covers(target, account.deposit) { queue.has(at) }
+    })
+    and every later in 0..queue.size {
+      every earlier in 0..later {
+        accounts[queue[later]].deposit.deadline.date
+          <= accounts[queue[earlier]].deposit.deadline.date
+      }
+    }
+}
+
+spec fn has_had_no_later_than(payment: Payment, accounts: [Account]) -> Bool {
+  every account in accounts {
+    every share in account.shares { is_no_later_in_turn(share.payment, payment) }
+  }
+}
+
+spec fn keeps_settled(before: [Account], after: [Account]) -> Bool {
+  before.size == after.size and every at, account in before {
+    after[at].deposit == account.deposit and if account.unpaid == 0 { after[at] == account }
+  }
+}
+
 // The positions of the deposits that `target` covers. The last is the first to be paid.
 fn candidates(planned: [Deposit], target: Target) -> List<Size> {
+  proved require deposits.are_in_order(planned)
+  claim every at in result { at < planned.size and covers(target, planned[at]) }
+  claim every at, deposit in planned {
+    if covers(target, deposit) { result.has(at) }
+  }
+
+  claim every later in 0..result.size {
+    every earlier in 0..later {
+      planned[result[later]].deadline.date <= planned[result[earlier]].deadline.date
+    }
+  }
+
+  prove every deposit in planned {
+    covers(target, deposit)
+      == not (target.starts_after(deposit.last_day()) or target.ends_before(deposit.first_day()))
+  } by {
+    payments.overlap_is_by_ends(target, deposit.first_day(), deposit.last_day())
+  }
+
   start = planned.partition_point(deposit => target.starts_after(deposit.last_day()))
   end = planned.partition_point(deposit => not target.ends_before(deposit.first_day()))
   var positions = List<Size>()
@@ -75,12 +167,22 @@ fn candidates(planned: [Deposit], target: Target) -> List<Size> {
 
 // Pays the accounts in `queue`, dropping each once it's settled, and returns what's left over.
 fn apply(payment: Payment, edit queue: List<Size>, edit accounts: List<Account>) -> Amount {
+  proved require is_queue(queue, payment.target, accounts)
+  proved require are_paid_in_order(accounts) and has_had_no_later_than(payment, accounts)
+  claim is_queue(queue, payment.target, accounts) and keeps_settled(old accounts, accounts)
+  claim are_paid_in_order(accounts) and has_had_no_later_than(payment, accounts)
+  claim if result > 0 {
+    every account in accounts { account.has_no_need_of(payment) }
+  }
+
   claim applied(accounts) + result == applied(old accounts) + payment.amount
   claim accounts.map(account => account.deposit) == (old accounts).map(account => account.deposit)
 
   var available = payment.amount
   while available > 0 and queue.last() is some(at) {
     invariant applied(accounts) + available == applied(old accounts) + payment.amount
+    invariant is_queue(queue, payment.target, accounts) and keeps_settled(old accounts, accounts)
+    invariant are_paid_in_order(accounts) and has_had_no_later_than(payment, accounts)
 
     available = accounts[at].accept(payment, available)
     if accounts[at].unpaid == 0 { _ = queue.pop() }
