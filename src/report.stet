@@ -59,6 +59,11 @@ fn days_withheld(deposit: Deposit) -> Text {
 }
 
 fn status(account: Account) -> Text {
+  claim (result == "paid on time")
+    == (account.unpaid == 0 and every share in account.shares {
+      share.amount == 0 or share.payment.date <= account.deposit.deadline.date
+    })
+
   late: Money = account.late_shares().sum(share => share.amount)
   var problems = List<Text>()
   if late > 0 { problems.push("{show(late)} LATE") }

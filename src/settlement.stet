@@ -22,6 +22,11 @@ pub fn Account.late_shares(self) -> List<Share> {
   }
 
   claim every share in result { @shares.has(share) }
+  claim total(result) == @shares.sum(share => if share.payment.date > @deposit.deadline.date {
+    share.amount
+  } else {
+    0
+  })
 
   @shares.filter(share => share.payment.date > @deposit.deadline.date)
 }
@@ -75,6 +80,13 @@ pub fn settle(planned: [Deposit], recorded: [Payment]) -> Settlement {
   claim result.accounts.map(account => account.deposit) == planned
   claim applied(result.accounts) + total(result.left_over)
     == recorded.sum(payment => payment.amount)
+
+  // That holds of each payment, so the line and the date that a share names are its own.
+  claim every payment: Payment {
+    applied_from(payment, result.accounts) + total_from(payment, result.left_over)
+      == recorded_as(payment, recorded)
+  }
+
   claim are_paid_in_order(result.accounts)
 
   // Nothing is left over while a deposit that it's for goes unpaid, or waits for a later payment.
@@ -89,6 +101,10 @@ pub fn settle(planned: [Deposit], recorded: [Payment]) -> Settlement {
   ordered = recorded.sorted_by(payment => (payments.breadth(payment.target), payment.date))
   for at, payment in ordered {
     invariant applied(accounts) + total(left_over) == ordered[..at].sum(each => each.amount)
+    invariant every each: Payment {
+      applied_from(each, accounts) + total_from(each, left_over) == recorded_as(each, ordered[..at])
+    }
+
     invariant accounts.map(account => account.deposit) == planned
     invariant are_paid_in_order(accounts)
     invariant every share in left_over {
@@ -109,6 +125,18 @@ pub fn settle(planned: [Deposit], recorded: [Payment]) -> Settlement {
 spec fn total(shares: [Share]) -> Money { shares.sum(share => share.amount) }
 
 spec fn applied(accounts: [Account]) -> Money { accounts.sum(account => total(account.shares)) }
+
+spec fn total_from(payment: Payment, shares: [Share]) -> Money {
+  shares.sum(share => if share.payment == payment { share.amount } else { 0 })
+}
+
+spec fn applied_from(payment: Payment, accounts: [Account]) -> Money {
+  accounts.sum(account => total_from(payment, account.shares))
+}
+
+spec fn recorded_as(payment: Payment, recorded: [Payment]) -> Money {
+  recorded.sum(each => if each == payment { each.amount } else { 0 })
+}
 
 // `queue` has every unpaid account that `target` covers and none that it doesn't, latest deadline
 // first.
@@ -175,12 +203,24 @@ fn apply(payment: Payment, edit queue: List<Size>, edit accounts: List<Account>)
     every account in accounts { account.has_no_need_of(payment) }
   }
 
+  claim every each: Payment {
+    applied_from(each, accounts)
+      == applied_from(each, old accounts)
+        + if each == payment { payment.amount - result } else { 0 }
+  }
+
   claim applied(accounts) + result == applied(old accounts) + payment.amount
   claim accounts.map(account => account.deposit) == (old accounts).map(account => account.deposit)
 
   var available = payment.amount
   while available > 0 and queue.last() is some(at) {
     invariant applied(accounts) + available == applied(old accounts) + payment.amount
+    invariant every each: Payment {
+      applied_from(each, accounts)
+        == applied_from(each, old accounts)
+          + if each == payment { payment.amount - available } else { 0 }
+    }
+
     invariant is_queue(queue, payment.target, accounts) and keeps_settled(old accounts, accounts)
     invariant are_paid_in_order(accounts) and has_had_no_later_than(payment, accounts)
 
