@@ -1,4 +1,5 @@
 import ./samples { date, rules_with }
+import ./history
 import ./rules
 
 const monthly = "lookback_total,2027-01-01,50000\n"
@@ -140,4 +141,33 @@ test "an accumulation from before the records carries its switch into them" {
     "2027-12-31,1",
     "earlier_accumulation,2026-05-04,12000",
   ) fails schedules.BelowThreshold { .. }
+}
+
+test "no rule is guessed, and a row isn't used before its first day" {
+  // The first day on which the totals below need each rule.
+  (rule, needed) = each(
+    ("reporting_period", "2027-02-10"),
+    ("weekend", "2027-03-10"),
+    ("lookback_months", "2027-02-10"),
+    ("lookback_gap_months", "2027-02-10"),
+    ("lookback_threshold", "2027-02-10"),
+    ("monthly_due_day", "2027-02-28"),
+    ("twice_weekly_closes", "2027-03-10"),
+    ("twice_weekly_business_days", "2027-03-12"),
+    ("next_day_threshold", "2027-02-10"),
+    ("switch_starts", "2027-03-09"),
+    ("switch_years", "2027-03-09"),
+  )
+  expect plan_with_rule_from(rule, date(needed)).size == 3
+  expect plan_with_rule_from(rule, dates.day_after(date(needed))) fails history.NotInForce(gap)
+    and gap.rule == rule
+    and gap.date == date(needed)
+}
+
+// Makes a monthly, a next-day and a twice-weekly deposit, with one rule starting on `from`.
+fn plan_with_rule_from(rule: Str, from: Date) -> List<Deposit> {
+  rules_text = rules_with("").replace("{rule},2000-01-01", "{rule},{from}")
+  withheld =
+    ledger.parse("date,amount\n2025-07-01,0\n2027-02-10,1\n2027-03-09,100000\n2027-03-10,1")
+  plan(withheld, Calendar { rules: rules.parse(rules_text), holidays: Set() })
 }

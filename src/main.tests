@@ -97,6 +97,12 @@ test "a mistake in the files prints no calendar, and exits with 1" with scenario
       "earlier_accumulation,2026-01-05,1",
       "rules.csv, line 14: that amount doesn't cross the next-day threshold",
     ),
+    (
+      "2028-01-05,1",
+      "lookback_months,2028-01-01,99999",
+      "the lookback period for 2028 starts before the daily totals do. Add the row "
+        + "lookback_total,2028-01-01,AMOUNT to rules.csv",
+    ),
     ("9999-12-31,1", "lookback_total,9999-01-01,0", "a deadline would fall after the year 9999"),
     (
       "2028-01-05,1",

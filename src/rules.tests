@@ -53,6 +53,20 @@ test "the reporting period may change where both the old and the new one start" 
   expect rules.reporting_period.versions.size == 3
 }
 
+test "a change of reporting period is refused just when it would cut a period short" {
+  kinds = [("month", 1), ("quarter", 3), ("year", 12)]
+  ((earlier, earlier_months), (later, later_months)) = (each(kinds), each(kinds))
+  (month, day) = (each(1..13), each(1, 2))
+
+  // The later row comes first, since rows may be in any order.
+  rows = "reporting_period,2027-{month.zero_pad(2)}-0{day},{later}\nreporting_period,2020-01-01,{earlier}"
+  if earlier == later or (day == 1 and (month - 1) % max(earlier_months, later_months) == 0) {
+    expect parse("rule,from,value\n{rows}") succeeds
+  } else {
+    expect parse("rule,from,value\n{rows}") fails sheet.BadLine { line: 2, .. }
+  }
+}
+
 expect not Threshold.over(100).is_crossed_by(100)
 expect Threshold.over(100).is_crossed_by(100.01)
 expect Threshold.at_least(100).is_crossed_by(100)
