@@ -1,8 +1,13 @@
 # Notes
 
 ## Open questions
-SPEC.md leaves these open. Where one answer gives earlier deadlines, the program takes that one.
+SPEC.md leaves these open. Except in the first, where one answer gives earlier deadlines, the program
+takes that one.
 
+- **May a switch give later withholding more time than the monthly schedule would?** Here it may,
+  since the rules table is followed as written. With `monthly_due_day` 5 and three business days
+  after a Friday close, tax withheld on 2027-03-31 is due on April 5 if monthly, but on April 7
+  after a switch. Rule 5 below is taken to be about the accumulation's own deadline.
 - **Does an accumulation carry over the end of a reporting period?** Here it does, if a twice-weekly
   period straddles that end. Both sides count toward the next-day threshold, and both then fall due
   on the next business day, as two deposits.

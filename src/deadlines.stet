@@ -44,6 +44,9 @@ pub spec fn Calendar.is_next_business_day(self, after: Date, date: Date) -> Bool
 }
 
 spec fn Calendar.is_business_days_after(self, start: Date, count: Int, date: Date) -> Bool {
+  claim if result { start <= date }
+  claim if result and count > 0 { start < date and @is_open(date) }
+
   if count <= 0 { return date == start }
   any previous: Date {
     @is_business_days_after(start, count - 1, previous) and @is_next_business_day(previous, date)
@@ -181,4 +184,13 @@ pub proof fn next_day_is_never_later(calendar: Calendar, period: DepositPeriod, 
       <= calendar.normal_deadline(period).date) catch _ {
     true
   }
+}
+
+pub proof fn normal_deadline_follows_period(
+  calendar: Calendar,
+  deadline: Deadline,
+  period: DepositPeriod,
+) {
+  require calendar.is_normal_deadline(deadline, period)
+  claim deadline.date > period.last_day and not calendar.is_day_off(deadline.date)
 }

@@ -46,6 +46,16 @@ pub spec fn Deposit.is_due_by_rule(self, calendar: Calendar) -> Bool {
   }
 }
 
+// A next-day deposit never has more time than its period would have had.
+spec fn Deposit.gains_no_time(self, calendar: Calendar) -> Bool {
+  opaque
+  every normal: Deadline {
+    if @reason is :next_day(_) and calendar.is_normal_deadline(normal, @period) {
+      @deadline.date <= normal.date
+    }
+  }
+}
+
 pub fn Deposit.amount(self) -> Money { @days.sum(day => day.amount) }
 
 pub fn Deposit.first_day(self) -> Date { @days[0].date }
@@ -109,6 +119,10 @@ pub fn plan(ledger: Ledger, calendar: Calendar) -> List<Deposit> {
     every deposit in result { deposit.is_due_by_rule(calendar) }
   }
 
+  claim if succeeds {
+    every deposit in result { deposit.gains_no_time(calendar) }
+  }
+
   // A next-day deposit crossed on the first day that it could, and no other deposit crossed at all.
   claim if succeeds {
     every deposit in result { deposit.accumulation.crosses_on_time(ledger, calendar.rules) }
@@ -154,6 +168,10 @@ pub fn plan(ledger: Ledger, calendar: Calendar) -> List<Deposit> {
     deposits.append(parts)
     proof stay_explained(deposits, found, known.crossings, ledger, calendar)
     done = run.end
+  }
+
+  prove every deposit in deposits { deposit.gains_no_time(calendar) } by {
+    crossing_gains_no_time(deposit, ledger, calendar)
   }
 
   proof stay_explained(

@@ -134,6 +134,14 @@ test "a second crossing extends a switch" {
     == "next_day next_day twice_weekly"
 }
 
+// NOTES.md asks the owner about this.
+test "a switch is followed even where the monthly deadline would have come sooner" {
+  early = "{monthly}monthly_due_day,2027-01-01,5"
+  expect listed("2027-03-31,1", early) == ["2027-Q1 1.00 due 2027-04-05"]
+  expect listed("2027-02-09,100000 2027-03-31,1", early)
+    == ["2027-Q1 100000.00 due 2027-02-10", "2027-Q1 1.00 due 2027-04-07"]
+}
+
 test "an accumulation from before the records carries its switch into them" {
   expect schedules_of("2027-12-31,1 2028-01-01,1", "earlier_accumulation,2026-05-04,120000")
     == "twice_weekly monthly"
