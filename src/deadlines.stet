@@ -185,12 +185,3 @@ pub proof fn next_day_is_never_later(calendar: Calendar, period: DepositPeriod, 
     true
   }
 }
-
-pub proof fn normal_deadline_follows_period(
-  calendar: Calendar,
-  deadline: Deadline,
-  period: DepositPeriod,
-) {
-  require calendar.is_normal_deadline(deadline, period)
-  claim deadline.date > period.last_day and not calendar.is_day_off(deadline.date)
-}

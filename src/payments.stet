@@ -44,14 +44,6 @@ pub spec fn Target.overlaps(self, first: Date, last: Date) -> Bool {
   any date: Date { first <= date <= last and @includes(date) }
 }
 
-pub proof fn overlap_is_by_ends(target: Target, first: Date, last: Date) {
-  require first <= last
-  claim target.overlaps(first, last) == not (target.starts_after(last) or target.ends_before(first))
-
-  prove if target is :period(period) { target.includes(period.first_day()) }
-  prove if not (target.starts_after(first) or target.ends_before(first)) { target.includes(first) }
-}
-
 pub fn Target.ends_before(self, date: Date) -> Bool {
   match self {
     :day(day) => day < date

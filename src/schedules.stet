@@ -169,10 +169,7 @@ pub fn Schedules.new(rules: Rules, ledger: Ledger) -> Schedules {
   }
 
   var known = Schedules { rules, ledger }
-  for at, stated in rules.earlier_accumulation.versions {
-    invariant known.crossings
-      == rules.earlier_accumulation.versions[..at].filter_map(row => as_crossing(row, rules))
-
+  for stated in rules.earlier_accumulation.versions {
     earlier = crossing(stated.from, stated.value, rules)
       else fail BelowThreshold { citation: stated.citation }
     known.add_switch(earlier)

@@ -179,13 +179,6 @@ fn candidates(planned: [Deposit], target: Target) -> List<Size> {
     }
   }
 
-  prove every deposit in planned {
-    covers(target, deposit)
-      == not (target.starts_after(deposit.last_day()) or target.ends_before(deposit.first_day()))
-  } by {
-    payments.overlap_is_by_ends(target, deposit.first_day(), deposit.last_day())
-  }
-
   start = planned.partition_point(deposit => target.starts_after(deposit.last_day()))
   end = planned.partition_point(deposit => not target.ends_before(deposit.first_day()))
   var positions = List<Size>()

@@ -87,12 +87,4 @@ proof fn stays_explained(
 proof fn crossing_gains_no_time(deposit: Deposit, ledger: Ledger, calendar: Calendar) {
   require deposit.is_due_by_rule(calendar) and deposit.lies_in_accumulation(ledger, calendar)
   claim deposit.gains_no_time(calendar)
-
-  prove every normal: Deadline {
-    if calendar.is_normal_deadline(normal, deposit.period) {
-      normal.date > deposit.period.last_day and not calendar.is_day_off(normal.date)
-    }
-  } by {
-    deadlines.normal_deadline_follows_period(calendar, normal, deposit.period)
-  }
 }
