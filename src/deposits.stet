@@ -22,7 +22,7 @@ pub type Deposit {
   // What its days accumulated in. Two deposits share one if it spans two reporting periods.
   pub readonly accumulation: ProofOnly<Accumulation>,
 }
-  claim @days.size > 0 and @days[0].date <= @days[@days.size - 1].date
+  claim @days.size > 0 and ledger.is_in_order(@days)
   // No deposit mixes two reporting periods.
   claim every day in @days { @reporting_period.has(day.date) }
   // Nothing is due before it has been withheld.
@@ -58,9 +58,17 @@ spec fn Deposit.gains_no_time(self, calendar: Calendar) -> Bool {
 
 pub fn Deposit.amount(self) -> Money { @days.sum(day => day.amount) }
 
-pub fn Deposit.first_day(self) -> Date { @days[0].date }
+pub fn Deposit.first_day(self) -> Date {
+  claim @days.any(day => day.date == result) and @days.all(day => result <= day.date)
 
-pub fn Deposit.last_day(self) -> Date { @days[@days.size - 1].date }
+  @days[0].date
+}
+
+pub fn Deposit.last_day(self) -> Date {
+  claim @days.any(day => day.date == result) and @days.all(day => day.date <= result)
+
+  @days[@days.size - 1].date
+}
 
 spec fn Deposit.lies_in_accumulation(self, ledger: Ledger, calendar: Calendar) -> Bool {
   @accumulation.fits(ledger, calendar) and every day in @days {
@@ -115,6 +123,7 @@ pub fn plan(ledger: Ledger, calendar: Calendar) -> List<Deposit> {
     every deposit in result { not calendar.is_day_off(deposit.deadline.date) }
   }
 
+  // Each deadline is counted by the row of the rules that it names.
   claim if succeeds {
     every deposit in result { deposit.is_due_by_rule(calendar) }
   }
@@ -128,6 +137,7 @@ pub fn plan(ledger: Ledger, calendar: Calendar) -> List<Deposit> {
     every deposit in result { deposit.accumulation.crosses_on_time(ledger, calendar.rules) }
   }
 
+  // The accumulations that this is said of are the deposits' own, and cover the whole ledger.
   claim if succeeds {
     every deposit in result { deposit.lies_in_accumulation(ledger, calendar) }
   }

@@ -60,6 +60,17 @@ pub fn Target.starts_after(self, date: Date) -> Bool {
   }
 }
 
+// The most days that a target can include. Claims compare targets by this, and not by `breadth`.
+pub spec fn Target.most_days(self) -> Int {
+  match self {
+    :day(_) => 1
+    :period(:month(_, _)) => 31
+    :period(:quarter(_, _)) => 92
+    :period(:year(_)) => 366
+    :any_time => 366 * 10_000
+  }
+}
+
 // Ranks targets from the narrowest to the widest.
 pub table breadth(target: Target) -> Int {
   :day(_)                 => 0

@@ -48,8 +48,8 @@ spec fn covers(target: Target, deposit: Deposit) -> Bool {
 
 // Narrower payments have their turn first, and among those that are as narrow, earlier ones.
 spec fn is_no_later_in_turn(payment: Payment, other: Payment) -> Bool {
-  (breadth, other_breadth) = (payments.breadth(payment.target), payments.breadth(other.target))
-  breadth < other_breadth or (breadth == other_breadth and payment.date <= other.date)
+  (days, other_days) = (payment.target.most_days(), other.target.most_days())
+  days < other_days or (days == other_days and payment.date <= other.date)
 }
 
 // If `payment` is for this deposit, that was paid in full by the end of the payment's turn.
