@@ -327,6 +327,9 @@ data Story {
   lookback_totals: List<(When, Total)> where it.size <= 3,
   earlier_accumulations: List<(When, Few)> where it.size <= 2,
   amounts: List<(When, Small)>,
+  // Amounts for the days around one of the `turns`, since scattered ones seldom straddle it.
+  busy_turn: Few,
+  busy_days: List<Small> where it.size <= 6,
   holidays: List<When>,
 }
 
@@ -349,6 +352,7 @@ fn Story.world(self) -> World {
   for (when, terms) in @changes { world.terms[when.day()] = terms }
   for (when, total) in @lookback_totals { world.lookback_totals[when.day()] = total }
   for (when, amount) in @amounts { world.withheld[when.day()] = amount }
+  for at, amount in @busy_days { world.withheld[turns[@busy_turn] - 1 + at] = amount }
 
   // These may come before the daily totals. Each is `excess` above the least that crosses.
   for (when, excess) in @earlier_accumulations {
