@@ -181,9 +181,7 @@ pub fn plan(ledger: Ledger, calendar: Calendar) -> List<Deposit> {
     done = run.end
   }
 
-  prove every deposit in deposits { deposit.gains_no_time(calendar) } by {
-    crossing_gains_no_time(deposit, ledger, calendar)
-  }
+  prove every deposit in deposits { deposit.gains_no_time(calendar) }
 
   proof stay_explained(
     deposits,

@@ -1,5 +1,5 @@
-// Lemmas for `plan`. It decides each schedule by the crossings found so far, and most of these show
-// that it would decide the same by all of them.
+// `plan` decides each schedule by the crossings found so far. These lemmas show that it would
+// decide the same by all of them.
 part of deposits
 
 spec fn have_same_members(a: [Crossing], b: [Crossing]) -> Bool {
@@ -82,9 +82,4 @@ proof fn stays_explained(
 
   claim deposit.accumulation.keeps_to_schedule(all, ledger, calendar.rules)
   claim deposit.names_its_cause(all, ledger, calendar.rules)
-}
-
-proof fn crossing_gains_no_time(deposit: Deposit, ledger: Ledger, calendar: Calendar) {
-  require deposit.is_due_by_rule(calendar) and deposit.lies_in_accumulation(ledger, calendar)
-  claim deposit.gains_no_time(calendar)
 }
