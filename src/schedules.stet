@@ -164,6 +164,12 @@ pub fn Schedules.new(rules: Rules, ledger: Ledger) -> Schedules {
   }
 
   claim if succeeds { result.crossings == stated_crossings(rules) }
+
+  // No row is passed over for want of a threshold.
+  claim if succeeds {
+    result.crossings.size == rules.earlier_accumulation.versions.size
+  }
+
   claim if succeeds {
     every earlier in result.crossings { earlier.follows(rules) }
   }
