@@ -1,8 +1,8 @@
 # Notes
 
 ## Open questions
-SPEC.md leaves these open. Except in the first, where one answer gives earlier deadlines, the program
-takes that one.
+SPEC.md leaves these open. Where one answer gives earlier deadlines, the program takes that one,
+except for the first question.
 
 - **May a switch give later withholding more time than the monthly schedule would?** Here it may,
   since the rules table is followed as written. With `monthly_due_day` 5 and three business days
