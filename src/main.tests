@@ -125,6 +125,17 @@ test "a wrong command line or a missing file exits with 2" with scenarios {
   })
 }
 
+test "a second file for one option is refused, and doesn't replace the first" with scenarios {
+  (option, file) =
+    each(("--payments", "paid.csv"), ("--rules", "rules.csv"), ("--holidays", "holidays.csv"))
+  with_files("2027-01-05,100", "", () => {
+    write_file("paid.csv", "date,amount,for\n2027-01-11,100,\n")
+    result = run_command("{arguments} --payments paid.csv {option} {file}")
+    expect result.exit_code == 2 and result.stdout == ""
+    expect result.stderr.contains("{option} was given twice")
+  })
+}
+
 test "output that is lost exits with 3" with scenarios {
   with_files("2027-01-05,1", "", () => {
     process = start_command(arguments)
