@@ -84,7 +84,10 @@ fn complain(exit_code: u8, message: Str) -> u8 {
 }
 
 fn main() -> u8 {
-  options = cli.read<Options>("deposits") catch error { return cli.report(error) }
+  options = cli.read<Options>("deposits", reject_repeats: true) catch error {
+    return cli.report(error)
+  }
+
   text = run(options) catch failure {
     return match failure {
       Mistake(mistake) => complain(1, mistake.message)
