@@ -36,3 +36,40 @@ test "a year with deadlines but no holidays gets one warning" {
   expect warnings_for("2027-12-31,5")
     == ["No holiday is listed for 2028, so its deadlines may be too early."]
 }
+
+// Days are counted from 2027-03-20, so that they cross the end of a quarter.
+type Offset = Int where 0 <= it <= 20
+type Units = Int where 0 <= it <= 6
+
+fn day_at(offset: Offset) -> Date {
+  date("2027-03-20").plus_days(offset) else panic("that's in 2027")
+}
+
+fn ledger_until(end: Offset, amounts: Map<Offset, Units>) -> Ledger {
+  var text = "date,amount\n"
+  for offset in 0..=end { text.add("{day_at(offset)},{amounts.get(offset) else 0}\n") }
+  ledger.parse(text)
+}
+
+test "without a warning, no later withholding changes a deposit or its deadline" (
+  amounts: Map<Offset, Units>,
+  thresholds: Map<Offset, Units>,
+  is_twice_weekly: Map<Offset, Bool>,
+) {
+  rows = thresholds.map((from, limit) => "next_day_threshold,{day_at(from)},over {limit * 2}\n")
+    + is_twice_weekly.map((from, is_so) => "lookback_total,{day_at(from)},{Int(is_so) * 60_000}\n")
+  calendar = Calendar {
+    rules: rules.parse(rules_with("lookback_total,2027-01-01,0\n{rows.join("")}")),
+    holidays: Set.of([date("2027-01-01")]),
+  }
+
+  in_the_end = deposits.plan(ledger_until(20, amounts), calendar)
+  for end in 0..20 {
+    so_far = ledger_until(end, amounts)
+    planned = deposits.plan(so_far, calendar)
+    if not find(planned, so_far, calendar.holidays).is_empty() { continue }
+    for at, deposit in planned {
+      expect deposit.days == in_the_end[at].days and deposit.deadline == in_the_end[at].deadline
+    }
+  }
+}
