@@ -52,5 +52,5 @@ except for the first question.
   the tax was withheld. What's left over isn't carried outside its `for`.
 - The program doesn't know today's date, so it shows an amount as unpaid, and never as overdue.
   "Days late" counts calendar days.
-- The calendar warns if the daily totals stop before the last deposit period does, and if a
+- The calendar warns if the daily totals stop while the last deposit is still accumulating, and if a
   deadline falls in a year with no holiday listed.

@@ -6,9 +6,8 @@ import ./ledger { Ledger }
 pub fn find(planned: [Deposit], withheld: Ledger, holidays: Set<Date>) -> List<Text> {
   var warnings = List<Text>()
   if planned.last() is some(last)
-      and last.reason is :scheduled(_)
       and withheld.last_date is some(end)
-      and end < last.period.last_day {
+      and end < accumulates_until(last) {
     warnings.push(
       "The daily totals end on {end}, but the last deposit period runs to {last.period.last_day}. "
         + "More withholding could bring its deadline forward."
@@ -24,4 +23,12 @@ pub fn find(planned: [Deposit], withheld: Ledger, holidays: Set<Date>) -> List<T
   }
 
   warnings
+}
+
+// A lower threshold can make a deposit cross on a day that the records don't reach.
+fn accumulates_until(deposit: Deposit) -> Date {
+  match deposit.reason {
+    :scheduled(_) => deposit.period.last_day
+    :next_day(crossing) => crossing.date
+  }
 }
