@@ -54,6 +54,25 @@ test "the earliest deadline is paid first, even if it was withheld later" {
     == ["0.00 late, 0.00 unpaid", "0.00 late, 0.00 unpaid"]
 }
 
+test "a deposit that was paid on time isn't made late by a later, narrower payment" {
+  (wide, narrow) = each(("", "2027-Q1"), ("2027", "2027-Q1"), ("", "2027"))
+  expect outcome(three_months, "2027-03-15,100,{wide} 2027-04-15,200,{narrow}")
+    == ["0.00 late, 0.00 unpaid", "0.00 late, 0.00 unpaid", "0.00 late, 300.00 unpaid"]
+}
+
+test "two months' payments share a deposit that spans both, whichever row comes first" {
+  (february, march) = ("2027-03-05,100,2027-02", "2027-03-05,250,2027-03")
+  paid = each("{february} {march}", "{march} {february}")
+  expect outcome("2027-02-27,100 2027-03-02,50 2027-03-05,200", paid, 60_000)
+    == ["0.00 late, 0.00 unpaid", "0.00 late, 0.00 unpaid"]
+}
+
+test "a late payment for one of those months isn't hidden by the other's" {
+  paid = "2027-03-05,250,2027-03 2027-03-20,100,2027-02"
+  expect outcome("2027-02-27,100 2027-03-02,50 2027-03-05,200", paid, 60_000)
+    == ["100.00 late, 0.00 unpaid", "0.00 late, 0.00 unpaid"]
+}
+
 // The model's days are counted from 2027-03-25, so that they cross the end of a quarter.
 type Offset = Int where 0 <= it <= 14
 type Units = Int where 1 <= it <= 5
