@@ -72,6 +72,20 @@ spec fn are_paid_in_order(accounts: [Account]) -> Bool {
   }
 }
 
+spec fn is_in_time_for(payment: Payment, deposit: Deposit) -> Bool {
+  covers(payment.target, deposit) and payment.date <= deposit.deadline.date
+}
+
+// Each payment that was in time for `deposit` was used up by it and those due no later.
+spec fn Settlement.had_nothing_spare_for(self, deposit: Deposit) -> Bool {
+  (every share in @left_over { not is_in_time_for(share.payment, deposit) })
+    and every account in @accounts {
+      if deposit.deadline.date < account.deposit.deadline.date {
+        every share in account.shares { not is_in_time_for(share.payment, deposit) }
+      }
+    }
+}
+
 // The accounts keep the order of `planned`.
 pub fn settle(planned: [Deposit], recorded: [Payment]) -> Settlement {
   proved require deposits.are_in_order(planned)
@@ -92,6 +106,16 @@ pub fn settle(planned: [Deposit], recorded: [Payment]) -> Settlement {
   // Nothing is left over while a deposit that it's for goes unpaid, or waits for a later payment.
   claim every share in result.left_over {
     every account in result.accounts { account.has_no_need_of(share.payment) }
+  }
+
+  // A payment that was in time for some deposit is only called late if one went short without it.
+  claim every account in result.accounts {
+    every share in account.shares {
+      if share.payment.date > account.deposit.deadline.date
+          and any deposit in planned { is_in_time_for(share.payment, deposit) } {
+        result.had_nothing_spare_for(account.deposit)
+      }
+    }
   }
 
   var accounts = planned.map(deposit => Account { deposit, unpaid: deposit.amount() })

@@ -1,5 +1,6 @@
 import time
 import ./deadlines { Calendar }
+import ./dates
 import ./ledger
 import ./rules
 import ./samples { rules_with }
@@ -129,4 +130,47 @@ test "payments go where a model that pays one unit at a time puts them" (
   accounts = settle(planned, payments.parse("date,amount,for\n{lines.join("")}")).accounts
   expect accounts.map(account => Money(account.unpaid)) == owed
   expect accounts.map(account => account.late_shares().sum(share => share.amount)) == late
+}
+
+// How one unit that was withheld is paid.
+data Habit { days_early: Breadth, breadth: Breadth }
+
+// NOTES.md asks the owner which month's payments such a deposit should take.
+fn spans_months_and_overtakes(deposit: Deposit, earlier: [Deposit]) -> Bool {
+  deposit.first_day().month != deposit.last_day().month
+    and earlier.any(other => other.deadline.date > deposit.deadline.date)
+}
+
+test "staff who pay every cent on time are told so, however they fill in the column \"for\"" (
+  withheld: Map<Offset, List<Habit>>,
+  is_twice_weekly: Bool,
+  reporting: dates.Length,
+) {
+  more_rules = "lookback_total,2027-01-01,{Int(is_twice_weekly) * 60_000}\n"
+    + "next_day_threshold,2027-01-01,over 8\nreporting_period,2027-01-01,{reporting.name}"
+  rows = withheld.map((offset, units) => "{day_at(offset)},{units.size}\n").join("")
+  planned = deposits.plan(ledger.parse("date,amount\n{rows}"), Calendar {
+    rules: rules.parse(rules_with(more_rules)),
+    holidays: Set(),
+  })
+
+  var paid = "date,amount,for\n"
+  for offset, units in withheld {
+    day = day_at(offset)
+    for habit in units {
+      at = planned.find_where(deposit => day <= deposit.last_day()) else panic("it's deposited")
+      on = planned[at].deadline.date.plus_days(-habit.days_early) else panic("that's in 2027")
+      breadth = if spans_months_and_overtakes(planned[at], planned[..at]) {
+        0
+      } else {
+        habit.breadth
+      }
+
+      paid.add("{on},1,{label(day, breadth)}\n")
+    }
+  }
+
+  settled = settle(planned, payments.parse(paid))
+  expect settled.accounts.all(account => account.unpaid == 0 and account.late_shares().is_empty())
+  expect settled.left_over.is_empty()
 }
