@@ -8,6 +8,11 @@ except for the first question.
   since the rules table is followed as written. With `monthly_due_day` 5 and three business days
   after a Friday close, tax withheld on 2027-03-31 is due on April 5 if monthly, but on April 7
   after a switch. Rule 5 below is taken to be about the accumulation's own deadline.
+- **May a payment for one month pay tax withheld in another?** Here it may, if one deposit spans
+  both, so that such a deposit can be paid whole under either month. If it also falls due before an
+  earlier deposit, as a next-day one can, it may take a payment that was meant for another. That
+  one then shows as unpaid or late, though all was paid on time. Giving one of the spanning
+  deposit's days as `for` avoids this. The alternative is to make staff split its payment by month.
 - **Does an accumulation carry over the end of a reporting period?** Here it does, if a twice-weekly
   period straddles that end. Both sides count toward the next-day threshold, and both then fall due
   on the next business day, as two deposits.
@@ -17,7 +22,9 @@ except for the first question.
   rules table has a first day, and `switch_starts` says when a large accumulation changes the
   schedule.
 - **Which deposit does a payment pay?** Here, the one with the earliest deadline among those that
-  the payment is for. A tax authority may apply it in another order.
+  the payment is for and that still need it, as README.md says. So one missed deposit can make the
+  payments after it late, until a payment that names it makes it up. A tax authority may apply
+  payments in another order.
 - **Are years and quarters those of the calendar?** Here they are.
 
 ## Rules that must always hold
@@ -28,7 +35,8 @@ except for the first question.
 5. A deadline is a business day after the money was withheld, and a large accumulation never makes
    it later.
 6. A payment is called late exactly when it was made after the deadline, and no cent of it is lost
-   or counted twice.
+   or counted twice. No deposit is called late while a payment that was in time for it goes to a
+   later one, unless the late payment was too late for every deposit that it's for.
 7. A missing rule or lookback total is never guessed.
 
 ## Other rules

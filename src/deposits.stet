@@ -102,7 +102,7 @@ spec fn Deposit.names_its_cause(self, crossings: [Crossing], ledger: Ledger, rul
 }
 
 // In the order in which they were withheld, with no two overlapping.
-pub spec fn are_in_order(deposits: [Deposit]) -> Bool {
+spec fn are_in_order(deposits: [Deposit]) -> Bool {
   every later in 0..deposits.size {
     every earlier in 0..later { deposits[earlier].last_day() < deposits[later].first_day() }
   }

@@ -44,20 +44,34 @@ pub spec fn Target.overlaps(self, first: Date, last: Date) -> Bool {
   any date: Date { first <= date <= last and @includes(date) }
 }
 
-pub fn Target.ends_before(self, date: Date) -> Bool {
-  match self {
-    :day(day) => day < date
-    :period(period) => period.last_day() < date
-    :any_time => false
+// Every target that includes a day from `first` to `last`.
+pub fn targets_over(first: Date, last: Date) -> List<Target> {
+  require first <= last
+  claim every target: Target { result.has(target) == target.overlaps(first, last) }
+
+  var targets = List<Target>()
+  dates_between = first.through(last)
+  for at, date in dates_between {
+    invariant every target: Target {
+      targets.has(target) == any done in dates_between[..at] { target.includes(done) }
+    }
+
+    targets.extend(targets_on(date).filter(target => not targets.has(target)))
   }
+
+  targets
 }
 
-pub fn Target.starts_after(self, date: Date) -> Bool {
-  match self {
-    :day(day) => day > date
-    :period(period) => period.first_day() > date
-    :any_time => false
-  }
+fn targets_on(date: Date) -> List<Target> {
+  claim every target: Target { result.has(target) == target.includes(date) }
+
+  [
+    :day(date),
+    :period(dates.period_of(date, :month)),
+    :period(dates.period_of(date, :quarter)),
+    :period(dates.period_of(date, :year)),
+    :any_time,
+  ]
 }
 
 // The most days that a target can include. Claims compare targets by this, and not by `breadth`.

@@ -3,14 +3,14 @@ import time
 import unicode
 import ./dates { with_weekday }
 import ./deposits { Deposit }
+import ./funds { Share }
 import ./money { Money, show }
 import ./reasons
-import ./settlement { Account, Settlement, Share }
+import ./settlement { Account, Settlement }
 
 // Without `has_payments`, it doesn't know what has been paid, and says nothing about that.
 pub fn render(settled: Settlement, has_payments: Bool, warnings: [Text]) -> Text {
-  // A next-day deposit can fall due before one that was withheld earlier.
-  listed = settled.accounts.sorted_by(account => account.deposit.deadline.date)
+  listed = settled.accounts
   sections = [
     calendar_table(listed, has_payments),
     warnings.map(warning => "Warning: {warning}\n").join(""),

@@ -1,14 +1,13 @@
 // Applies the recorded payments to the deposits, and finds those that were late.
+import time { Date }
 import ./deposits { Deposit }
+import ./funds { Funds, Share, recorded_as, total, total_from }
 import ./money { Amount, Money }
 import ./payments { Payment, Target }
 
-// Part or all of a payment.
-pub data Share { payment: Payment, amount: Amount }
-
 pub type Account {
   pub readonly deposit: Deposit,
-  pub readonly shares: List<Share> = [],
+  pub readonly shares: List<Share>,
   pub readonly unpaid: Amount,
 }
   // A deposit never takes more than it's owed, and what it hasn't had is still owed.
@@ -31,42 +30,43 @@ pub fn Account.late_shares(self) -> List<Share> {
   @shares.filter(share => share.payment.date > @deposit.deadline.date)
 }
 
-// Takes what's still owed out of `available`, and returns the rest.
-fn Account.accept(edit self, payment: Payment, available: Amount) -> Amount {
-  amount = min(available, @unpaid)
-  if amount > 0 {
-    @shares.push(Share { payment, amount })
-    @unpaid -= amount
-  }
-
-  available - amount
-}
-
 spec fn covers(target: Target, deposit: Deposit) -> Bool {
   target.overlaps(deposit.first_day(), deposit.last_day())
 }
 
-// Narrower payments have their turn first, and among those that are as narrow, earlier ones.
-spec fn is_no_later_in_turn(payment: Payment, other: Payment) -> Bool {
-  (days, other_days) = (payment.target.most_days(), other.target.most_days())
-  days < other_days or (days == other_days and payment.date <= other.date)
+// None of the deposits after the one `at` could use a payment with this target.
+spec fn is_last_chance(target: Target, at: Int, due: [Deposit]) -> Bool {
+  opaque
+  every later in 0..due.size {
+    if at < later { not covers(target, due[later]) }
+  }
 }
 
-// If `payment` is for this deposit, that was paid in full by the end of the payment's turn.
-spec fn Account.has_no_need_of(self, payment: Payment) -> Bool {
+// A deposit takes the payment with the lowest rank first. This is kept apart from `choose`, which
+// it judges.
+spec fn rank(payment: Payment, at: Int, due: [Deposit]) -> (Bool, Bool, Int, Date) {
+  (
+    not is_last_chance(payment.target, at, due),
+    due.get(at) is some(deposit) and payment.date > deposit.deadline.date,
+    payment.target.most_days(),
+    payment.date,
+  )
+}
+
+// If `payment` is for this deposit, that was paid in full by payments that rank no higher.
+spec fn Account.has_no_need_of(self, payment: Payment, at: Int, due: [Deposit]) -> Bool {
   if covers(payment.target, @deposit) {
-    @unpaid == 0 and every share in @shares { is_no_later_in_turn(share.payment, payment) }
+    @unpaid == 0
+      and every share in @shares { rank(share.payment, at, due) <= rank(payment, at, due) }
   }
 }
 
 // A payment only goes to a deposit that it's for, and only once those due earlier are paid.
-spec fn are_paid_in_order(accounts: [Account]) -> Bool {
-  every account in accounts {
-    every share in account.shares {
-      covers(share.payment.target, account.deposit) and every other in accounts {
-        if other.deposit.deadline.date < account.deposit.deadline.date {
-          other.has_no_need_of(share.payment)
-        }
+spec fn are_paid_in_order(accounts: [Account], due: [Deposit]) -> Bool {
+  every later in 0..accounts.size {
+    every share in accounts[later].shares {
+      covers(share.payment.target, accounts[later].deposit) and every earlier in 0..later {
+        accounts[earlier].has_no_need_of(share.payment, earlier, due)
       }
     }
   }
@@ -86,12 +86,23 @@ spec fn Settlement.had_nothing_spare_for(self, deposit: Deposit) -> Bool {
     }
 }
 
-// The accounts keep the order of `planned`.
-pub fn settle(planned: [Deposit], recorded: [Payment]) -> Settlement {
-  proved require deposits.are_in_order(planned)
+spec fn is_by_deadline(due: [Deposit]) -> Bool {
+  every later in 0..due.size {
+    every earlier in 0..later { due[earlier].deadline.date <= due[later].deadline.date }
+  }
+}
 
+// A next-day deposit can fall due before one that was withheld earlier.
+fn by_deadline(planned: [Deposit]) -> List<Deposit> {
+  claim is_permutation(result, planned) and is_by_deadline(result)
+
+  planned.sorted_by(deposit => deposit.deadline.date)
+}
+
+// The accounts are in order of deadline.
+pub fn settle(planned: [Deposit], recorded: [Payment]) -> Settlement {
   // No deposit is dropped, and no cent of a payment is lost or counted twice.
-  claim result.accounts.map(account => account.deposit) == planned
+  claim result.accounts.map(account => account.deposit) == by_deadline(planned)
   claim applied(result.accounts) + total(result.left_over)
     == recorded.sum(payment => payment.amount)
 
@@ -101,14 +112,16 @@ pub fn settle(planned: [Deposit], recorded: [Payment]) -> Settlement {
       == recorded_as(payment, recorded)
   }
 
-  claim are_paid_in_order(result.accounts)
+  claim are_paid_in_order(result.accounts, by_deadline(planned))
 
-  // Nothing is left over while a deposit that it's for goes unpaid, or waits for a later payment.
+  // Nothing is left over while a deposit that it's for goes unpaid, or takes one of higher rank.
   claim every share in result.left_over {
-    every account in result.accounts { account.has_no_need_of(share.payment) }
+    every at, account in result.accounts {
+      account.has_no_need_of(share.payment, at, by_deadline(planned))
+    }
   }
 
-  // A payment that was in time for some deposit is only called late if one went short without it.
+  // A payment that was in time for one deposit is only called late for another that had no choice.
   claim every account in result.accounts {
     every share in account.shares {
       if share.payment.date > account.deposit.deadline.date
@@ -118,132 +131,188 @@ pub fn settle(planned: [Deposit], recorded: [Payment]) -> Settlement {
     }
   }
 
-  var accounts = planned.map(deposit => Account { deposit, unpaid: deposit.amount() })
-  var left_over = List<Share>(), queues = Map<Target, List<Size>>()
-
-  // Narrow payments go first, so that a wider one doesn't take the deposit that they were for.
-  ordered = recorded.sorted_by(payment => (payments.breadth(payment.target), payment.date))
-  for at, payment in ordered {
-    invariant applied(accounts) + total(left_over) == ordered[..at].sum(each => each.amount)
-    invariant every each: Payment {
-      applied_from(each, accounts) + total_from(each, left_over) == recorded_as(each, ordered[..at])
+  due = by_deadline(planned)
+  last_chances = find_last_chances(due)
+  var accounts = List<Account>(), unspent = Funds(recorded)
+  for at in 0..due.size {
+    invariant accounts.map(account => account.deposit) == due[..at]
+    invariant applied(accounts) + unspent.left() == recorded.sum(payment => payment.amount)
+    invariant every payment: Payment {
+      applied_from(payment, accounts) + unspent.left_of(payment) == recorded_as(payment, recorded)
     }
 
-    invariant accounts.map(account => account.deposit) == planned
-    invariant are_paid_in_order(accounts)
-    invariant every share in left_over {
-      every account in accounts { account.has_no_need_of(share.payment) }
+    invariant are_paid_in_order(accounts, due)
+    invariant every payment: Payment {
+      if unspent.has(payment) {
+        every done, account in accounts { account.has_no_need_of(payment, done, due) }
+      }
     }
 
-    invariant every target, waiting in queues { is_queue(waiting, target, accounts) }
-    invariant every later in at..ordered.size { has_had_no_later_than(ordered[later], accounts) }
-
-    edit queue = queues.get_or_insert_by(payment.target, () => candidates(planned, payment.target))
-    amount = apply(payment, edit queue, edit accounts)
-    if amount > 0 { left_over.push(Share { payment, amount }) }
+    accounts.push(pay(at, due, last_chances, edit unspent))
   }
 
-  Settlement { accounts, left_over }
+  settled = Settlement { accounts, left_over: unspent.left_over() }
+  prove every at, account in settled.accounts {
+    every share in account.shares {
+      if share.payment.date > account.deposit.deadline.date
+          and any deposit in planned { is_in_time_for(share.payment, deposit) } {
+        settled.had_nothing_spare_for(account.deposit)
+      }
+    }
+  } by {
+    late_only_if_short(settled, due, at, share)
+  }
+
+  settled
 }
 
-spec fn total(shares: [Share]) -> Money { shares.sum(share => share.amount) }
+// A payment that's in time for a later deposit ranks after all that are in time for this one.
+proof fn late_only_if_short(settled: Settlement, due: [Deposit], at: Int, share: Share) {
+  require is_by_deadline(due) and settled.accounts.map(account => account.deposit) == due
+  require 0 <= at < settled.accounts.size and settled.accounts[at].shares.has(share)
+  require are_paid_in_order(settled.accounts, due)
+  require every spare in settled.left_over {
+    settled.accounts[at].has_no_need_of(spare.payment, at, due)
+  }
+
+  claim if share.payment.date > due[at].deadline.date
+      and any deposit in due { is_in_time_for(share.payment, deposit) } {
+    settled.had_nothing_spare_for(due[at])
+  }
+
+  if share.payment.date > due[at].deadline.date
+      and any deposit in due { is_in_time_for(share.payment, deposit) } {
+    prove not is_last_chance(share.payment.target, at, due)
+    prove every other: Payment {
+      if is_in_time_for(other, due[at]) { not settled.accounts[at].has_no_need_of(other, at, due) }
+    }
+  }
+}
 
 spec fn applied(accounts: [Account]) -> Money { accounts.sum(account => total(account.shares)) }
-
-spec fn total_from(payment: Payment, shares: [Share]) -> Money {
-  shares.sum(share => if share.payment == payment { share.amount } else { 0 })
-}
 
 spec fn applied_from(payment: Payment, accounts: [Account]) -> Money {
   accounts.sum(account => total_from(payment, account.shares))
 }
 
-spec fn recorded_as(payment: Payment, recorded: [Payment]) -> Money {
-  recorded.sum(each => if each == payment { each.amount } else { 0 })
-}
-
-// `queue` has every unpaid account that `target` covers and none that it doesn't, latest deadline
-// first.
-spec fn is_queue(queue: [Size], target: Target, accounts: [Account]) -> Bool {
-  (every at in queue { at < accounts.size and covers(target, accounts[at].deposit) })
-    and (every at, account in accounts {
-      if account.unpaid > 0 and covers(target, account.deposit) { queue.has(at) }
-    })
-    and every later in 0..queue.size {
-      every earlier in 0..later {
-        accounts[queue[later]].deposit.deadline.date
-          <= accounts[queue[earlier]].deposit.deadline.date
+spec fn are_last_chances(positions: Map<Target, Size>, due: [Deposit]) -> Bool {
+  every at, deposit in due {
+    every target: Target {
+      if covers(target, deposit) {
+        (positions.get(target) == at) == is_last_chance(target, at, due)
       }
     }
-}
-
-spec fn has_had_no_later_than(payment: Payment, accounts: [Account]) -> Bool {
-  every account in accounts {
-    every share in account.shares { is_no_later_in_turn(share.payment, payment) }
   }
 }
 
-spec fn keeps_settled(before: [Account], after: [Account]) -> Bool {
-  before.size == after.size and every at, account in before {
-    after[at].deposit == account.deposit and if account.unpaid == 0 { after[at] == account }
-  }
-}
+// For each target, the position of the last deposit that it covers.
+fn find_last_chances(due: [Deposit]) -> Map<Target, Size> {
+  claim are_last_chances(result, due)
 
-// The positions of the deposits that `target` covers. The last is the first to be paid.
-fn candidates(planned: [Deposit], target: Target) -> List<Size> {
-  proved require deposits.are_in_order(planned)
-  claim every at in result { at < planned.size and covers(target, planned[at]) }
-  claim every at, deposit in planned {
-    if covers(target, deposit) { result.has(at) }
-  }
+  var positions = Map<Target, Size>()
+  for at, deposit in due {
+    invariant every target: Target {
+      every done in 0..at {
+        if covers(target, due[done]) {
+          positions.get(target) is some(last) and done <= last < at and covers(target, due[last])
+        }
+      }
+    }
 
-  claim every later in 0..result.size {
-    every earlier in 0..later {
-      planned[result[later]].deadline.date <= planned[result[earlier]].deadline.date
+    spec before = positions
+    targets = payments.targets_over(deposit.first_day(), deposit.last_day())
+    for count, target in targets {
+      invariant every other: Target {
+        if targets[..count].has(other) {
+          positions.get(other) == at
+        } else {
+          positions.get(other) == before.get(other)
+        }
+      }
+
+      positions[target] = at
     }
   }
 
-  start = planned.partition_point(deposit => target.starts_after(deposit.last_day()))
-  end = planned.partition_point(deposit => not target.ends_before(deposit.first_day()))
-  var positions = List<Size>()
-  for at in start..end { positions.push(at) }
-  positions.sorted_by(at => planned[at].deadline.date).reversed()
+  positions
 }
 
-// Pays the accounts in `queue`, dropping each once it's settled, and returns what's left over.
-fn apply(payment: Payment, edit queue: List<Size>, edit accounts: List<Account>) -> Amount {
-  proved require is_queue(queue, payment.target, accounts)
-  proved require are_paid_in_order(accounts) and has_had_no_later_than(payment, accounts)
-  claim is_queue(queue, payment.target, accounts) and keeps_settled(old accounts, accounts)
-  claim are_paid_in_order(accounts) and has_had_no_later_than(payment, accounts)
-  claim if result > 0 {
-    every account in accounts { account.has_no_need_of(payment) }
+// Pays the deposit `at` in `due`, once all before it have had their turn.
+fn pay(at: Size, due: [Deposit], last_chances: Map<Target, Size>, edit unspent: Funds) -> Account {
+  proved require at < due.size and are_last_chances(last_chances, due)
+  claim result.deposit == due[at]
+  claim total(result.shares) + unspent.left() == (old unspent).left()
+  claim every payment: Payment {
+    total_from(payment, result.shares) + unspent.left_of(payment) == (old unspent).left_of(payment)
   }
 
-  claim every each: Payment {
-    applied_from(each, accounts)
-      == applied_from(each, old accounts)
-        + if each == payment { payment.amount - result } else { 0 }
+  claim every share in result.shares {
+    (old unspent).has(share.payment) and covers(share.payment.target, due[at])
   }
 
-  claim applied(accounts) + result == applied(old accounts) + payment.amount
-  claim accounts.map(account => account.deposit) == (old accounts).map(account => account.deposit)
+  claim every payment: Payment {
+    if unspent.has(payment) {
+      (old unspent).has(payment) and result.has_no_need_of(payment, at, due)
+    }
+  }
 
-  var available = payment.amount
-  while available > 0 and queue.last() is some(at) {
-    invariant applied(accounts) + available == applied(old accounts) + payment.amount
-    invariant every each: Payment {
-      applied_from(each, accounts)
-        == applied_from(each, old accounts)
-          + if each == payment { payment.amount - available } else { 0 }
+  deposit = due[at]
+  targets = payments.targets_over(deposit.first_day(), deposit.last_day())
+  var shares = List<Share>(), unpaid: Amount = deposit.amount()
+  while unpaid > 0 {
+    invariant every share in shares {
+      (old unspent).has(share.payment) and covers(share.payment.target, deposit)
     }
 
-    invariant is_queue(queue, payment.target, accounts) and keeps_settled(old accounts, accounts)
-    invariant are_paid_in_order(accounts) and has_had_no_later_than(payment, accounts)
+    invariant every payment: Payment {
+      if unspent.has(payment) { (old unspent).has(payment) }
+    }
 
-    available = accounts[at].accept(payment, available)
-    if accounts[at].unpaid == 0 { _ = queue.pop() }
+    invariant every payment: Payment {
+      if unspent.has(payment) and covers(payment.target, deposit) {
+        every share in shares { rank(share.payment, at, due) <= rank(payment, at, due) }
+      }
+    }
+
+    next = choose(targets, at, due, last_chances, unspent) else break
+    share = unspent.draw(next.target, unpaid)
+    unpaid -= share.amount
+    shares.push(share)
   }
 
-  available
+  Account { deposit, shares, unpaid }
+}
+
+// The payment that the deposit `at` takes next. One that no later deposit could use goes first, or
+// it would be left over. Then come those made in time, narrowest first, since a wider one has more
+// chances.
+fn choose(
+  targets: [Target],
+  at: Size,
+  due: [Deposit],
+  last_chances: Map<Target, Size>,
+  unspent: Funds,
+) -> Payment? {
+  proved require at < due.size and are_last_chances(last_chances, due)
+  proved require every target in targets { covers(target, due[at]) }
+  claim if result is some(next) {
+    unspent.has(next) and targets.has(next.target) and unspent.earliest(next.target) == next
+  }
+
+  claim every other: Payment {
+    if unspent.has(other) and targets.has(other.target) {
+      result is some(next) and rank(next, at, due) <= rank(other, at, due)
+    }
+  }
+
+  targets
+    .filter_map(target => unspent.earliest(target))
+    .min_by(
+      payment => (
+        last_chances.get(payment.target) != at,
+        payment.date > due[at].deadline.date,
+        payments.breadth(payment.target),
+        payment.date,
+      )
+    )
 }

@@ -1,6 +1,7 @@
 import time
 import ./deadlines { Calendar }
 import ./dates
+import ./deposits
 import ./ledger
 import ./rules
 import ./samples { rules_with }
@@ -21,7 +22,8 @@ fn outcome(withheld: Str, paid: Str, lookback_total: Int = 0) -> List<Text> {
     "{account.late_shares().sum(share => share.amount)} late, {account.unpaid} unpaid"
   })
 
-  accounts + settled.left_over.map(share => "{share.amount} left over")
+  left_over = settled.left_over.sorted_by(share => share.payment.line)
+  accounts + left_over.map(share => "{share.amount} left over")
 }
 
 test "a payment on the deadline is on time, and one the day after is late" {
@@ -74,6 +76,20 @@ test "a late payment for one of those months isn't hidden by the other's" {
     == ["100.00 late, 0.00 unpaid", "0.00 late, 0.00 unpaid"]
 }
 
+// NOTES.md asks the owner about this.
+test "a next-day deposit that spans two months takes the earlier of their payments" {
+  withheld = "2027-02-26,100 2027-02-27,60000 2027-03-01,40000 2027-03-05,200"
+  (february, later) = ("2027-03-01,100,2027-02", "2027-03-10,200,2027-03")
+  expect outcome(withheld, "{february} 2027-03-02,100000,2027-03 {later}", 60_000) == [
+    "0.00 late, 0.00 unpaid",
+    "0.00 late, 100.00 unpaid",
+    "0.00 late, 0.00 unpaid",
+    "100.00 left over",
+  ]
+  expect outcome(withheld, "{february} 2027-03-02,100000,2027-03-01 {later}", 60_000)
+    == ["0.00 late, 0.00 unpaid", "0.00 late, 0.00 unpaid", "0.00 late, 0.00 unpaid"]
+}
+
 // The model's days are counted from 2027-03-25, so that they cross the end of a quarter.
 type Offset = Int where 0 <= it <= 14
 type Units = Int where 1 <= it <= 5
@@ -96,32 +112,43 @@ fn label(day: time.Date, breadth: Breadth) -> Text {
   ][breadth]
 }
 
+fn Paid.is_for(self, deposit: Deposit) -> Bool {
+  days = deposit.first_day().through(deposit.last_day())
+  days.any(day => label(day, @breadth) == label(day_at(@about), @breadth))
+}
+
 test "payments go where a model that pays one unit at a time puts them" (
   withheld: Map<Offset, Units>,
   paid: List<Paid>,
+  reporting: dates.Length,
 ) {
-  rules_text = rules_with("lookback_total,2027-01-01,60000\nnext_day_threshold,2027-01-01,over 4")
+  rules_text = rules_with(
+    "lookback_total,2027-01-01,60000\nnext_day_threshold,2027-01-01,over 4\n"
+      + "reporting_period,2027-01-01,{reporting.name}"
+  )
   rows = withheld.map((offset, units) => "{day_at(offset)},{units}\n").join("")
   planned = deposits.plan(ledger.parse("date,amount\n{rows}"), Calendar {
     rules: rules.parse(rules_text),
     holidays: Set(),
   })
 
-  var owed = planned.map(deposit => deposit.amount()), late = List.filled(planned.size, Money(0))
-  for payment in paid.sorted_by(each => (each.breadth, each.on)) {
-    target = label(day_at(payment.about), payment.breadth)
-    for _ in 0..payment.units {
-      var first: Int? = none
-      for at, deposit in planned {
-        days = deposit.first_day().through(deposit.last_day())
-        if owed[at] == 0 or not days.any(day => label(day, payment.breadth) == target) { continue }
-        if first is some(best) and planned[best].deadline.date <= deposit.deadline.date { continue }
-        first = at
-      }
-
-      chosen = first else break
-      owed[chosen] -= 1
-      if day_at(payment.on) > planned[chosen].deadline.date { late[chosen] += 1 }
+  due = planned.sorted_by(deposit => deposit.deadline.date)
+  var owed = due.map(deposit => deposit.amount()), late = List.filled(due.size, Money(0))
+  var units = paid.flat_map(each => List.filled(each.units, each))
+  for at, deposit in due {
+    while owed[at] > 0 and units.any(unit => unit.is_for(deposit)) {
+      chosen = units.find_min_by(
+        unit => (
+          not unit.is_for(deposit),
+          due[at + 1..].any(later => unit.is_for(later)),
+          day_at(unit.on) > deposit.deadline.date,
+          unit.breadth,
+          unit.on,
+          unit.about,
+        )
+      ) else panic("there is a unit")
+      owed[at] -= 1
+      if day_at(units.remove(chosen).on) > deposit.deadline.date { late[at] += 1 }
     }
   }
 

@@ -1,0 +1,103 @@
+// What's left of the recorded payments, as the deposits draw on them.
+import ./money { Amount, Money }
+import ./payments { Payment, Target }
+
+// Part or all of a payment.
+pub data Share { payment: Payment, amount: Amount }
+
+pub spec fn total(shares: [Share]) -> Money { shares.sum(share => share.amount) }
+
+pub spec fn total_from(payment: Payment, shares: [Share]) -> Money {
+  shares.sum(share => if share.payment == payment { share.amount } else { 0 })
+}
+
+pub spec fn recorded_as(payment: Payment, recorded: [Payment]) -> Money {
+  recorded.sum(each => if each == payment { each.amount } else { 0 })
+}
+
+// Each list has its earliest payment last.
+pub type Funds { by_target: Map<Target, List<Share>> }
+  claim every target, waiting in @by_target { is_queue(waiting, target) }
+
+spec fn is_queue(waiting: [Share], target: Target) -> Bool {
+  (every share in waiting { share.payment.target == target and share.amount > 0 })
+    and every later in 0..waiting.size {
+      every earlier in 0..later { waiting[later].payment.date <= waiting[earlier].payment.date }
+    }
+}
+
+pub spec fn Funds.has(self, payment: Payment) -> Bool {
+  @by_target.get(payment.target) is some(waiting)
+    and any share in waiting { share.payment == payment }
+}
+
+pub spec fn Funds.left(self) -> Money { @by_target.values().sum(waiting => total(waiting)) }
+
+pub spec fn Funds.left_of(self, payment: Payment) -> Money {
+  @by_target.values().sum(waiting => total_from(payment, waiting))
+}
+
+pub fn Funds.new(recorded: [Payment]) -> Funds {
+  claim result.left() == recorded.sum(payment => payment.amount)
+  claim every payment: Payment { result.left_of(payment) == recorded_as(payment, recorded) }
+
+  var by_target = Map<Target, List<Share>>()
+  latest_first = recorded.sorted_by(payment => payment.date).reversed()
+  for at, payment in latest_first {
+    invariant every target, waiting in by_target { is_queue(waiting, target) }
+    invariant every _, waiting in by_target {
+      every share in waiting {
+        if at < latest_first.size { latest_first[at].date <= share.payment.date }
+      }
+    }
+
+    invariant by_target.values().sum(waiting => total(waiting))
+      == latest_first[..at].sum(each => each.amount)
+    invariant every each: Payment {
+      by_target.values().sum(waiting => total_from(each, waiting))
+        == recorded_as(each, latest_first[..at])
+    }
+
+    if payment.amount == 0 { continue }
+    by_target.get_or_insert(payment.target, []).push(Share { payment, amount: payment.amount })
+  }
+
+  Funds { by_target }
+}
+
+// The earliest payment with this target that isn't used up.
+pub fn Funds.earliest(self, target: Target) -> Payment? {
+  claim if result is some(found) { @has(found) and found.target == target }
+  claim every other: Payment {
+    if @has(other) and other.target == target { result is some(found) and found.date <= other.date }
+  }
+
+  @by_target.get(target)?.last()?.payment
+}
+
+// Takes as much of `wanted` as the earliest payment with this target has left.
+pub fn Funds.draw(edit self, target: Target, wanted: Amount) -> Share {
+  claim (old self).earliest(target) == result.payment and result.amount <= wanted
+  claim @left() + result.amount == (old self).left()
+  claim every payment: Payment {
+    @left_of(payment) + total_from(payment, [result]) == (old self).left_of(payment)
+  }
+
+  claim every payment: Payment {
+    if @has(payment) { (old self).has(payment) }
+  }
+
+  edit waiting = @by_target[target]
+  next = waiting.pop() else panic("a payment with this target is left")
+  amount = min(wanted, next.amount)
+  if amount < next.amount { waiting.push(Share { ..next, amount: next.amount - amount }) }
+  Share { ..next, amount }
+}
+
+pub fn Funds.left_over(self) -> List<Share> {
+  claim total(result) == @left()
+  claim every payment: Payment { total_from(payment, result) == @left_of(payment) }
+  claim every share in result { @has(share.payment) }
+
+  @by_target.values().flat_map(waiting => waiting)
+}
