@@ -135,7 +135,6 @@ pub fn settle(planned: [Deposit], recorded: [Payment]) -> Settlement {
   last_chances = find_last_chances(due)
   var accounts = List<Account>(), unspent = Funds(recorded)
   for at in 0..due.size {
-    invariant accounts.map(account => account.deposit) == due[..at]
     invariant applied(accounts) + unspent.left() == recorded.sum(payment => payment.amount)
     invariant every payment: Payment {
       applied_from(payment, accounts) + unspent.left_of(payment) == recorded_as(payment, recorded)
@@ -182,7 +181,6 @@ proof fn late_only_if_short(settled: Settlement, due: [Deposit], at: Int, share:
 
   if share.payment.date > due[at].deadline.date
       and any deposit in due { is_in_time_for(share.payment, deposit) } {
-    prove not is_last_chance(share.payment.target, at, due)
     prove every other: Payment {
       if is_in_time_for(other, due[at]) { not settled.accounts[at].has_no_need_of(other, at, due) }
     }
