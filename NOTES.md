@@ -1,18 +1,26 @@
 # Notes
 
 ## Open questions
-SPEC.md leaves these open. Where one answer gives earlier deadlines, the program takes that one,
-except for the first question.
+SPEC.md leaves these open.
 
 - **May a switch give later withholding more time than the monthly schedule would?** Here it may,
   since the rules table is followed as written. With `monthly_due_day` 5 and three business days
   after a Friday close, tax withheld on 2027-03-31 is due on April 5 if monthly, but on April 7
-  after a switch. Rule 5 below is taken to be about the accumulation's own deadline.
+  after a switch. The alternative is to take the earlier of the two.
 - **May a payment for one month pay tax withheld in another?** Here it may, if one deposit spans
   both, so that such a deposit can be paid whole under either month. If it also falls due before an
   earlier deposit, as a next-day one can, it may take a payment that was meant for another. That
   one then shows as unpaid or late, though all was paid on time. Giving one of the spanning
   deposit's days as `for` avoids this. The alternative is to make staff split its payment by month.
+- **Does an accumulation carry over a change of schedule?** Here it doesn't, which gives the later
+  deadline. If a switch starts on March 6, then 90,000 withheld on March 5 stays due on April 15,
+  although 20,000 on March 8 takes the two past 100,000. The alternative is to count them together.
+- **What if the daily totals start partway through a deposit period?** Here the days before them
+  count as zero, with no warning, so the first deposit could have crossed the next-day threshold
+  unseen. The alternative is to warn, or to refuse as for a lookback period.
+- **May an `earlier_accumulation` be dated within the daily totals?** Here it may, and it starts a
+  switch even if they show no such amount, so a mistyped year isn't noticed. The alternative is to
+  refuse it.
 - **Does an accumulation carry over the end of a reporting period?** Here it does, if a twice-weekly
   period straddles that end. Both sides count toward the next-day threshold, and both then fall due
   on the next business day, as two deposits.
@@ -23,7 +31,7 @@ except for the first question.
   schedule.
 - **Which deposit does a payment pay?** Here, the one with the earliest deadline among those that
   the payment is for and that still need it, as README.md says. So one missed deposit can make the
-  payments after it late, until a payment that names it makes it up. A tax authority may apply
+  payments after it late, unless a payment that names it makes it up. A tax authority may apply
   payments in another order.
 - **Are years and quarters those of the calendar?** Here they are.
 
@@ -32,8 +40,8 @@ except for the first question.
 2. No deposit mixes two reporting periods.
 3. A threshold takes effect on the day the supplied rule says it does, no sooner and no later.
 4. Each deadline names the rule and the amount that caused it.
-5. A deadline is a business day after the money was withheld, and a large accumulation never makes
-   it later.
+5. A deadline is a business day after the money was withheld, and a next-day deposit is never due
+   later than its deposit period would have been.
 6. A payment is called late exactly when it was made after the deadline, and no cent of it is lost
    or counted twice. No deposit is called late while a payment that was in time for it goes to a
    later one, unless the late payment was too late for every deposit that it's for.
@@ -42,8 +50,8 @@ except for the first question.
 ## Other rules
 - The schedule is that of the day on which the tax was withheld, so a new year or a new lookback
   threshold can change it inside a deposit period. What was withheld before keeps its period and
-  deadline. It no longer accumulates with later amounts, but is still compared with the next-day
-  threshold until that period ends.
+  deadline. Once tax is withheld under the new schedule, the earlier amount stops growing, but is
+  still compared with the next-day threshold until its period ends.
 - A lower next-day threshold catches what has already accumulated, on its first day, even if
   nothing is withheld then.
 - A deposit period takes the due day or the count of business days that is in force on its last day.

@@ -142,6 +142,21 @@ test "a switch is followed even where the monthly deadline would have come soone
     == ["2027-Q1 100000.00 due 2027-02-10", "2027-Q1 1.00 due 2027-04-07"]
 }
 
+// NOTES.md asks the owner about this too.
+test "tax withheld under the other schedule starts the count again" {
+  delayed = "{monthly}switch_starts,2027-01-01,after 5 days"
+  expect listed("2027-03-01,100000 2027-03-05,90000 2027-03-08,20000", delayed) == [
+    "2027-Q1 100000.00 due 2027-03-02",
+    "2027-Q1 90000.00 due 2027-04-15",
+    "2027-Q1 20000.00 due 2027-03-12",
+  ]
+
+  // If the schedule changes back with nothing withheld in between, the count goes on.
+  there_and_back = "{monthly}lookback_total,2027-03-09,60000\nlookback_total,2027-03-15,0"
+  expect listed("2027-03-01,60000 2027-03-22,60000", there_and_back)
+    == ["2027-Q1 120000.00 due 2027-03-23"]
+}
+
 test "an accumulation from before the records carries its switch into them" {
   expect schedules_of("2027-12-31,1 2028-01-01,1", "earlier_accumulation,2026-05-04,120000")
     == "twice_weekly monthly"
