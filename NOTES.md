@@ -3,37 +3,17 @@
 ## Open questions
 SPEC.md leaves these open.
 
-- **May a switch give later withholding more time than the monthly schedule would?** Here it may,
-  since the rules table is followed as written. With `monthly_due_day` 5 and three business days
-  after a Friday close, tax withheld on 2027-03-31 is due on April 5 if monthly, but on April 7
-  after a switch. The alternative is to take the earlier of the two.
 - **May a payment for one month pay tax withheld in another?** Here it may, if one deposit spans
   both, so that such a deposit can be paid whole under either month. If it also falls due before an
   earlier deposit, as a next-day one can, it may take a payment that was meant for another. That
   one then shows as unpaid or late, though all was paid on time. Giving one of the spanning
   deposit's days as `for` avoids this. The alternative is to make staff split its payment by month.
-- **Does an accumulation carry over a change of schedule?** Here it doesn't, which gives the later
-  deadline. If a switch starts on March 6, then 90,000 withheld on March 5 stays due on April 15,
-  although 20,000 on March 8 takes the two past 100,000. The alternative is to count them together.
 - **What if the daily totals start partway through a deposit period?** Here the days before them
   count as zero, with no warning, so the first deposit could have crossed the next-day threshold
   unseen. The alternative is to warn, or to refuse as for a lookback period.
 - **May an `earlier_accumulation` be dated within the daily totals?** Here it may, and it starts a
   switch even if they show no such amount, so a mistyped year isn't noticed. The alternative is to
   refuse it.
-- **Does an accumulation carry over the end of a reporting period?** Here it does, if a twice-weekly
-  period straddles that end. Both sides count toward the next-day threshold, and both then fall due
-  on the next business day, as two deposits.
-- **Does a large accumulation start a switch if the schedule is already twice-weekly?** Here it
-  does, so it can keep the following year twice-weekly.
-- **What does "the day the supplied rule says" mean?** Here it means two things. Each row of the
-  rules table has a first day, and `switch_starts` says when a large accumulation changes the
-  schedule.
-- **Which deposit does a payment pay?** Here, the one with the earliest deadline among those that
-  the payment is for and that still need it, as README.md says. So one missed deposit can make the
-  payments after it late, unless a payment that names it makes it up. A tax authority may apply
-  payments in another order.
-- **Are years and quarters those of the calendar?** Here they are.
 
 ## Rules that must always hold
 1. Every cent withheld belongs to exactly one deposit.
@@ -48,6 +28,17 @@ SPEC.md leaves these open.
 7. A missing rule or lookback total is never guessed.
 
 ## Other rules
+- Years and quarters are those of the calendar.
+- A threshold's day is its row's `from`, or for a switch, the day that `switch_starts` gives.
+- A switch follows the table, even where that gives more time than the monthly schedule would. With
+  `monthly_due_day` 5 and three business days after a Friday close, tax withheld on 2027-03-31 is
+  due on April 5 if monthly, but on April 7 after a switch.
+- A crossing starts a switch even if the schedule is already twice-weekly, so it can keep the
+  following year twice-weekly.
+- A change of schedule restarts the count toward the next-day threshold. If a switch starts on
+  March 6, then 90,000 withheld on March 5 stays due on April 15, even with 20,000 more on March 8.
+- The end of a reporting period doesn't restart it. If a twice-weekly period straddles that end and
+  crosses, both sides fall due on the next business day, as two deposits.
 - The schedule is that of the day on which the tax was withheld, so a new year or a new lookback
   threshold can change it inside a deposit period. What was withheld before keeps its period and
   deadline. Once tax is withheld under the new schedule, the earlier amount stops growing, but is
@@ -64,6 +55,8 @@ SPEC.md leaves these open.
   last rows they are taken to be complete.
 - A repeated date or a negative amount in the daily totals is refused, so a correction has to be
   made in the day's own row. An `earlier_accumulation` that doesn't cross the threshold is refused.
+- A payment goes to the earliest deadline among the deposits that it's for and that still need it.
+  So one missed deposit can make the payments after it late, unless one that names it makes it up.
 - A payment covers each deposit whose first to last days overlap its `for`. It may be dated before
   the tax was withheld. What's left over isn't carried outside its `for`.
 - The program doesn't know today's date, so it shows an amount as unpaid, and never as overdue.

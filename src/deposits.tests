@@ -134,7 +134,6 @@ test "a second crossing extends a switch" {
     == "next_day next_day twice_weekly"
 }
 
-// NOTES.md asks the owner about this.
 test "a switch is followed even where the monthly deadline would have come sooner" {
   early = "{monthly}monthly_due_day,2027-01-01,5"
   expect listed("2027-03-31,1", early) == ["2027-Q1 1.00 due 2027-04-05"]
@@ -142,7 +141,6 @@ test "a switch is followed even where the monthly deadline would have come soone
     == ["2027-Q1 100000.00 due 2027-02-10", "2027-Q1 1.00 due 2027-04-07"]
 }
 
-// NOTES.md asks the owner about this too.
 test "tax withheld under the other schedule starts the count again" {
   delayed = "{monthly}switch_starts,2027-01-01,after 5 days"
   expect listed("2027-03-01,100000 2027-03-05,90000 2027-03-08,20000", delayed) == [
