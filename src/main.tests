@@ -144,6 +144,83 @@ test "output that is lost exits with 3" with scenarios {
   })
 }
 
+// The rules as the bank has them for 2026, with `more_rules` from line 14 on.
+fn with_2026_files(withheld: Str, lookback_total: Int, more_rules: Str, scene: fn()) {
+  rules_text = rules_with("lookback_total,2026-01-01,{lookback_total}\n{more_rules}")
+  with_files(withheld.replace(" ", "\n"), "", () => {
+    write_file("rules.csv", rules_text.replace(",quarter", ",year"))
+    write_file("holidays.csv", "date\n2026-01-01\n")
+    scene()
+  })
+}
+
+// All that's printed ahead of the reasons, by a run that succeeds.
+fn tables(more_arguments: Str = "") -> Text {
+  result = run_command("{arguments} {more_arguments}")
+  expect result.exit_code == 0 and result.stderr == ""
+  result.stdout.cut_text("\n\nReasons\n").0
+}
+
+const month_end = "2026-01-28,0 2026-01-30,5000 2026-01-31,90000 2026-02-02,20000"
+
+fn write_payments(rows: Str) {
+  write_file("paid.csv", "date,amount,for\n{rows.replace(" ", "\n")}")
+}
+
+test "a deposit that spans two months may be paid whole under the second" with scenarios {
+  expected = """
+    Deposits
+    No.  Deadline            Amount  Schedule      Period  Withheld                  Status
+      1  Tue 2026-02-03  110,000.00  next-day      2026    2026-01-31 to 2026-02-02  paid on time
+      2  Wed 2026-02-04    5,000.00  twice-weekly  2026    2026-01-30                paid on time
+      3  Wed 2026-02-11      700.00  twice-weekly  2026    2026-02-06                paid on time
+         Total           115,700.00
+
+    No recorded payment was late.
+    """
+  with_2026_files("{month_end} 2026-02-06,700", 60_000, "", () => {
+    write_payments("2026-02-02,5000,2026-01 2026-02-03,110000,2026-02 2026-02-11,700,2026-02")
+    expect tables("--payments paid.csv") == expected
+  })
+}
+
+test "it may be split between its months" with scenarios {
+  expected = """
+    Deposits
+    No.  Deadline            Amount  Schedule      Period  Withheld                  Status
+      1  Tue 2026-02-03  110,000.00  next-day      2026    2026-01-31 to 2026-02-02  paid on time
+      2  Wed 2026-02-04    5,000.00  twice-weekly  2026    2026-01-30                paid on time
+      3  Fri 2026-02-06      700.00  twice-weekly  2026    2026-02-03                paid on time
+         Total           115,700.00
+
+    No recorded payment was late.
+    """
+  with_2026_files("{month_end} 2026-02-03,700", 60_000, "", () => {
+    write_payments(
+      "2026-01-30,5000,2026-01 2026-02-02,90000,2026-01 2026-02-02,20000,2026-02 "
+        + "2026-02-03,700,2026-02"
+    )
+    expect tables("--payments paid.csv") == expected
+  })
+}
+
+test "where there isn't enough for both, the earlier deadline comes first" with scenarios {
+  expected = """
+    Deposits
+    No.  Deadline            Amount  Schedule      Period  Withheld                  Status
+      1  Tue 2026-02-03  110,000.00  next-day      2026    2026-01-31 to 2026-02-02  paid on time
+      2  Wed 2026-02-04    5,000.00  twice-weekly  2026    2026-01-30                2,000.00 unpaid
+      3  Wed 2026-02-11      700.00  twice-weekly  2026    2026-02-06                paid on time
+         Total           115,700.00
+
+    No recorded payment was late.
+    """
+  with_2026_files("{month_end} 2026-02-06,700", 60_000, "", () => {
+    write_payments("2026-02-02,5000,2026-01 2026-02-03,108000,2026-02 2026-02-11,700,2026-02")
+    expect tables("--payments paid.csv") == expected
+  })
+}
+
 const example_files = embed "../example/"
 
 test "the example in README.md" with scenarios {
