@@ -201,3 +201,54 @@ test "staff who pay every cent on time are told so, however they fill in the col
   expect settled.accounts.all(account => account.unpaid == 0 and account.late_shares().is_empty())
   expect settled.left_over.is_empty()
 }
+
+// Three month ends in a row, each inside a twice-weekly period. With up to 45 business days to pay
+// in, one deposit that spans two months can overtake another.
+const month_ends: [Str; 3] = ["2027-01-31", "2027-02-28", "2027-03-31"]
+
+type BusinessDays = Int where 1 <= it <= 45
+type Mark = first_month | last_month | own_day
+
+// What was withheld on one day, and how it's paid.
+data Marked { units: Breadth, mark: Mark, days_early: Offset }
+
+test "staff who mark every payment with a month or a day, and pay on time, are told so" (
+  around_ends: [[Marked; 8]; 3],
+  business_days: BusinessDays,
+  threshold: Offset,
+  is_twice_weekly: Bool,
+) {
+  var withheld = Map<time.Date, Marked>()
+  for month, days in around_ends {
+    for at, marked in days {
+      day = samples.date(month_ends[month]).plus_days(at - 4) else panic("that's in 2027")
+      if marked.units > 0 { withheld[day] = marked }
+    }
+  }
+
+  more_rules = "lookback_total,2027-01-01,{Int(is_twice_weekly) * 60_000}\n"
+    + "next_day_threshold,2027-01-01,over {threshold}\n"
+    + "twice_weekly_business_days,2027-01-01,{business_days}\nreporting_period,2027-01-01,year"
+  rows = withheld.map((day, marked) => "{day},{marked.units}\n").join("")
+  planned = deposits.plan(ledger.parse("date,amount\n{rows}"), Calendar {
+    rules: rules.parse(rules_with(more_rules)),
+    holidays: Set(),
+  })
+
+  var paid = "date,amount,for\n"
+  for day, marked in withheld {
+    deposit = planned.first_where(each => day <= each.last_day()) else panic("it's deposited")
+    on = deposit.deadline.date.plus_days(-marked.days_early) else panic("that's in 2027")
+    about = match marked.mark {
+      :first_month => label(deposit.first_day(), 1)
+      :last_month => label(deposit.last_day(), 1)
+      :own_day => label(day, 0)
+    }
+
+    paid.add("{on},{marked.units},{about}\n")
+  }
+
+  settled = settle(planned, payments.parse(paid))
+  expect settled.accounts.all(account => account.unpaid == 0 and account.late_shares().is_empty())
+  expect settled.left_over.is_empty()
+}
