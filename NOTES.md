@@ -1,13 +1,10 @@
 # Notes
 
 ## Open questions
-SPEC.md leaves these open.
-
-- **May a payment for one month pay tax withheld in another?** Here it may, if one deposit spans
-  both, so that such a deposit can be paid whole under either month. If it also falls due before an
-  earlier deposit, as a next-day one can, it may take a payment that was meant for another. That
-  one then shows as unpaid or late, though all was paid on time. Giving one of the spanning
-  deposit's days as `for` avoids this. The alternative is to make staff split its payment by month.
+- **Should a spanning deposit be kept on time, if that leaves its own late payment unused?** Here it
+  isn't. Say that 2,000 of it is paid late under its second month, and no later deposit could use
+  that. It shows 2,000 LATE, and the earlier deposit keeps its payment. The alternative is to show
+  it as on time, with the earlier deposit 2,000 unpaid and the late payment left over.
 - **What if the daily totals start partway through a deposit period?** Here the days before them
   count as zero, with no warning, so the first deposit could have crossed the next-day threshold
   unseen. The alternative is to warn, or to refuse as for a lookback period.
@@ -26,6 +23,8 @@ SPEC.md leaves these open.
    or counted twice. No deposit is called late while a payment that was in time for it goes to a
    later one, unless the late payment was too late for every deposit that it's for.
 7. A missing rule or lookback total is never guessed.
+8. If every payment is marked with a month, and each deposit is paid in full by its deadline,
+   nothing shows as late, unpaid or left over.
 
 ## Other rules
 - Years and quarters are those of the calendar.
@@ -59,6 +58,10 @@ SPEC.md leaves these open.
   So one missed deposit can make the payments after it late, unless one that names it makes it up.
 - A payment covers each deposit whose first to last days overlap its `for`. It may be dated before
   the tax was withheld. What's left over isn't carried outside its `for`.
+- What a spanning deposit's first month can spare is the most that still lets it pay the earlier
+  deposits on time. Payments for their own days count toward them, and so does what the month before
+  can spare, for one that spans that. A payment that's too late for them counts only as far as the
+  spanning deposit's second month can't spare the rest of it.
 - The program doesn't know today's date, so it shows an amount as unpaid, and never as overdue.
   "Days late" counts calendar days.
 - The calendar warns if the daily totals stop while the last deposit is still accumulating, and if a

@@ -1,4 +1,5 @@
 // What's left of the recorded payments, as the deposits draw on them.
+import time { Date }
 import ./money { Amount, Money }
 import ./payments { Payment, Target }
 
@@ -13,6 +14,31 @@ pub spec fn total_from(payment: Payment, shares: [Share]) -> Money {
 
 pub spec fn recorded_as(payment: Payment, recorded: [Payment]) -> Money {
   recorded.sum(each => if each == payment { each.amount } else { 0 })
+}
+
+pub spec fn total_for(target: Target, shares: [Share]) -> Money {
+  shares.sum(share => if share.payment.target == target { share.amount } else { 0 })
+}
+
+// Keeps one share for each payment, though a deposit may come back for more of it.
+pub fn add_share(edit shares: List<Share>, share: Share) {
+  claim total(shares) == total(old shares) + share.amount
+  claim every payment: Payment {
+    total_from(payment, shares) == total_from(payment, old shares) + total_from(payment, [share])
+  }
+
+  claim every target: Target {
+    total_for(target, shares) == total_for(target, old shares) + total_for(target, [share])
+  }
+
+  claim every kept in shares { kept.payment == share.payment or (old shares).has(kept) }
+
+  if shares.find_last_where(other => other.payment.target == share.payment.target) is some(at)
+      and shares[at].payment == share.payment {
+    shares[at].amount += share.amount
+  } else {
+    shares.push(share)
+  }
 }
 
 // Each list has its earliest payment last.
@@ -73,6 +99,18 @@ pub fn Funds.earliest(self, target: Target) -> Payment? {
   }
 
   @by_target.get(target)?.last()?.payment
+}
+
+// What's left of the payments with this target.
+pub fn Funds.balance(self, target: Target) -> Money {
+  waiting = @by_target.get(target) else return 0
+  waiting.sum(share => share.amount)
+}
+
+// The same, for just those that were made by `date`.
+pub fn Funds.balance_by(self, target: Target, date: Date) -> Money {
+  waiting = @by_target.get(target) else return 0
+  waiting.sum(share => if share.payment.date <= date { share.amount } else { 0 })
 }
 
 // Takes as much of `wanted` as the earliest payment with this target has left.

@@ -31,6 +31,8 @@ fn target(row: Row) -> Target {
   :period(period)
 }
 
+pub fn month_target(month: time.YearMonth) -> Target { :period(:month(month.year, month.month)) }
+
 spec fn Target.includes(self, date: Date) -> Bool {
   match self {
     :day(day) => date == day

@@ -1,9 +1,10 @@
 // Applies the recorded payments to the deposits, and finds those that were late.
 import time { Date }
 import ./deposits { Deposit }
-import ./funds { Funds, Share, recorded_as, total, total_from }
+import ./funds { Funds, Share, recorded_as, total, total_for, total_from }
 import ./money { Amount, Money }
 import ./payments { Payment, Target }
+import ./spanning { Months }
 
 pub type Account {
   pub readonly deposit: Deposit,
@@ -53,11 +54,28 @@ spec fn rank(payment: Payment, at: Int, due: [Deposit]) -> (Bool, Bool, Int, Dat
   )
 }
 
-// If `payment` is for this deposit, that was paid in full by payments that rank no higher.
+// The deposit `at` spans two months, this is the first, and a deposit due later could use it too.
+spec fn is_shared_month(target: Target, at: Int, due: [Deposit]) -> Bool {
+  due.get(at) is some(deposit)
+    and target == :period(:month(deposit.first_day().year, deposit.first_day().month))
+    and not target.overlaps(deposit.last_day(), deposit.last_day())
+    and not is_last_chance(target, at, due)
+}
+
+// Breadth and date don't decide between a shared month and another target. What it can spare does.
+spec fn may_precede(first: Payment, other: Payment, at: Int, due: [Deposit]) -> Bool {
+  (a, b) = (rank(first, at, due), rank(other, at, due))
+  if is_shared_month(first.target, at, due) == is_shared_month(other.target, at, due) {
+    a <= b
+  } else {
+    (a.0, a.1) <= (b.0, b.1)
+  }
+}
+
+// If `payment` is for this deposit, that was paid in full by payments that may precede it.
 spec fn Account.has_no_need_of(self, payment: Payment, at: Int, due: [Deposit]) -> Bool {
   if covers(payment.target, @deposit) {
-    @unpaid == 0
-      and every share in @shares { rank(share.payment, at, due) <= rank(payment, at, due) }
+    @unpaid == 0 and every share in @shares { may_precede(share.payment, payment, at, due) }
   }
 }
 
@@ -74,6 +92,12 @@ spec fn are_paid_in_order(accounts: [Account], due: [Deposit]) -> Bool {
 
 spec fn is_in_time_for(payment: Payment, deposit: Deposit) -> Bool {
   covers(payment.target, deposit) and payment.date <= deposit.deadline.date
+}
+
+spec fn has_none_in_time_but(month: Target, deposit: Deposit, unspent: Funds) -> Bool {
+  every payment: Payment {
+    if unspent.has(payment) and is_in_time_for(payment, deposit) { payment.target == month }
+  }
 }
 
 // Each payment that was in time for `deposit` was used up by it and those due no later.
@@ -133,6 +157,7 @@ pub fn settle(planned: [Deposit], recorded: [Payment]) -> Settlement {
 
   due = by_deadline(planned)
   last_chances = find_last_chances(due)
+  months = Months(due)
   var accounts = List<Account>(), unspent = Funds(recorded)
   for at in 0..due.size {
     invariant applied(accounts) + unspent.left() == recorded.sum(payment => payment.amount)
@@ -147,7 +172,9 @@ pub fn settle(planned: [Deposit], recorded: [Payment]) -> Settlement {
       }
     }
 
-    accounts.push(pay(at, due, last_chances, edit unspent))
+    shared = shared_month(at, due, last_chances)
+    spare: Amount = if shared is none { 0 } else { months.spare_for(at, unspent) }
+    accounts.push(pay(at, due, last_chances, spare, edit unspent))
   }
 
   settled = Settlement { accounts, left_over: unspent.left_over() }
@@ -235,8 +262,26 @@ fn find_last_chances(due: [Deposit]) -> Map<Target, Size> {
   positions
 }
 
-// Pays the deposit `at` in `due`, once all before it have had their turn.
-fn pay(at: Size, due: [Deposit], last_chances: Map<Target, Size>, edit unspent: Funds) -> Account {
+// The first month of a deposit that spans two, if it's due before others that were withheld then.
+fn shared_month(at: Size, due: [Deposit], last_chances: Map<Target, Size>) -> Target? {
+  proved require at < due.size and are_last_chances(last_chances, due)
+  claim every target: Target { (result == target) == is_shared_month(target, at, due) }
+
+  first = due[at].first_day().year_month()
+  month = payments.month_target(first)
+  if first == due[at].last_day().year_month() or last_chances.get(month) == at { return none }
+  month
+}
+
+// Pays the deposit `at` in `due`, once all before it have had their turn. If it shares its first
+// month, `spare` is how much of that month's payments the others can do without.
+fn pay(
+  at: Size,
+  due: [Deposit],
+  last_chances: Map<Target, Size>,
+  spare: Amount,
+  edit unspent: Funds,
+) -> Account {
   proved require at < due.size and are_last_chances(last_chances, due)
   claim result.deposit == due[at]
   claim total(result.shares) + unspent.left() == (old unspent).left()
@@ -254,9 +299,17 @@ fn pay(at: Size, due: [Deposit], last_chances: Map<Target, Size>, edit unspent: 
     }
   }
 
+  // It only takes more than that if it has no other way to be paid on time.
+  claim every month: Target {
+    if is_shared_month(month, at, due) and total_for(month, result.shares) > spare {
+      has_none_in_time_but(month, due[at], unspent)
+    }
+  }
+
   deposit = due[at]
+  shared = shared_month(at, due, last_chances)
   targets = payments.targets_over(deposit.first_day(), deposit.last_day())
-  var shares = List<Share>(), unpaid: Amount = deposit.amount()
+  var shares = List<Share>(), unpaid: Amount = deposit.amount(), spare_left: Amount = spare
   while unpaid > 0 {
     invariant every share in shares {
       (old unspent).has(share.payment) and covers(share.payment.target, deposit)
@@ -268,14 +321,21 @@ fn pay(at: Size, due: [Deposit], last_chances: Map<Target, Size>, edit unspent: 
 
     invariant every payment: Payment {
       if unspent.has(payment) and covers(payment.target, deposit) {
-        every share in shares { rank(share.payment, at, due) <= rank(payment, at, due) }
+        every share in shares { may_precede(share.payment, payment, at, due) }
       }
     }
 
-    next = choose(targets, at, due, last_chances, unspent) else break
-    share = unspent.draw(next.target, unpaid)
+    invariant if shared is some(month) {
+      total_for(month, shares) + spare_left == spare
+        or (spare_left == 0 and has_none_in_time_but(month, deposit, unspent))
+    }
+
+    next = choose(targets, at, due, last_chances, shared, spare_left > 0, unspent) else break
+    is_spare = next.target == shared and spare_left > 0
+    share = unspent.draw(next.target, if is_spare { min(unpaid, spare_left) } else { unpaid })
+    if is_spare { spare_left -= share.amount }
     unpaid -= share.amount
-    shares.push(share)
+    funds.add_share(edit shares, share)
   }
 
   Account { deposit, shares, unpaid }
@@ -283,14 +343,17 @@ fn pay(at: Size, due: [Deposit], last_chances: Map<Target, Size>, edit unspent: 
 
 // The payment that the deposit `at` takes next. One that no later deposit could use goes first, or
 // it would be left over. Then come those made in time, narrowest first, since a wider one has more
-// chances.
+// chances. But a `shared` month comes before the rest while it has some to spare, and then after.
 fn choose(
   targets: [Target],
   at: Size,
   due: [Deposit],
   last_chances: Map<Target, Size>,
+  shared: Target?,
+  has_spare: Bool,
   unspent: Funds,
 ) -> Payment? {
+  proved require every target: Target { (shared == target) == is_shared_month(target, at, due) }
   proved require at < due.size and are_last_chances(last_chances, due)
   proved require every target in targets { covers(target, due[at]) }
   claim if result is some(next) {
@@ -299,7 +362,15 @@ fn choose(
 
   claim every other: Payment {
     if unspent.has(other) and targets.has(other.target) {
-      result is some(next) and rank(next, at, due) <= rank(other, at, due)
+      result is some(next) and may_precede(next, other, at, due)
+    }
+  }
+
+  claim every other: Payment {
+    if result is some(next) and next.target == shared and not has_spare {
+      if unspent.has(other) and targets.has(other.target) and other.date <= due[at].deadline.date {
+        other.target == next.target
+      }
     }
   }
 
@@ -309,6 +380,7 @@ fn choose(
       payment => (
         last_chances.get(payment.target) != at,
         payment.date > due[at].deadline.date,
+        (payment.target == shared) != has_spare,
         payments.breadth(payment.target),
         payment.date,
       )

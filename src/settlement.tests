@@ -9,14 +9,17 @@ import ./samples { rules_with }
 // Three monthly deposits, due on March 15, April 15 and May 17.
 const three_months = "2027-02-10,100 2027-03-10,200 2027-04-10,300"
 
-// Each argument has a word for each row of its file.
-fn outcome(withheld: Str, paid: Str, lookback_total: Int = 0) -> List<Text> {
-  rules_text = rules_with("lookback_total,2027-01-01,{lookback_total}")
-  planned = deposits.plan(ledger.parse("date,amount\n{withheld.replace(" ", "\n")}"), Calendar {
+fn planned_from(withheld: Str, lookback_total: Int, more_rules: Str = "") -> List<Deposit> {
+  rules_text = rules_with("lookback_total,2027-01-01,{lookback_total}\n{more_rules}")
+  deposits.plan(ledger.parse("date,amount\n{withheld.replace(" ", "\n")}"), Calendar {
     rules: rules.parse(rules_text),
     holidays: Set(),
   })
+}
 
+// `withheld` and `paid` have a word for each row of their files.
+fn outcome(withheld: Str, paid: Str, lookback_total: Int = 0, more_rules: Str = "") -> List<Text> {
+  planned = planned_from(withheld, lookback_total, more_rules)
   settled = settle(planned, payments.parse("date,amount,for\n{paid.replace(" ", "\n")}"))
   accounts = settled.accounts.map(account => {
     "{account.late_shares().sum(share => share.amount)} late, {account.unpaid} unpaid"
@@ -76,18 +79,65 @@ test "a late payment for one of those months isn't hidden by the other's" {
     == ["100.00 late, 0.00 unpaid", "0.00 late, 0.00 unpaid"]
 }
 
+// The deposit of 100,000 spans two months and is due on March 2, ahead of February's 100 on
+// March 3. March's 200 is due on March 10.
+const overtaking = "2027-02-26,100 2027-02-27,60000 2027-03-01,40000 2027-03-05,200"
+const on_time = "0.00 late, 0.00 unpaid"
+
+test "a next-day deposit that spans two months leaves an earlier deposit its payment" {
+  february = "2027-03-01,100,{each("2027-02", "2027-02-26")}"
+  spanning = "2027-03-02,100000,{each("2027-02", "2027-03", "2027-03-01")}"
+  march = "{each("2027-03-01", "2027-03-10")},200,2027-03"
+  expect outcome(overtaking, "{february} {spanning} {march}", 60_000) == [on_time, on_time, on_time]
+}
+
+test "a second payment for that deposit, made late, doesn't stand in for the first" {
+  paid = "2027-03-01,100,2027-02 2027-03-02,100000,2027-03 2027-03-10,200,2027-03"
+  expect outcome(overtaking, "{paid} 2027-03-20,100,2027-02", 60_000)
+    == [on_time, on_time, on_time, "100.00 left over"]
+}
+
+test "if its only payment was late, that's shown, and no other deposit goes unpaid" {
+  paid = "2027-03-02,60000,2027-02 2027-03-02,40200,2027-03 2027-03-20,100,2027-02"
+  expect outcome(overtaking, paid, 60_000) == [on_time, "100.00 late, 0.00 unpaid", on_time]
+}
+
+test "a spanning deposit that's late anyway still leaves the earlier one its payment" {
+  paid = "2027-03-03,100,2027-02 2027-03-04,100000,2027-03 2027-03-10,200,2027-03"
+  expect outcome(overtaking, paid, 60_000) == ["100000.00 late, 0.00 unpaid", on_time, on_time]
+}
+
+test "a payment that it takes in two turns is listed as late once" {
+  paid = payments.parse("date,amount,for\n2027-03-04,60000,2027-02\n2027-03-04,10,2027-03")
+  shares = settle(planned_from(overtaking, 60_000), paid).accounts[0].late_shares()
+  expect shares.map(share => "{share.amount}") == ["60000.00", "10.00"]
+}
+
 // NOTES.md asks the owner about this.
-test "a next-day deposit that spans two months takes the earlier of their payments" {
-  withheld = "2027-02-26,100 2027-02-27,60000 2027-03-01,40000 2027-03-05,200"
-  (february, later) = ("2027-03-01,100,2027-02", "2027-03-10,200,2027-03")
-  expect outcome(withheld, "{february} 2027-03-02,100000,2027-03 {later}", 60_000) == [
-    "0.00 late, 0.00 unpaid",
-    "0.00 late, 100.00 unpaid",
-    "0.00 late, 0.00 unpaid",
-    "100.00 left over",
-  ]
-  expect outcome(withheld, "{february} 2027-03-02,100000,2027-03-01 {later}", 60_000)
-    == ["0.00 late, 0.00 unpaid", "0.00 late, 0.00 unpaid", "0.00 late, 0.00 unpaid"]
+test "a late payment that no other deposit could use is still shown as late" {
+  withheld = "2027-02-26,100 2027-02-27,60000 2027-03-01,40000"
+  paid = "2027-03-01,100,2027-02 2027-03-02,99960,2027-03 2027-03-04,40,2027-03"
+  expect outcome(withheld, paid, 60_000) == ["40.00 late, 0.00 unpaid", on_time]
+}
+
+test "an overtaken deposit that spans two months is left just what its own first month can't pay" {
+  withheld =
+    "2027-01-29,7 2027-01-31,30 2027-02-01,70 2027-02-27,60000 2027-03-01,40000 2027-03-05,200"
+  in_january = each(0, 30, 100)
+  paid = "2027-03-01,{7 + in_january},2027-01 2027-03-01,{60_100 - in_january},2027-02 "
+    + "2027-03-01,40200,2027-03"
+  expect outcome(withheld, paid, 60_000, "twice_weekly_business_days,2027-01-01,30")
+    == [on_time, on_time, on_time, on_time]
+}
+
+test "the limit in README.md: only a month's payments are left for others, and not a quarter's" {
+  withheld = "2027-03-30,100 2027-03-31,60000 2027-04-01,40000 2027-04-02,200"
+  more_rules = "reporting_period,2027-01-01,year\ntwice_weekly_business_days,2027-01-01,4"
+  (march, later) = ("2027-04-01,100,2027-Q1", "2027-04-08,200,2027-Q2")
+  expect outcome(withheld, "{march} 2027-04-02,100000,2027-Q2 {later}", 60_000, more_rules)
+    == [on_time, "0.00 late, 100.00 unpaid", on_time, "100.00 left over"]
+  expect outcome(withheld, "{march} 2027-04-02,100000,2027-04-01 {later}", 60_000, more_rules)
+    == [on_time, on_time, on_time]
 }
 
 // The model's days are counted from 2027-03-25, so that they cross the end of a quarter.
@@ -117,13 +167,75 @@ fn Paid.is_for(self, deposit: Deposit) -> Bool {
   days.any(day => label(day, @breadth) == label(day_at(@about), @breadth))
 }
 
+fn Paid.is_for_month(self, month: Int) -> Bool { @breadth == 1 and day_at(@about).month == month }
+
+// The deadline of each unit of a deposit that no payment for one of its days covers.
+fn wants(deposit: Deposit, units: [Paid]) -> List<time.Date> {
+  by_day = units.count(unit => unit.breadth == 0 and unit.is_for(deposit))
+  var wanted = List<time.Date>()
+  while Money(wanted.size + by_day) < deposit.amount() { wanted.push(deposit.deadline.date) }
+  wanted
+}
+
+fn wants_in(month: Int, later: [Deposit], units: [Paid]) -> List<time.Date> {
+  later.filter(other => other.last_day().month == month).flat_map(other => wants(other, units))
+}
+
+// Tries giving `deposit` more and more of a month's units, for as long as nobody is late.
+fn spare_on_time(month: Int, deposit: Deposit, later: [Deposit], units: [Paid]) -> Int {
+  paid_on = units.filter(unit => unit.is_for_month(month)).map(unit => day_at(unit.on)).sorted()
+  var wanted = wants_in(month, later, units), spare = 0
+  while wanted.size < paid_on.size {
+    wanted.insert(0, deposit.deadline.date)
+    for at, deadline in wanted {
+      if paid_on[at] > deadline { return spare }
+    }
+
+    spare += 1
+  }
+
+  spare
+}
+
+// How many of March's units a deposit can take, if it spans two months and overtakes one in March.
+fn spare_in_march(deposit: Deposit, later: [Deposit], units: [Paid]) -> Int? {
+  if deposit.first_day().month == deposit.last_day().month { return none }
+  if later.all(other => other.first_day() > deposit.first_day()) { return none }
+  beyond_wants = units.count(unit => unit.is_for_month(3)) - wants_in(3, later, units).size
+  beyond_april = wants(deposit, units).size - spare_on_time(4, deposit, later, units)
+  max(spare_on_time(3, deposit, later, units), min(beyond_wants, beyond_april))
+}
+
 test "payments go where a model that pays one unit at a time puts them" (
   withheld: Map<Offset, Units>,
   paid: List<Paid>,
   reporting: dates.Length,
+  business_days: Units,
+) {
+  expect_same_as_model(withheld, paid, reporting, business_days)
+}
+
+// Scattered days seldom make such a deposit. This one is withheld on March 31 and April 1.
+test "they do so too where a deposit that spans two months overtakes others" (
+  withheld: Map<Offset, Units>,
+  paid: List<Paid>,
+  by_month: [(Offset, Units, Offset); 6],
+) {
+  var busy = withheld
+  for (offset, units) in [(5, 2), (6, 4), (7, 3)] { busy[offset] = units }
+  more = by_month.map(((on, units, about)) => Paid { on, units, about, breadth: 1 })
+  expect_same_as_model(busy, paid + more, :year, 5)
+}
+
+fn expect_same_as_model(
+  withheld: Map<Offset, Units>,
+  paid: [Paid],
+  reporting: dates.Length,
+  business_days: Units,
 ) {
   rules_text = rules_with(
     "lookback_total,2027-01-01,60000\nnext_day_threshold,2027-01-01,over 4\n"
+      + "twice_weekly_business_days,2027-01-01,{business_days}\n"
       + "reporting_period,2027-01-01,{reporting.name}"
   )
   rows = withheld.map((offset, units) => "{day_at(offset)},{units}\n").join("")
@@ -136,18 +248,25 @@ test "payments go where a model that pays one unit at a time puts them" (
   var owed = due.map(deposit => deposit.amount()), late = List.filled(due.size, Money(0))
   var units = paid.flat_map(each => List.filled(each.units, each))
   for at, deposit in due {
+    var spare = spare_in_march(deposit, due[at + 1..], units)
     while owed[at] > 0 and units.any(unit => unit.is_for(deposit)) {
       chosen = units.find_min_by(
         unit => (
           not unit.is_for(deposit),
           due[at + 1..].any(later => unit.is_for(later)),
           day_at(unit.on) > deposit.deadline.date,
+          if spare is some(left) and unit.is_for_month(3) {
+            if left > 0 { 0 } else { 2 }
+          } else {
+            1
+          },
           unit.breadth,
           unit.on,
           unit.about,
         )
       ) else panic("there is a unit")
       owed[at] -= 1
+      if units[chosen].is_for_month(3) { spare = spare.map(left => left - 1) }
       if day_at(units.remove(chosen).on) > deposit.deadline.date { late[at] += 1 }
     }
   }
@@ -162,7 +281,8 @@ test "payments go where a model that pays one unit at a time puts them" (
 // How one unit that was withheld is paid.
 data Habit { days_early: Breadth, breadth: Breadth }
 
-// NOTES.md asks the owner which month's payments such a deposit should take.
+// README.md says how a wider `for` can be misread for such a deposit. The next test has it by
+// month.
 fn spans_months_and_overtakes(deposit: Deposit, earlier: [Deposit]) -> Bool {
   deposit.first_day().month != deposit.last_day().month
     and earlier.any(other => other.deadline.date > deposit.deadline.date)
@@ -172,8 +292,10 @@ test "staff who pay every cent on time are told so, however they fill in the col
   withheld: Map<Offset, List<Habit>>,
   is_twice_weekly: Bool,
   reporting: dates.Length,
+  business_days: Units,
 ) {
   more_rules = "lookback_total,2027-01-01,{Int(is_twice_weekly) * 60_000}\n"
+    + "twice_weekly_business_days,2027-01-01,{business_days}\n"
     + "next_day_threshold,2027-01-01,over 8\nreporting_period,2027-01-01,{reporting.name}"
   rows = withheld.map((offset, units) => "{day_at(offset)},{units.size}\n").join("")
   planned = deposits.plan(ledger.parse("date,amount\n{rows}"), Calendar {
