@@ -221,6 +221,31 @@ test "where there isn't enough for both, the earlier deadline comes first" with 
   })
 }
 
+test "an earlier accumulation is refused from the first row on, even one of zero" with scenarios {
+  (from, amount) = (each("2026-03-04", "2026-03-06", "2062-03-03"), each(120_000, 10))
+  message = "deposits: rules.csv, line 14: an earlier_accumulation has to be dated before the "
+    + "daily totals, which start on 2026-03-04\n"
+  withheld = each("2026-03-06,500 2026-03-04,0", "2026-03-04,0")
+  with_2026_files(withheld, 42_000, "earlier_accumulation,{from},{amount}", () => {
+    expect run_command(arguments) == CommandResult { exit_code: 1, stderr: message }
+  })
+}
+
+test "it's accepted on the day before, or if the totals have no rows" with scenarios {
+  expected = """
+    Deposits
+    No.  Deadline        Amount  Schedule      Period  Withheld
+      1  Wed 2026-03-11  500.00  twice-weekly  2026    2026-03-06
+         Total           500.00
+    """
+  stated = "earlier_accumulation,2026-03-03,120000"
+  with_2026_files("2026-03-04,0 2026-03-06,500", 42_000, stated, () => {
+    expect tables() == expected
+    write_file("withheld.csv", "date,amount\n")
+    expect tables() == "Nothing was withheld, so no deposit is due.\n"
+  })
+}
+
 const example_files = embed "../example/"
 
 test "the example in README.md" with scenarios {
