@@ -157,6 +157,13 @@ pub fn plan(ledger: Ledger, calendar: Calendar) -> List<Deposit> {
     every crossing in crossings_in(result, calendar.rules) { crossing.follows(calendar.rules) }
   }
 
+  // Once the daily totals have started, they alone say what accumulated.
+  claim if succeeds {
+    every stated in calendar.rules.earlier_accumulation.versions {
+      not ledger.starts_by(stated.from)
+    }
+  }
+
   var deposits = List<Deposit>(), done = 0
   var known = Schedules(calendar.rules, ledger)
   while done < ledger.days.size {
