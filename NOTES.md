@@ -8,9 +8,6 @@
 - **What if the daily totals start partway through a deposit period?** Here the days before them
   count as zero, with no warning, so the first deposit could have crossed the next-day threshold
   unseen. The alternative is to warn, or to refuse as for a lookback period.
-- **May an `earlier_accumulation` be dated within the daily totals?** Here it may, and it starts a
-  switch even if they show no such amount, so a mistyped year isn't noticed. The alternative is to
-  refuse it.
 
 ## Rules that must always hold
 1. Every cent withheld belongs to exactly one deposit.

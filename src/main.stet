@@ -47,6 +47,9 @@ fn plan(withheld: Ledger, calendar: Calendar, rules_file: Str) -> List<Deposit> 
     message = match problem {
       history.NotInForce(gap) => "{rules_file}: no {gap.rule} rule is in force on {gap.date}"
       schedules.BelowThreshold(stated) => "{rules_file}, line {stated.citation.line}: that amount doesn't cross the next-day threshold"
+      schedules.NotEarlier(stated) =>
+        "{rules_file}, line {stated.citation.line}: an earlier_accumulation has to be "
+          + "dated before the daily totals, which start on {stated.first_row}"
       lookback.UnknownTotal(unknown) => ask_for_lookback(unknown, rules_file)
       dates.PastLastDate(_) => "a deadline would fall after the year 9999"
     }

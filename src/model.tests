@@ -7,6 +7,7 @@ import ./ledger
 import ./report
 import ./rules
 import ./samples { date }
+import ./schedules
 import ./settlement
 
 // Days are counted from 2026-01-01, a Thursday. Events crowd around two year ends and the quarter
@@ -98,6 +99,8 @@ data World {
   terms: Map<Int, Terms>,
   lookback_totals: Map<Int, Int> = Map(),
   earlier_accumulations: Map<Int, Int> = Map(),
+  // The daily totals start with a row for this day. 2024-01-01 is before every lookback period.
+  first_row: Int = -731,
   withheld: Map<Int, Int> = Map(),
   holidays: Set<Int>,
 }
@@ -354,14 +357,23 @@ fn Story.world(self) -> World {
   for (when, amount) in @amounts { world.withheld[when.day()] = amount }
   for at, amount in @busy_days { world.withheld[turns[@busy_turn] - 1 + at] = amount }
 
-  // These may come before the daily totals. Each is `excess` above the least that crosses.
-  for (when, excess) in @earlier_accumulations {
-    day = when.day() - 30
-    limit = world.terms_on(day).next_day
-    world.earlier_accumulations[day] = limit.halves * 2 + Int(not limit.is_inclusive) + excess
-  }
-
   world
+}
+
+// Each accumulation is `excess` above the least that crosses.
+fn World.state(edit self, accumulations: [(When, Few)]) {
+  for (when, excess) in accumulations {
+    day = when.day() - 30
+    limit = @terms_on(day).next_day
+    @earlier_accumulations[day] = limit.halves * 2 + Int(not limit.is_inclusive) + excess
+  }
+}
+
+// The lookback totals are stated, since the daily totals no longer cover their periods.
+fn World.start_totals_on(edit self, first_row: Int) {
+  for new_year in [0, 365, 730] { @lookback_totals[new_year] = @lookback(new_year).0 }
+  @first_row = first_row
+  @withheld.retain((day, _) => day >= first_row)
 }
 
 fn World.rules_file(self) -> Text {
@@ -374,17 +386,31 @@ fn World.rules_file(self) -> Text {
 }
 
 fn World.planned(self) -> List<Deposit> {
-  rows = @withheld.map((day, amount) => "{date_of(day)},{amount}\n")
+  var rows = @withheld.map((day, amount) => "{date_of(day)},{amount}\n")
+  if not @withheld.has(@first_row) { rows.push("{date_of(@first_row)},0\n") }
   calendar = Calendar {
     rules: rules.parse(@rules_file()),
     holidays: Set.of(@holidays.map(day => date_of(day))),
   }
 
-  deposits.plan(ledger.parse("date,amount\n2024-01-01,0\n{rows.join("")}"), calendar)
+  deposits.plan(ledger.parse("date,amount\n{rows.join("")}"), calendar)
 }
 
 test "the deposits, deadlines and reasons match the model's" (story: Story) {
-  world = story.world()
+  var world = story.world()
+  expect_same_as_model(world)
+
+  // Stated accumulations are refused until the daily totals start after the last of them.
+  world.state(story.earlier_accumulations)
+  last = world.earlier_accumulations.keys().max() else return
+  expect world.planned() fails schedules.NotEarlier { .. }
+  world.start_totals_on(last)
+  expect world.planned() fails schedules.NotEarlier { .. }
+  world.start_totals_on(last + 1)
+  expect_same_as_model(world)
+}
+
+fn expect_same_as_model(world: World) {
   (planned, entries) = (world.planned(), world.entries())
   expect planned.map(deposit => deposit.days.map(day => day.date))
     == entries.map(entry => entry.days.map(day => date_of(day)))

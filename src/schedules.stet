@@ -25,6 +25,9 @@ pub type Cause = lookback(Lookback) | switch(Switch)
 // The rules table states an earlier accumulation that isn't a large one.
 pub data BelowThreshold { citation: Citation }
 
+// It states one on or after the first row of the daily totals.
+pub data NotEarlier { citation: Citation, first_row: Date }
+
 pub fn Cause.schedule(self) -> Schedule {
   match self {
     :lookback(found) => found.schedule()
@@ -174,8 +177,16 @@ pub fn Schedules.new(rules: Rules, ledger: Ledger) -> Schedules {
     every earlier in result.crossings { earlier.follows(rules) }
   }
 
+  claim if succeeds {
+    every stated in rules.earlier_accumulation.versions { not ledger.starts_by(stated.from) }
+  }
+
   var known = Schedules { rules, ledger }
   for stated in rules.earlier_accumulation.versions {
+    if ledger.first_date is some(first_row) and first_row <= stated.from {
+      fail NotEarlier { citation: stated.citation, first_row }
+    }
+
     earlier = crossing(stated.from, stated.value, rules)
       else fail BelowThreshold { citation: stated.citation }
     known.add_switch(earlier)
