@@ -246,6 +246,31 @@ test "it's accepted on the day before, or if the totals have no rows" with scena
   })
 }
 
+test "totals that start partway through a deposit period get the first warning" with scenarios {
+  expected = """
+    Deposits
+    No.  Deadline           Amount  Schedule  Period  Withheld
+      1  Wed 2026-04-15  60,000.00  monthly   2026    2026-03-16
+         Total           60,000.00
+
+    Warning: The daily totals start on 2026-03-16, but the first deposit period began on 2026-03-01. Earlier withholding could change its deadline.
+    Warning: The daily totals end on 2026-03-16, but the last deposit period runs to 2026-03-31. More withholding could bring its deadline forward.
+    """
+  with_2026_files("2026-03-16,60000", 42_000, "", () => { expect tables() == expected })
+}
+
+test "they get none if nothing was withheld until a later period" with scenarios {
+  expected = """
+    Deposits
+    No.  Deadline        Amount  Schedule  Period  Withheld
+      1  Fri 2026-05-15  500.00  monthly   2026    2026-04-10
+         Total           500.00
+    """
+  with_2026_files("2026-03-16,0 2026-04-10,500 2026-04-30,0", 42_000, "", () => {
+    expect tables() == expected
+  })
+}
+
 const example_files = embed "../example/"
 
 test "the example in README.md" with scenarios {
