@@ -1,6 +1,7 @@
 import ./deadlines { Calendar }
 import ./rules
 import ./samples { date, rules_with }
+import ./dates
 
 fn warnings_for(rows: Str, more_rules: Str = "") -> List<Text> {
   calendar = Calendar {
@@ -45,10 +46,28 @@ fn day_at(offset: Offset) -> Date {
   date("2027-03-20").plus_days(offset) else panic("that's in 2027")
 }
 
-fn ledger_until(end: Offset, amounts: Map<Offset, Units>) -> Ledger {
+fn rows_between(start: Offset, end: Offset, amounts: Map<Offset, Units>) -> Text {
   var text = "date,amount\n"
-  for offset in 0..=end { text.add("{day_at(offset)},{amounts.get(offset) else 0}\n") }
-  ledger.parse(text)
+  for offset in start..=end { text.add("{day_at(offset)},{amounts.get(offset) else 0}\n") }
+  text
+}
+
+// These start with the month, so that only their end can get a warning.
+fn ledger_until(end: Offset, amounts: Map<Offset, Units>) -> Ledger {
+  ledger.parse("{rows_between(0, end, amounts)}2027-03-01,0")
+}
+
+fn calendar_with(
+  thresholds: Map<Offset, Units>,
+  is_twice_weekly: Map<Offset, Bool>,
+  more_rules: Str = "",
+) -> Calendar {
+  rows = thresholds.map((from, limit) => "next_day_threshold,{day_at(from)},over {limit * 2}\n")
+    + is_twice_weekly.map((from, is_so) => "lookback_total,{day_at(from)},{Int(is_so) * 60_000}\n")
+  Calendar {
+    rules: rules.parse(rules_with("lookback_total,2027-01-01,0\n{rows.join("")}{more_rules}")),
+    holidays: Set.of([date("2027-01-01")]),
+  }
 }
 
 test "without a warning, no later withholding changes a deposit or its deadline" (
@@ -56,13 +75,7 @@ test "without a warning, no later withholding changes a deposit or its deadline"
   thresholds: Map<Offset, Units>,
   is_twice_weekly: Map<Offset, Bool>,
 ) {
-  rows = thresholds.map((from, limit) => "next_day_threshold,{day_at(from)},over {limit * 2}\n")
-    + is_twice_weekly.map((from, is_so) => "lookback_total,{day_at(from)},{Int(is_so) * 60_000}\n")
-  calendar = Calendar {
-    rules: rules.parse(rules_with("lookback_total,2027-01-01,0\n{rows.join("")}")),
-    holidays: Set.of([date("2027-01-01")]),
-  }
-
+  calendar = calendar_with(thresholds, is_twice_weekly)
   in_the_end = deposits.plan(ledger_until(20, amounts), calendar)
   for end in 0..20 {
     so_far = ledger_until(end, amounts)
@@ -70,6 +83,27 @@ test "without a warning, no later withholding changes a deposit or its deadline"
     if not find(planned, so_far, calendar.holidays).is_empty() { continue }
     for at, deposit in planned {
       expect deposit.days == in_the_end[at].days and deposit.deadline == in_the_end[at].deadline
+    }
+  }
+}
+
+// No switch starts here, since it's for staff to state one from before the records.
+test "without a warning, no earlier withholding changes a deposit or its deadline" (
+  amounts: Map<Offset, Units>,
+  thresholds: Map<Offset, Units>,
+  is_twice_weekly: Map<Offset, Bool>,
+  closes: Map<Offset, dates.Weekday>,
+) {
+  rows = closes.map((from, day) => "twice_weekly_closes,{day_at(from)},{day.name}\n").join("")
+  calendar = calendar_with(thresholds, is_twice_weekly, "{rows}switch_starts,2027-01-01,never")
+  from_the_start = deposits.plan(ledger_until(20, amounts), calendar)
+  for start in 1..=20 {
+    known = ledger.parse("{rows_between(start, 20, amounts)}2027-12-31,0")
+    planned = deposits.plan(known, calendar)
+    if not find(planned, known, calendar.holidays).is_empty() { continue }
+    for at, deposit in planned {
+      in_full = from_the_start[from_the_start.size - planned.size + at]
+      expect deposit.days == in_full.days and deposit.deadline == in_full.deadline
     }
   }
 }
