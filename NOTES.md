@@ -5,9 +5,6 @@
   isn't. Say that 2,000 of it is paid late under its second month, and no later deposit could use
   that. It shows 2,000 LATE, and the earlier deposit keeps its payment. The alternative is to show
   it as on time, with the earlier deposit 2,000 unpaid and the late payment left over.
-- **What if the daily totals start partway through a deposit period?** Here the days before them
-  count as zero, with no warning, so the first deposit could have crossed the next-day threshold
-  unseen. The alternative is to warn, or to refuse as for a lookback period.
 
 ## Rules that must always hold
 1. Every cent withheld belongs to exactly one deposit.
@@ -22,6 +19,7 @@
 7. A missing rule or lookback total is never guessed.
 8. If every payment is marked with a month, and each deposit is paid in full by its deadline,
    nothing shows as late, unpaid or left over.
+9. There is a warning whenever a deadline rests on unrecorded days of the first deposit period.
 
 ## Other rules
 - Years and quarters are those of the calendar.
@@ -61,5 +59,3 @@
   spanning deposit's second month can't spare the rest of it.
 - The program doesn't know today's date, so it shows an amount as unpaid, and never as overdue.
   "Days late" counts calendar days.
-- The calendar warns if the daily totals stop while the last deposit is still accumulating, and if a
-  deadline falls in a year with no holiday listed.

@@ -127,6 +127,20 @@ pub fn Calendar.deposit_period(self, schedule: Schedule, date: Date) -> DepositP
   DepositPeriod { schedule, last_day }
 }
 
+// The first day of that period. A twice-weekly one can't begin before any rule says when it closes.
+pub fn Calendar.period_start(self, schedule: Schedule, date: Date) -> Date {
+  if schedule == :monthly { return dates.period_of(date, :month).first_day() }
+
+  var start = date
+  while start.plus_days(-1) is some(eve)
+      and @rules.twice_weekly_closes.latest(eve) is some(closes)
+      and not closes.value.has(dates.weekday(eve)) {
+    start = eve
+  }
+
+  start
+}
+
 fn Calendar.closing_day_from(self, start: Date) -> Date {
   claim if succeeds { result >= start and @closes_on(:twice_weekly, result) }
   claim if succeeds {

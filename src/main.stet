@@ -78,7 +78,7 @@ fn run(options: Options) -> Text {
   report.render(
     settlement.settle(planned, recorded),
     has_payments: options.payments is not none,
-    warnings: warnings.find(planned, withheld, calendar.holidays),
+    warnings: warnings.find(planned, withheld, calendar),
   )
 }
 

@@ -55,7 +55,7 @@ test "late, unpaid and left-over amounts are all shown" with scenarios {
 
     Reasons
     """
-  with_files("2027-01-05,100\n2027-01-06,200\n2027-01-08,0", "", () => {
+  with_files("2027-01-02,0\n2027-01-05,100\n2027-01-06,200\n2027-01-08,0", "", () => {
     write_file("paid.csv", "date,amount,for\n2027-01-08,130,\n2027-01-19,150,\n2027-01-20,5,2026\n")
     result = run_command("{arguments} --payments paid.csv")
     expect result.exit_code == 0 and result.stdout.first_bytes(expected.size) == expected

@@ -1,10 +1,21 @@
 // Points out deadlines that may move once the files are more complete.
 import time { Date }
+import ./deadlines { Calendar }
 import ./deposits { Deposit }
 import ./ledger { Ledger }
 
-pub fn find(planned: [Deposit], withheld: Ledger, holidays: Set<Date>) -> List<Text> {
+pub fn find(planned: [Deposit], withheld: Ledger, calendar: Calendar) -> List<Text> {
   var warnings = List<Text>()
+  if planned.first() is some(first) and withheld.first_date is some(start) {
+    began = calendar.period_start(first.period.schedule, first.first_day())
+    if began < start {
+      warnings.push(
+        "The daily totals start on {start}, but the first deposit period began on {began}. "
+          + "Earlier withholding could change its deadline."
+      )
+    }
+  }
+
   if planned.last() is some(last)
       and withheld.last_date is some(end)
       and end < accumulates_until(last) {
@@ -14,7 +25,7 @@ pub fn find(planned: [Deposit], withheld: Ledger, holidays: Set<Date>) -> List<T
     )
   }
 
-  var years_seen = Set.of(holidays.map(holiday => holiday.year))
+  var years_seen = Set.of(calendar.holidays.map(holiday => holiday.year))
   for deposit in planned {
     year = deposit.deadline.date.year
     if years_seen.has(year) { continue }

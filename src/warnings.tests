@@ -1,16 +1,17 @@
-import ./deadlines { Calendar }
+import ./dates
 import ./rules
 import ./samples { date, rules_with }
-import ./dates
 
+// These records start with the year.
 fn warnings_for(rows: Str, more_rules: Str = "") -> List<Text> {
-  calendar = Calendar {
-    rules: rules.parse(rules_with("lookback_total,2027-01-01,0\n{more_rules}")),
-    holidays: Set.of([date("2027-01-01")]),
-  }
+  warnings_from("2027-01-01,0\n{rows}", rules_with("lookback_total,2027-01-01,0\n{more_rules}"))
+}
+
+fn warnings_from(rows: Str, rules_text: Str) -> List<Text> {
+  calendar = Calendar { rules: rules.parse(rules_text), holidays: Set.of([date("2027-01-01")]) }
 
   withheld = ledger.parse("date,amount\n{rows}")
-  find(deposits.plan(withheld, calendar), withheld, calendar.holidays)
+  find(deposits.plan(withheld, calendar), withheld, calendar)
 }
 
 test "a deposit period that the records don't finish gets a warning" {
@@ -31,6 +32,42 @@ test "one that only crosses after the records end, when the threshold drops, get
       + "More withholding could bring its deadline forward.",
   ]
   expect warnings_for("2027-03-01,80000\n2027-03-20,0", lower).is_empty()
+}
+
+fn starts_late(first_row: Str, began: Str) -> Text {
+  "The daily totals start on {first_row}, but the first deposit period began on {began}. "
+    + "Earlier withholding could change its deadline."
+}
+
+test "the first period is that of the first day's schedule, even for a next-day deposit" {
+  (more_rules, began) = each(
+    ("", "2027-03-01"),
+    ("lookback_total,2027-03-16,60000", "2027-03-13"),
+    ("earlier_accumulation,2027-03-14,100000", "2027-03-13"),
+    ("lookback_total,2027-03-01,60000\ntwice_weekly_closes,2027-03-12,wed", "2027-03-10"),
+  )
+  rules_text = rules_with("lookback_total,2027-01-01,0\n{more_rules}")
+  rows = "2027-03-16,{each(5, 100_000)}\n2027-03-31,0"
+  expect warnings_from(rows, rules_text) == [starts_late("2027-03-16", began)]
+  expect warnings_from("2027-03-15,0\n{rows}", rules_text) == [starts_late("2027-03-15", began)]
+}
+
+test "a row of zero on or before its first day silences that warning" {
+  (total, zero) = each((0, "2027-03-01"), (0, "2027-02-27"), (60_000, "2027-03-13"))
+  rules_text = rules_with("lookback_total,2027-01-01,{total}")
+  expect warnings_from("{zero},0\n2027-03-16,5\n2027-03-31,0", rules_text).is_empty()
+}
+
+test "a twice-weekly period doesn't begin before the first rule for its close" {
+  rules_text =
+    rules_with("lookback_total,2027-01-01,60000").replace("closes,2000-01-01", "closes,2027-03-15")
+  expect warnings_from("2027-03-16,5", rules_text) == [starts_late("2027-03-16", "2027-03-15")]
+  expect warnings_from("2027-03-15,5\n2027-03-16,0", rules_text).is_empty()
+}
+
+test "nor before the first day that there is" {
+  rules_text = rules_with("lookback_total,0000-01-01,60000").replace("2000-01-01", "0000-01-01")
+  expect warnings_from("0000-01-02,5", rules_text)[0] == starts_late("0000-01-02", "0000-01-01")
 }
 
 test "a year with deadlines but no holidays gets one warning" {
@@ -80,7 +117,7 @@ test "without a warning, no later withholding changes a deposit or its deadline"
   for end in 0..20 {
     so_far = ledger_until(end, amounts)
     planned = deposits.plan(so_far, calendar)
-    if not find(planned, so_far, calendar.holidays).is_empty() { continue }
+    if not find(planned, so_far, calendar).is_empty() { continue }
     for at, deposit in planned {
       expect deposit.days == in_the_end[at].days and deposit.deadline == in_the_end[at].deadline
     }
@@ -100,7 +137,7 @@ test "without a warning, no earlier withholding changes a deposit or its deadlin
   for start in 1..=20 {
     known = ledger.parse("{rows_between(start, 20, amounts)}2027-12-31,0")
     planned = deposits.plan(known, calendar)
-    if not find(planned, known, calendar.holidays).is_empty() { continue }
+    if not find(planned, known, calendar).is_empty() { continue }
     for at, deposit in planned {
       in_full = from_the_start[from_the_start.size - planned.size + at]
       expect deposit.days == in_full.days and deposit.deadline == in_full.deadline
