@@ -271,6 +271,22 @@ test "they get none if nothing was withheld until a later period" with scenarios
   })
 }
 
+test "business days counted in a December with no holidays listed get a warning" with scenarios {
+  expected = """
+    Deposits
+    No.  Deadline        Amount  Schedule      Period  Withheld
+      1  Mon 2027-01-04  500.00  twice-weekly  2026    2026-12-29
+         Total           500.00
+
+    Warning: The daily totals start on 2026-12-29, but the first deposit period began on 2026-12-26. Earlier withholding could change its deadline.
+    Warning: No holiday is listed for 2026, so its deadlines may be too early.
+    """
+  with_2026_files("2026-12-29,500", 60_000, "", () => {
+    write_file("holidays.csv", "date\n2027-01-01\n")
+    expect tables() == expected
+  })
+}
+
 const example_files = embed "../example/"
 
 test "the example in README.md" with scenarios {
