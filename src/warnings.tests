@@ -144,3 +144,48 @@ test "without a warning, no earlier withholding changes a deposit or its deadlin
     }
   }
 }
+
+// Days crowd around the starts of 2027, 2028 and 2029. The last of those follows a weekend.
+type Year = Int where 2026 <= it <= 2029
+type Near = Int where -7 <= it <= 2
+
+data NewYear { year: Year where it > 2026, near: Near }
+
+fn NewYear.day(self) -> Date {
+  date("{@year}-01-01").plus_days(@near) else panic("that's near 2028")
+}
+
+test "a year with no holidays gets a warning exactly if some could move a deadline" (
+  amounts: Map<NewYear, Units>,
+  is_twice_weekly: Bool,
+  business_days: Units,
+  listed: Set<Year>,
+) {
+  rows = [2026, 2027, 2028, 2029].map(year => {
+    "lookback_total,{year}-01-01,{Int(is_twice_weekly) * 60_000}\n"
+  })
+
+  more_rules = "twice_weekly_business_days,2026-01-01,{business_days + 1}\n"
+    + "next_day_threshold,2026-01-01,over 5\n{rows.join("")}"
+  calendar = Calendar {
+    rules: rules.parse(rules_with(more_rules)),
+    holidays: Set.of(listed.map(year => date("{year}-01-01"))),
+  }
+
+  days = amounts.map((when, units) => "{when.day()},{units}\n").join("")
+  withheld = ledger.parse("date,amount\n2026-01-01,0\n2029-12-31,0\n{days}")
+  planned = deposits.plan(withheld, calendar)
+
+  var expected = List<Text>()
+  for year in 2026..=2029 {
+    if listed.has(year) { continue }
+    var closed = copy calendar
+    closed.holidays.extend(date("{year}-01-01").through(date("{year}-12-31")))
+    moved = deposits.plan(withheld, closed)
+    if moved.map(deposit => deposit.deadline) != planned.map(deposit => deposit.deadline) {
+      expected.push("No holiday is listed for {year}, so its deadlines may be too early.")
+    }
+  }
+
+  expect find(planned, withheld, calendar) == expected
+}
