@@ -19,7 +19,8 @@
 7. A missing rule or lookback total is never guessed.
 8. If every payment is marked with a month, and each deposit is paid in full by its deadline,
    nothing shows as late, unpaid or left over.
-9. There is a warning whenever a deadline rests on unrecorded days of the first deposit period.
+9. There is a warning whenever a deadline rests on unrecorded days of the first deposit period, or
+   on a year with no holidays listed.
 
 ## Other rules
 - Years and quarters are those of the calendar.

@@ -190,6 +190,14 @@ pub fn Calendar.next_day_deadline(self, date: Date) -> Deadline {
   Deadline { date: @business_day_from(day_after(date)), timing: :next_business_day(date) }
 }
 
+// The business days that were counted toward a deadline, which is the last of them.
+pub fn Calendar.counted_days(self, deadline: Deadline) -> List<Date> {
+  :business_days(_, after) = deadline.timing else return [deadline.date]
+  after.through(deadline.date).filter(date => date > after and @is_business_day(date)) catch _ {
+    panic("the deadline was counted over these days, so they have a rule for the weekend")
+  }
+}
+
 // A large accumulation never gives more time than its period would have had. If a rule is missing
 // or the calendar runs out, there is no deadline to compare.
 pub proof fn next_day_is_never_later(calendar: Calendar, period: DepositPeriod, crossed: Date) {

@@ -25,11 +25,13 @@ pub fn find(planned: [Deposit], withheld: Ledger, calendar: Calendar) -> List<Te
     )
   }
 
-  var years_seen = Set.of(calendar.holidays.map(holiday => holiday.year))
+  var counted = Set<time.Year>()
   for deposit in planned {
-    year = deposit.deadline.date.year
-    if years_seen.has(year) { continue }
-    years_seen.add(year)
+    for day in calendar.counted_days(deposit.deadline) { counted.add(day.year) }
+  }
+
+  listed = Set.of(calendar.holidays.map(holiday => holiday.year))
+  for year in counted.difference(listed).keys().sorted() {
     warnings.push("No holiday is listed for {year}, so its deadlines may be too early.")
   }
 

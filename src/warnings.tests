@@ -75,6 +75,25 @@ test "a year with deadlines but no holidays gets one warning" {
     == ["No holiday is listed for 2028, so its deadlines may be too early."]
 }
 
+test "a December gets one only if a business day was counted in it" {
+  rules_text = rules_with("lookback_total,2028-01-01,60000")
+  no_holidays = ["2028", "2029"].map(year => {
+    "No holiday is listed for {year}, so its deadlines may be too early."
+  })
+
+  // Friday the 29th is followed by a weekend. Tuesday the 26th is followed by three business days.
+  expect warnings_from("2028-12-01,0\n2028-12-29,5", rules_text) == no_holidays[1..]
+  expect warnings_from("2028-12-01,0\n2028-12-26,5\n2028-12-29,5", rules_text) == no_holidays
+}
+
+test "each year that a long count passes through gets one" {
+  warned = warnings_for(
+    "2027-12-28,5",
+    "lookback_total,2027-12-01,60000\ntwice_weekly_business_days,2027-01-01,600",
+  )
+  expect warned.map(warning => warning.words().list()[5]) == ["2028,", "2029,", "2030,"]
+}
+
 // Days are counted from 2027-03-20, so that they cross the end of a quarter.
 type Offset = Int where 0 <= it <= 20
 type Units = Int where 0 <= it <= 6
