@@ -54,9 +54,9 @@
   So one missed deposit can make the payments after it late, unless one that names it makes it up.
 - A payment covers each deposit whose first to last days overlap its `for`. It may be dated before
   the tax was withheld. What's left over isn't carried outside its `for`.
-- What a spanning deposit's first month can spare is the most that still lets it pay the earlier
-  deposits on time. Payments for their own days count toward them, and so does what the month before
-  can spare, for one that spans that. A payment that's too late for them counts only as far as the
-  spanning deposit's second month can't spare the rest of it.
+- A deposit that spans two months leaves enough of the first month's payments to pay the earlier
+  deposits on time. Payments for their own days count toward that. So does what the month before can
+  spare, if one of them starts in it. It leaves them a late payment in place of a timely one only
+  as far as it would otherwise take what its second month's deposits need.
 - The program doesn't know today's date, so it shows an amount as unpaid, and never as overdue.
   "Days late" counts calendar days.
