@@ -1,10 +1,7 @@
 # Notes
 
 ## Open questions
-- **Should a spanning deposit be kept on time, if that leaves its own late payment unused?** Here it
-  isn't. Say that 2,000 of it is paid late under its second month, and no later deposit could use
-  that. It shows 2,000 LATE, and the earlier deposit keeps its payment. The alternative is to show
-  it as on time, with the earlier deposit 2,000 unpaid and the late payment left over.
+None.
 
 ## Rules that must always hold
 1. Every cent withheld belongs to exactly one deposit.
@@ -20,7 +17,9 @@
 8. If every payment is marked with a month, and each deposit is paid in full by its deadline,
    nothing shows as late, unpaid or left over.
 9. There is a warning whenever a deadline rests on unrecorded days of the first deposit period, or
-   on a year with no holidays listed.
+   on a year with no holidays listed. A small shortfall's make-up date counts as a deadline.
+10. Every late or overdue cent is in exactly one row of Penalties, and no other cent is.
+11. No amount withheld or paid after the as-of day changes the report for that day.
 
 ## Other rules
 - Years and quarters are those of the calendar.
@@ -58,5 +57,14 @@
   deposits on time. Payments for their own days count toward that. So does what the month before can
   spare, if one of them starts in it. It leaves them a late payment in place of a timely one only
   as far as it would otherwise take what its second month's deposits need.
-- The program doesn't know today's date, so it shows an amount as unpaid, and never as overdue.
-  "Days late" counts calendar days.
+- A spanning deposit isn't kept on time if that leaves its own late payment unused. Say that 2,000
+  of it is paid late under its second month, and no later deposit could use that. It shows 2,000
+  LATE, and the earlier deposit keeps its payment.
+- The program never reads today's date, so only `--as-of` makes an amount overdue. "Days late"
+  counts calendar days.
+- With `--as-of`, a later row of zero is absent too, so it doesn't show how far the daily totals
+  reach. A payment made by that day for tax withheld after it is left over.
+- A small shortfall's make-up date counts toward the warning about holidays even if it was missed,
+  but only with `--penalties`. One after the year 9999 is refused, as such a deadline is.
+- If both penalty rules are missing, the message names `penalty_tiers`.
+- A later tier may have a lower rate than an earlier one.
