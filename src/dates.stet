@@ -12,6 +12,12 @@ pub fn day_after(date: Date) -> Date {
   date.plus_days(1) else fail PastLastDate {}
 }
 
+// A report for the day `as_of` leaves out what happened after it. With none, everything counts.
+pub fn counts(date: Date, as_of: Date?) -> Bool {
+  last = as_of else return true
+  date <= last
+}
+
 pub table Weekday | title: Str {
   mon             | "Mon"
   tue             | "Tue"

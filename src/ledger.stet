@@ -1,5 +1,6 @@
 // The daily totals of tax withheld.
 import time { Date }
+import ./dates
 import ./money { Amount, Money }
 import ./sheet { BadLine }
 
@@ -8,7 +9,7 @@ pub data Withholding { date: Date, amount: Amount }
 pub type Ledger {
   // The days on which something was withheld, earliest first.
   pub readonly days: List<Withholding>,
-  // The first and last dates in the file, even if their amounts are zero.
+  // The dates of the first and last rows, even if their amounts are zero.
   pub readonly first_date: Date?,
   pub readonly last_date: Date?,
   // For each n up to days.size, the total of the first n days.
@@ -33,7 +34,8 @@ spec fn has_distinct_dates(rows: [Withholding]) -> Bool {
   }
 }
 
-pub fn parse(text: Str) -> Ledger {
+// Rows after `as_of` are checked like the rest, and then left out.
+pub fn parse(text: Str, as_of: Date? = none) -> Ledger {
   var rows = List<Withholding>(), lines = Map<Date, Int>(), total: Money = 0
   sheet.each_row(text, ["date", "amount"], row => {
     invariant has_distinct_dates(rows) and every other in rows { lines.has(other.date) }
@@ -49,7 +51,7 @@ pub fn parse(text: Str) -> Ledger {
     rows.push(day)
   })
 
-  Ledger.new(rows)
+  Ledger.new(rows.filter(day => dates.counts(day.date, as_of)))
 }
 
 fn Ledger.new(take rows: List<Withholding>) -> Ledger {

@@ -40,3 +40,12 @@ test "a mistake is reported with its line" {
     message: "the total is too large to hold",
   }
 }
+
+test "rows after the as-of day are absent, even those of zero" {
+  text = "date,amount\n2027-04-01,0\n2027-03-01,5\n2027-01-01,0\n2027-02-01,0\n2027-01-15,7\n"
+  ledger = parse(text, date(each("2027-02-01", "2027-02-28")))
+  expect ledger.days == [Withholding { date: date("2027-01-15"), amount: 7 }]
+  expect ledger.last_date == date("2027-02-01")
+  expect parse(text, date("2027-03-01")).days.size == 2
+  expect parse(text, date("2026-12-31")).first_date is none
+}

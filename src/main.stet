@@ -2,6 +2,7 @@
 import cli
 import io
 import system
+import time { Date }
 import ./deadlines { Calendar }
 import ./deposits { Deposit }
 import ./ledger { Ledger }
@@ -23,13 +24,15 @@ data Options {
   rules: cli.File,      // the table of rules, with columns rule, from, value and optionally source
   holidays: cli.File,   // the holidays, with a column date
   payments: cli.File?,  // the payments made, with columns date, amount and for
-}
+  as_of: Date?,         // report as at the end of this day, such as 2027-01-31
+} where as_of is none or payments is not none, "--as-of needs --payments"
 
 Options is cli.Cli {
   withheld as "WITHHELD",
   rules as "--rules FILE",
   holidays as "--holidays FILE",
-  payments as "--payments FILE"
+  payments as "--payments FILE",
+  as_of as "--as-of DATE"
 }
 
 // Something in the files that staff have to correct.
@@ -67,13 +70,18 @@ fn ask_for_lookback(unknown: lookback.UnknownTotal, rules_file: Str) -> Text {
 }
 
 fn run(options: Options) -> Text {
-  withheld = load(options.withheld, ledger.parse)
+  withheld = load(options.withheld, text => ledger.parse(text, options.as_of))
   calendar = Calendar {
     rules: load(options.rules, rules.parse),
     holidays: load(options.holidays, deadlines.parse_holidays),
   }
 
-  recorded = if options.payments is some(file) { load(file, payments.parse) } else { [] }
+  recorded = if options.payments is some(file) {
+    load(file, text => payments.parse(text, options.as_of))
+  } else {
+    []
+  }
+
   planned = plan(withheld, calendar, options.rules.text())
   report.render(
     settlement.settle(planned, recorded),

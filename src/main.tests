@@ -287,6 +287,37 @@ test "business days counted in a December with no holidays listed get a warning"
   })
 }
 
+test "a bad as-of day, or an option without the one it needs, exits with 2" with scenarios {
+  (options, message) = each(
+    ("--as-of 2027-01-05", "--as-of needs --payments"),
+    ("--payments paid.csv --as-of 2027-02-29", "--as-of"),
+    ("--payments paid.csv --as-of 2027-1-5", "--as-of"),
+    ("--payments paid.csv --as-of 2027-01-05T12:00:00Z", "--as-of"),
+    ("--payments paid.csv --as-of", "--as-of"),
+    ("--payments paid.csv --as-of 2027-01-05 --as-of 2027-01-06", "--as-of was given twice"),
+  )
+  with_files("2027-01-05,100", "", () => {
+    write_payments("")
+    result = run_command("{arguments} {options}")
+    expect result.exit_code == 2 and result.stdout == ""
+    expect result.stderr.lines()[0].contains(message)
+  })
+}
+
+test "rows after the as-of day are still checked for mistakes" with scenarios {
+  (withheld, paid, place) = each(
+    ("2027-03-01,1\n2027-03-01,2", "", "withheld.csv, line 3"),
+    ("2027-03-01,-1", "", "withheld.csv, line 2"),
+    ("", "2027-03-01,lots,", "paid.csv, line 2"),
+    ("", "2027-03-01,1,March", "paid.csv, line 2"),
+  )
+  with_files(withheld, "", () => {
+    write_payments(paid)
+    result = run_command("{arguments} --payments paid.csv --as-of 2027-01-05")
+    expect result.exit_code == 1 and result.stdout == "" and result.stderr.contains(place)
+  })
+}
+
 const example_files = embed "../example/"
 
 test "the example in README.md" with scenarios {
@@ -373,6 +404,31 @@ fn expect_every_cent_paid(calendar: printed.Printed, paid: [Paid]) {
     expect due.sum(other => other.cents - other.late_cents - other.unpaid_cents)
       <= paid.filter(each => day_at(each.on) <= row.deadline).sum(each => each.cents)
   }
+}
+
+fn write_generated(withheld: Map<Offset, Cents>, paid: [Text]) {
+  rows = withheld.map((offset, cents) => "{day_at(offset)},{amount_cell(cents)}\n")
+  write_file("withheld.csv", "date,amount\n" + rows.join(""))
+  write_file("paid.csv", "date,amount,for\n" + paid.join(""))
+}
+
+test "nothing withheld or paid after the as-of day changes the report for that day" (
+  withheld: Map<Offset, Cents>,
+  paid: List<Paid>,
+  as_of: Offset,
+) with scenarios {
+  command = "{arguments} --payments paid.csv --as-of {day_at(as_of)}"
+  with_files("", "lookback_total,2028-01-01,0", () => {
+    write_generated(withheld, paid.map(each => each.line()))
+    result = run_command(command)
+    expect result.exit_code == 0
+
+    // A blank line takes a later payment's place, so that the others keep their numbers.
+    var so_far = copy withheld
+    so_far.retain((offset, _) => offset <= as_of)
+    write_generated(so_far, paid.map(each => if each.on <= as_of { each.line() } else { "\n" }))
+    expect run_command(command) == result
+  })
 }
 
 test "every cent in the files is in the printed tables, once" (

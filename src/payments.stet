@@ -9,7 +9,8 @@ pub type Target = day(Date) | period(Period) | any_time
 
 pub data Payment { line: Int, date: Date, amount: Amount, target: Target }
 
-pub fn parse(text: Str) -> List<Payment> {
+// Rows after `as_of` are checked like the rest, and then left out.
+pub fn parse(text: Str, as_of: Date? = none) -> List<Payment> {
   var payments = List<Payment>(), total: Money = 0
 
   // "for" may be blank, but its column is required, so that a misspelled heading isn't ignored.
@@ -19,7 +20,7 @@ pub fn parse(text: Str) -> List<Payment> {
     payments.push(Payment { line: row.line, date: row.date("date"), amount, target: target(row) })
   })
 
-  payments
+  payments.filter(payment => dates.counts(payment.date, as_of))
 }
 
 fn target(row: Row) -> Target {

@@ -19,3 +19,8 @@ test "a mistake is reported with its line" {
     "date,amount,for\n2027-04-15,92233720368547758.07,\n2027-04-15,1,\n"
   ) fails sheet.BadLine { line: 3, .. }
 }
+
+test "payments after the as-of day are absent, and the rest keep their lines" {
+  text = "date,amount,for\n2027-04-16,1,\n2027-04-15,2,\n2027-04-14,3,2028\n"
+  expect parse(text, date("2027-04-15")).map(payment => payment.line) == [3, 4]
+}
