@@ -87,6 +87,7 @@ fn run(options: Options) -> Text {
     settlement.settle(planned, recorded),
     has_payments: options.payments is not none,
     warnings: warnings.find(planned, withheld, calendar),
+    as_of: options.as_of,
   )
 }
 

@@ -287,6 +287,85 @@ test "business days counted in a December with no holidays listed get a warning"
   })
 }
 
+// The bank's holidays for 2026, and its rules with `more_rules` from line 13 on. `withheld` and
+// `paid` have a word for each row.
+fn with_bank_files(withheld: Str, paid: Str, more_rules: [Str], scene: fn()) {
+  holidays = "01-01 01-19 02-16 05-25 06-19 07-03 09-07 10-12 11-11 11-26 12-25"
+  with_files(withheld.replace(" ", "\n"), "", () => {
+    write_file("rules.csv", rules_with(more_rules.join("\n")).replace(",quarter", ",year"))
+    write_file("holidays.csv", "date\n" + holidays.words().map(day => "2026-{day}\n").join(""))
+    write_payments(paid)
+    scene()
+  })
+}
+
+const monthly = "lookback_total,2026-01-01,42000"
+
+test "a report for a day says what's overdue, and what is still to pay" with scenarios {
+  expected = """
+    As of Mon 2026-06-22
+    Overdue: 500.00
+    Due next: 12,400.00 on Wed 2026-07-15
+
+    Deposits
+    No.  Deadline           Amount  Schedule  Period  Withheld    Status
+      1  Fri 2026-05-15   3,000.00  monthly   2026    2026-04-30  paid on time
+      2  Mon 2026-06-15   2,000.00  monthly   2026    2026-05-29  1,500.00 LATE, 500.00 OVERDUE
+      3  Wed 2026-07-15  12,400.00  monthly   2026    2026-06-15  12,400.00 to pay
+         Total           17,400.00
+
+    Warning: The daily totals end on 2026-06-15, but the last deposit period runs to 2026-06-30. More withholding could bring its deadline forward.
+
+    Late payments
+    Line  Paid             Payment  Late part  Deposit  Deadline        Days late
+       4  Wed 2026-06-17  1,500.00   1,500.00        2  Mon 2026-06-15          2
+    """
+  withheld = "2026-01-01,0 2026-04-30,3000 2026-05-29,2000 2026-06-15,12400 2026-06-30,91250.75"
+  paid = "2026-07-01,103650.75,2026-06 2026-05-15,3000,2026-04 2026-06-17,1500,2026-05 "
+    + "2026-06-23,500,2026-05"
+  with_bank_files(withheld, paid, [monthly], () => {
+    expect tables("--payments paid.csv --as-of 2026-06-22") == expected
+  })
+}
+
+test "a deposit is only overdue once its deadline has passed" with scenarios {
+  (as_of, summary, status) = each(
+    ("2026-05-15", "Overdue: 0.00\nDue next: 300.00 on Fri 2026-05-15\n", "300.00 to pay\n"),
+    ("2026-05-16", "Overdue: 300.00\nDue next: nothing\n", "300.00 OVERDUE\n"),
+  )
+  with_bank_files("2026-04-30,300", "", [monthly], () => {
+    printed = tables("--payments paid.csv --as-of {as_of}")
+    expect printed.contains(summary) and printed.contains(status)
+  })
+}
+
+test "a deadline that has been paid ahead isn't what is due next" with scenarios {
+  with_bank_files("2026-04-30,300 2026-05-04,20", "2026-05-01,300,", [monthly], () => {
+    expect tables("--payments paid.csv --as-of 2026-05-04")
+      .contains("Due next: 20.00 on Mon 2026-06-15\n")
+  })
+}
+
+test "before anything is withheld, a payment made ahead is left over" with scenarios {
+  expected = """
+    As of Wed 2026-04-29
+    Overdue: 0.00
+    Due next: nothing
+
+    Nothing was withheld, so no deposit is due.
+
+    No recorded payment was late.
+
+    Payments of more than was owed for their day or period
+    Line  Paid            Payment  Left over
+       2  Wed 2026-04-29   300.00     300.00
+
+    """
+  with_bank_files("2026-04-30,300", "2026-04-29,300,", [monthly], () => {
+    expect tables("--payments paid.csv --as-of 2026-04-29") == expected
+  })
+}
+
 test "a bad as-of day, or an option without the one it needs, exits with 2" with scenarios {
   (options, message) = each(
     ("--as-of 2027-01-05", "--as-of needs --payments"),

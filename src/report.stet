@@ -1,5 +1,5 @@
 // Lays out the calendar for people to read.
-import time
+import time { Date }
 import unicode
 import ./dates { with_weekday }
 import ./deposits { Deposit }
@@ -7,12 +7,19 @@ import ./funds { Share }
 import ./money { Money, show }
 import ./reasons
 import ./settlement { Account, Settlement }
+import ./standing
 
 // Without `has_payments`, it doesn't know what has been paid, and says nothing about that.
-pub fn render(settled: Settlement, has_payments: Bool, warnings: [Text]) -> Text {
+pub fn render(
+  settled: Settlement,
+  has_payments: Bool,
+  warnings: [Text],
+  as_of: Date? = none,
+) -> Text {
   listed = settled.accounts
   sections = [
-    calendar_table(listed, has_payments),
+    if as_of is some(date) { summary(listed, date) } else { "" },
+    calendar_table(listed, has_payments, as_of),
     warnings.map(warning => "Warning: {warning}\n").join(""),
     if has_payments { late_payments(listed) } else { "" },
     left_over_payments(settled.left_over),
@@ -22,7 +29,17 @@ pub fn render(settled: Settlement, has_payments: Bool, warnings: [Text]) -> Text
   sections.filter(section => not section.is_empty()).join("\n")
 }
 
-fn calendar_table(listed: [Account], has_payments: Bool) -> Text {
+fn summary(listed: [Account], as_of: Date) -> Text {
+  overdue = show(standing.total_overdue(listed, as_of))
+  next = match standing.due_next(listed, as_of) {
+    some(due) => "{show(due.amount)} on {with_weekday(due.deadline)}"
+    none => "nothing"
+  }
+
+  "As of {with_weekday(as_of)}\nOverdue: {overdue}\nDue next: {next}\n"
+}
+
+fn calendar_table(listed: [Account], has_payments: Bool, as_of: Date?) -> Text {
   if listed.is_empty() { return "Nothing was withheld, so no deposit is due.\n" }
 
   var rows: List<List<Text>> = [["No.", "Deadline", "Amount", "Schedule", "Period", "Withheld"]]
@@ -37,7 +54,7 @@ fn calendar_table(listed: [Account], has_payments: Bool) -> Text {
       "{deposit.reporting_period}",
       days_withheld(deposit),
     ]
-    if has_payments { row.push(status(account)) }
+    if has_payments { row.push(status(account, as_of)) }
     rows.push(row)
   }
 
@@ -58,7 +75,7 @@ fn days_withheld(deposit: Deposit) -> Text {
   if first == last { "{first}" } else { "{first} to {last}" }
 }
 
-fn status(account: Account) -> Text {
+fn status(account: Account, as_of: Date?) -> Text {
   claim (result == "paid on time")
     == (account.unpaid == 0 and every share in account.shares {
       share.amount == 0 or share.payment.date <= account.deposit.deadline.date
@@ -67,8 +84,16 @@ fn status(account: Account) -> Text {
   late: Money = account.late_shares().sum(share => share.amount)
   var problems = List<Text>()
   if late > 0 { problems.push("{show(late)} LATE") }
-  if account.unpaid > 0 { problems.push("{show(account.unpaid)} unpaid") }
+  if account.unpaid > 0 {
+    problems.push("{show(account.unpaid)} {unpaid_label(account, as_of)}")
+  }
+
   if problems.is_empty() { "paid on time" } else { problems.join(", ") }
+}
+
+fn unpaid_label(account: Account, as_of: Date?) -> Str {
+  date = as_of else return "unpaid"
+  if standing.overdue(account, date) > 0 { "OVERDUE" } else { "to pay" }
 }
 
 fn late_payments(listed: [Account]) -> Text {
