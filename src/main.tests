@@ -91,6 +91,12 @@ test "a mistake in the files prints no calendar, and exits with 1" with scenario
       "withheld.csv, line 3: 2027-01-05 already has a total, on line 2",
     ),
     ("", "speed,2027-01-01,1", `rules.csv, line 14: there is no rule called "speed"`),
+    (
+      "",
+      "penalty_tiers,2027-01-01,6:5%",
+      `rules.csv, line 14: the column "value" has "6:5%", but needs tiers such as `
+        + `"1:2% 6:5% 16:10%", with days that rise from 1 and rates from 0% to 100%`,
+    ),
     ("1999-01-05,1", "", "rules.csv: no lookback_threshold rule is in force on 1999-01-05"),
     (
       "",

@@ -2,6 +2,7 @@
 
 pub type Money = Decimal(2)
 pub type Amount = Money where it >= 0
+pub type Percent = Decimal(2) where 0 <= it <= 100
 
 // Reads digits with at most two decimal places. It refuses a sign, a separator or an exponent,
 // since a spreadsheet that writes 1.2E+11 has already dropped digits.
@@ -10,6 +11,13 @@ pub fn parse(text: Str) -> Amount? {
   if not is_digits(whole) { return none }
   if fraction is some(cents) and not (is_digits(cents) and cents.size <= 2) { return none }
   Amount.of(try Money.read(text))
+}
+
+// Reads the same digits, followed by a percent sign.
+pub fn parse_percent(text: Str) -> Percent? {
+  number = try parse(try text.strip_suffix("%"))
+  if number > 100 { return none }
+  Percent.units(number.units)
 }
 
 fn is_digits(text: Str) -> Bool {

@@ -2,7 +2,7 @@
 import time { Date }
 import ./dates { Length, Period, Weekday }
 import ./history { Citation, History, Version }
-import ./money { Amount, Money }
+import ./money { Amount, Money, Percent }
 import ./sheet { Row }
 
 pub type Count = Int where it >= 0
@@ -34,6 +34,17 @@ pub fn Threshold.is_crossed_by(self, total: Money) -> Bool {
 // When the twice-weekly schedule starts, counted from the day of a large accumulation.
 pub type SwitchStart = after_days(Positive) | next(Length) | not_at_all
 
+// The rate of penalty on what is at least `days_late` calendar days late.
+pub data Tier { days_late: Positive, rate: Percent }
+
+pub type Tiers = List<Tier>
+  where it.size > 0
+    and it[0].days_late == 1
+    and every at in 1..it.size { it[at - 1].days_late < it[at].days_late }
+
+// A shortfall within either limit may be made up by that day of the next month.
+pub data Allowance { amount: Amount, of_deposit: Percent, by_day: time.Day }
+
 // Each field is named as its rule is in the table. README.md says what they mean.
 pub data Rules {
   reporting_period: History<Length> = History.new("reporting_period"),
@@ -49,6 +60,8 @@ pub data Rules {
   switch_starts: History<SwitchStart> = History.new("switch_starts"),
   switch_years: History<Count> = History.new("switch_years"),
   earlier_accumulation: History<Amount> = History.new("earlier_accumulation"),
+  penalty_tiers: History<Tiers> = History.new("penalty_tiers"),
+  shortfall_allowed: History<Allowance?> = History.new("shortfall_allowed"),
 }
 
 // `period` holds `date`, and has the length that the rules ask for on that day.
@@ -88,6 +101,8 @@ fn Rules.add_row(edit self, row: Row) {
     "switch_starts" => add(edit @switch_starts, row, switch_start(row))
     "switch_years" => add(edit @switch_years, row, count(row))
     "earlier_accumulation" => add(edit @earlier_accumulation, row, row.amount("value"))
+    "penalty_tiers" => add(edit @penalty_tiers, row, penalty_tiers(row))
+    "shortfall_allowed" => add(edit @shortfall_allowed, row, shortfall_allowed(row))
     else => fail row.mistake("there is no rule called \"{row.cell("rule")}\"")
   }
 }
@@ -175,5 +190,41 @@ fn switch_start(row: Row) -> SwitchStart {
       "value",
       "\"next day\" (or month, quarter or year), \"after N days\" or \"never\"",
     )
+  }
+}
+
+fn penalty_tiers(row: Row) -> Tiers {
+  tiers(value(row)) else fail row.unexpected(
+    "value",
+    "tiers such as \"1:2% 6:5% 16:10%\", with days that rise from 1 and rates from 0% to 100%",
+  )
+}
+
+fn tiers(text: Str) -> Tiers? {
+  var found = List<Tier>()
+  for word in text.words() {
+    (days, rate) = word.cut(':')
+    days_late = try Positive.of(try days.parse_digits(10))
+    found.push(Tier { days_late, rate: try money.parse_percent(try rate) })
+  }
+
+  Tiers.of(found)
+}
+
+fn shortfall_allowed(row: Row) -> Allowance? {
+  if value(row) == "none" { return none }
+  if allowance(value(row)) is some(allowed) { return allowed }
+  fail row.unexpected(
+    "value",
+    "\"none\", or a limit such as \"100.00 or 2% by day 15\", with 0% to 100% and a day from 1 to 31",
+  )
+}
+
+fn allowance(text: Str) -> Allowance? {
+  [amount, "or", percent, "by", "day", day] = text.words().list() else return none
+  Allowance {
+    amount: try money.parse(amount),
+    of_deposit: try money.parse_percent(percent),
+    by_day: try time.Day.of(try day.parse_digits(10)),
   }
 }

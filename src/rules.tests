@@ -48,6 +48,66 @@ test "a row that makes no sense is refused" {
   expect parse(rules_with(row)) fails sheet.BadLine { line: 13, .. }
 }
 
+test "the penalty rules are read" {
+  rules = parse(
+    rules_with(
+      "penalty_tiers,2027-01-01,1:0% 2:1.5%  16:100.00% 17:0.01%\n"
+        + "shortfall_allowed,2027-01-01,0 OR 2.25% By Day 31\nshortfall_allowed,2027-02-01,None"
+    )
+  )
+  day = date("2027-01-07")
+  expect rules.penalty_tiers.on(day).value.map(tier => "{tier.days_late} {tier.rate}")
+    == ["1 0.00", "2 1.50", "16 100.00", "17 0.01"]
+  expect rules.shortfall_allowed.on(day).value
+    == Allowance { amount: 0, of_deposit: 2.25, by_day: 31 }
+  expect rules.shortfall_allowed.on(date("2027-02-01")).value is none
+}
+
+test "malformed tiers are refused" {
+  text = each(
+    "",
+    "none",
+    "2%",
+    "1:2",
+    "1:%",
+    "1: 2%",
+    "1:2%%",
+    "1:2%:3%",
+    "+1:2%",
+    "0:1% 1:2%",
+    "2:2%",
+    "1:2% 1:5%",
+    "1:2% 16:10% 6:5%",
+    "1:2% 99999999999999999999:5%",
+    "1:-2%",
+    "1:2.125%",
+    "1:100.01%",
+  )
+  expect parse(rules_with("penalty_tiers,2027-01-01,{text}")) fails sheet.BadLine { line: 13, .. }
+}
+
+test "a malformed allowance is refused" {
+  text = each(
+    "",
+    "100.00",
+    "100.00 or 2%",
+    "none by day 15",
+    "2% or 100.00 by day 15",
+    "100.00 and 2% by day 15",
+    "-1 or 2% by day 15",
+    "100.001 or 2% by day 15",
+    "100.00 or 2 by day 15",
+    "100.00 or 101% by day 15",
+    "100.00 or 2% by day 0",
+    "100.00 or 2% by day 32",
+    "100.00 or 2% by day 15 sharp",
+  )
+  expect parse(rules_with("shortfall_allowed,2027-01-01,{text}")) fails sheet.BadLine {
+    line: 13,
+    ..,
+  }
+}
+
 test "the reporting period may change where both the old and the new one start" {
   rules = parse(rules_with("reporting_period,2027-04-01,month\nreporting_period,2028-01-01,year"))
   expect rules.reporting_period.versions.size == 3
