@@ -8,9 +8,10 @@ import ./deposits { Deposit }
 import ./ledger { Ledger }
 import ./lookback
 import ./payments
+import ./penalties { Shortfall }
 import ./report
 import ./rules
-import ./settlement
+import ./settlement { Account }
 import ./sheet
 import ./warnings
 import ./history
@@ -25,7 +26,10 @@ data Options {
   holidays: cli.File,   // the holidays, with a column date
   payments: cli.File?,  // the payments made, with columns date, amount and for
   as_of: Date?,         // report as at the end of this day, such as 2027-01-31
-} where as_of is none or payments is not none, "--as-of needs --payments"
+  penalties: Bool,      // work out what lateness costs by that day
+}
+  where as_of is none or payments is not none, "--as-of needs --payments",
+    not penalties or as_of is not none, "--penalties needs --as-of"
 
 Options is cli.Cli {
   withheld as "WITHHELD",
@@ -69,6 +73,19 @@ fn ask_for_lookback(unknown: lookback.UnknownTotal, rules_file: Str) -> Text {
   "{problem}. {state_it}, or start the daily totals on {first}, with 0 if nothing was withheld"
 }
 
+fn assess(
+  accounts: [Account],
+  as_of: Date,
+  calendar: Calendar,
+  rules_file: Str,
+) -> List<Shortfall> {
+  penalties.assess(accounts, as_of, calendar) catch gap {
+    fail Mistake {
+      message: "{rules_file}: no {gap.rule} rule is in force on {gap.date}, the deadline of a deposit with a shortfall",
+    }
+  }
+}
+
 fn run(options: Options) -> Text {
   withheld = load(options.withheld, text => ledger.parse(text, options.as_of))
   calendar = Calendar {
@@ -83,11 +100,19 @@ fn run(options: Options) -> Text {
   }
 
   planned = plan(withheld, calendar, options.rules.text())
+  settled = settlement.settle(planned, recorded)
+  shortfalls = if options.penalties and options.as_of is some(date) {
+    some(assess(settled.accounts, date, calendar, options.rules.text()))
+  } else {
+    none
+  }
+
   report.render(
-    settlement.settle(planned, recorded),
+    settled,
     has_payments: options.payments is not none,
     warnings: warnings.find(planned, withheld, calendar),
     as_of: options.as_of,
+    shortfalls: shortfalls,
   )
 }
 

@@ -372,9 +372,114 @@ test "before anything is withheld, a payment made ahead is left over" with scena
   })
 }
 
+const twice_weekly = "lookback_total,2026-01-01,900000\nlookback_total,2027-01-01,900000"
+const usual_tiers = "penalty_tiers,2020-01-01,1:2% 6:5% 16:10%"
+const no_allowance = "shortfall_allowed,2020-01-01,none"
+
+fn penalties_on(as_of: Str) -> Text { "--payments paid.csv --as-of {as_of} --penalties" }
+
+test "without a shortfall, no penalty is owed and no rule for one is needed" with scenarios {
+  expected = """
+    As of Wed 2027-01-06
+    Overdue: 0.00
+    Due next: 8,075.40 on Wed 2027-01-06
+
+    Deposits
+    No.  Deadline          Amount  Schedule      Period  Withheld    Status
+      1  Wed 2027-01-06  8,900.00  twice-weekly  2026    2026-12-31  8,000.00 to pay
+      2  Wed 2027-01-06     75.40  twice-weekly  2027    2027-01-01  75.40 to pay
+      3  Fri 2027-01-08    600.00  twice-weekly  2027    2027-01-05  600.00 to pay
+         Total           9,575.40
+
+    No recorded payment was late.
+
+    No penalty is owed.
+    """
+  withheld = "2026-12-26,0 2026-12-31,8900 2027-01-01,75.40 2027-01-05,600"
+  with_bank_files(withheld, "2027-01-06,900,2026", [twice_weekly], () => {
+    write_file("holidays.csv", "date\n2026-12-25\n2027-01-01\n")
+    expect tables(penalties_on("2027-01-06")) == expected
+  })
+}
+
+test "each part is charged for its own days late, by the tiers of its deadline" with scenarios {
+  expected = """
+    As of Mon 2026-05-18
+    Overdue: 5,000.00
+    Due next: nothing
+
+    Deposits
+    No.  Deadline           Amount  Schedule  Period  Withheld    Status
+      1  Wed 2026-04-15  10,000.00  monthly   2026    2026-03-31  7,000.00 LATE, 2,000.00 OVERDUE
+      2  Fri 2026-05-15   4,000.00  monthly   2026    2026-04-30  1,000.00 LATE, 3,000.00 OVERDUE
+         Total           14,000.00
+
+    Late payments
+    Line  Paid             Payment  Late part  Deposit  Deadline        Days late
+       3  Mon 2026-04-20  1,000.25   1,000.25        1  Wed 2026-04-15          5
+       4  Tue 2026-04-21  2,000.00   2,000.00        1  Wed 2026-04-15          6
+       5  Thu 2026-04-30  3,000.00   3,000.00        1  Wed 2026-04-15         15
+       6  Fri 2026-05-01    999.75     999.75        1  Wed 2026-04-15         16
+       7  Sun 2026-05-17  1,000.00   1,000.00        2  Fri 2026-05-15          2
+
+    Penalties
+    Deposit  Deadline        Paid              Amount  Days late  Penalty  Why
+          1  Wed 2026-04-15  Mon 2026-04-20  1,000.25          5    20.01  2.00% [penalty_tiers, line 14]
+          1  Wed 2026-04-15  Tue 2026-04-21  2,000.00          6   100.00  5.00% [penalty_tiers, line 14]
+          1  Wed 2026-04-15  Thu 2026-04-30  3,000.00         15   150.00  5.00% [penalty_tiers, line 14]
+          1  Wed 2026-04-15  Fri 2026-05-01    999.75         16    99.98  10.00% [penalty_tiers, line 14]
+          1  Wed 2026-04-15  not yet         2,000.00         33   200.00  10.00% [penalty_tiers, line 14]
+          2  Fri 2026-05-15  Sun 2026-05-17  1,000.00          2     0.00  0.00% [penalty_tiers, line 16]
+          2  Fri 2026-05-15  not yet         3,000.00          3    45.00  1.50% [penalty_tiers, line 16]
+             Total                                                 614.99
+    """
+  paid = "2026-04-15,1000,2026-03 2026-04-20,1000.25,2026-03 2026-04-21,2000,2026-03 "
+    + "2026-04-30,3000,2026-03 2026-05-01,999.75,2026-03 2026-05-17,1000,2026-04"
+  more_rules = [monthly, usual_tiers, no_allowance, "penalty_tiers,2026-04-16,1:0% 3:1.5%"]
+  with_bank_files("2026-01-01,0 2026-03-31,10000 2026-04-30,4000", paid, more_rules, () => {
+    expect tables(penalties_on("2026-05-18")) == expected
+  })
+}
+
+test "a shortfall needs both rules to be in force on its deadline" with scenarios {
+  (tiers_from, allowed_from, missing) = each(
+    ("2026-04-15", "2026-04-16", "shortfall_allowed"),
+    ("2026-04-16", "2026-04-15", "penalty_tiers"),
+    ("2026-04-16", "2026-04-16", "penalty_tiers"),
+  )
+  allowed = "shortfall_allowed,{allowed_from},{each("none", "0 or 100% by day 15")}"
+  more_rules = ["{monthly}", "penalty_tiers,{tiers_from},1:2%", allowed]
+  message = "deposits: rules.csv: no {missing} rule is in force on 2026-04-15, the deadline of a "
+    + "deposit with a shortfall\n"
+  with_bank_files("2026-03-31,10000", each("2026-04-20,10000,2026-03", ""), more_rules, () => {
+    expect run_command("{arguments} {penalties_on("2026-05-01")}")
+      == CommandResult { exit_code: 1, stderr: message }
+    expect not tables("--payments paid.csv --as-of 2026-05-01").contains("enalt")
+  })
+}
+
+test "penalties come after what's left over, and cite their rule's source" with scenarios {
+  expected = """
+       2  Wed 2026-04-15     5.00       5.00
+
+    Penalties
+    Deposit  Deadline        Paid     Amount  Days late  Penalty  Why
+          1  Wed 2026-04-15  not yet  100.00          1     2.00  2.00% [penalty_tiers, line 14: Manual 7.1]
+             Total                                          2.00
+    """
+  with_bank_files("2026-03-31,100", "2026-04-15,5,2025", [], () => {
+    rows = rules_with("{monthly}\n{usual_tiers}\n{no_allowance}\n").replace("\n", ",\n")
+    write_file("rules.csv", rows.replace("value,", "value,source").replace("%,", "%,Manual 7.1"))
+    expect tables(penalties_on("2026-04-16")).ends_with(expected)
+  })
+}
+
 test "a bad as-of day, or an option without the one it needs, exits with 2" with scenarios {
   (options, message) = each(
     ("--as-of 2027-01-05", "--as-of needs --payments"),
+    ("--as-of 2027-01-05 --penalties", "--as-of needs --payments"),
+    ("--payments paid.csv --penalties", "--penalties needs --as-of"),
+    ("--penalties", "--penalties needs --as-of"),
     ("--payments paid.csv --as-of 2027-02-29", "--as-of"),
     ("--payments paid.csv --as-of 2027-1-5", "--as-of"),
     ("--payments paid.csv --as-of 2027-01-05T12:00:00Z", "--as-of"),

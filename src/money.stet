@@ -24,4 +24,8 @@ fn is_digits(text: Str) -> Bool {
   not text.is_empty() and text.bytes.all(byte => byte.is_digit())
 }
 
+pub fn percent_of(amount: Amount, rate: Percent, rounding: Round) -> Amount {
+  amount.mul_div(rate.units, 10_000, rounding) else never
+}
+
 pub fn show(amount: Money) -> Text { amount.text().with_commas() }

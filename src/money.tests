@@ -13,3 +13,11 @@ test "anything else is refused, and never rounded" {
 test "every amount reads back" (amount: Amount) { expect parse(amount.text()) == amount }
 
 expect show(1234567.5) == "1,234,567.50"
+
+test "a percentage is rounded to the cent, even of the largest amount" {
+  expect percent_of(0.25, 2, :half_up) == 0.01
+  expect percent_of(0.24, 2, :half_up) == 0
+  expect percent_of(0.49, 2, :down) == 0
+  expect percent_of(92233720368547758.07, 100, :half_up) == 92233720368547758.07
+  expect percent_of(92233720368547758.07, 50, :half_up) == 46116860184273879.04
+}

@@ -67,7 +67,7 @@ fn explain_timing(deadline: Deadline) -> Text {
   }
 }
 
-fn cite(citation: Citation) -> Text {
+pub fn cite(citation: Citation) -> Text {
   source = if citation.source.is_empty() { "" } else { ": {citation.source}" }
   "[{citation.rule}, line {citation.line}{printf.replace_control_chars(source)}]"
 }

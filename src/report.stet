@@ -5,16 +5,19 @@ import ./dates { with_weekday }
 import ./deposits { Deposit }
 import ./funds { Share }
 import ./money { Money, show }
+import ./penalties { Charge, Shortfall }
 import ./reasons
 import ./settlement { Account, Settlement }
 import ./standing
 
 // Without `has_payments`, it doesn't know what has been paid, and says nothing about that.
+// `shortfalls` has one for each account, if penalties were asked for.
 pub fn render(
   settled: Settlement,
   has_payments: Bool,
   warnings: [Text],
   as_of: Date? = none,
+  shortfalls: List<Shortfall>? = none,
 ) -> Text {
   listed = settled.accounts
   sections = [
@@ -23,6 +26,7 @@ pub fn render(
     warnings.map(warning => "Warning: {warning}\n").join(""),
     if has_payments { late_payments(listed) } else { "" },
     left_over_payments(settled.left_over),
+    if shortfalls is some(found) { penalty_table(listed, found) } else { "" },
     explanations(listed),
   ]
 
@@ -125,6 +129,32 @@ fn left_over_payments(left_over: [Share]) -> Text {
 fn share_cells(share: Share) -> List<Text> {
   payment = share.payment
   ["{payment.line}", with_weekday(payment.date), show(payment.amount), show(share.amount)]
+}
+
+fn penalty_table(listed: [Account], shortfalls: [Shortfall]) -> Text {
+  var rows: List<List<Text>> = [
+    ["Deposit", "Deadline", "Paid", "Amount", "Days late", "Penalty", "Why"],
+  ]
+  for at, account in listed {
+    for charge in shortfalls[at].charges {
+      rows.push(["{at + 1}", with_weekday(account.deposit.deadline.date)] + charge_cells(charge))
+    }
+  }
+
+  if rows.size == 1 { return "No penalty is owed.\n" }
+  total: Money = shortfalls.sum(shortfall => shortfall.charges.sum(charge => charge.penalty))
+  rows.push(["", "Total", "", "", "", show(total)])
+  "Penalties\n{unicode.format_table(rows, [:right, :left, :left, :right, :right, :right])}"
+}
+
+fn charge_cells(charge: Charge) -> List<Text> {
+  [
+    if charge.part.paid is some(date) { with_weekday(date) } else { "not yet" },
+    show(charge.part.amount),
+    "{charge.part.days_late}",
+    show(charge.penalty),
+    "{charge.rate}% {reasons.cite(charge.citation)}",
+  ]
 }
 
 fn explanations(listed: [Account]) -> Text {
