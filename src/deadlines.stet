@@ -190,6 +190,11 @@ pub fn Calendar.next_day_deadline(self, date: Date) -> Deadline {
   Deadline { date: @business_day_from(day_after(date)), timing: :next_business_day(date) }
 }
 
+// That `day` of the month after the deadline's, or the first business day after it.
+pub fn Calendar.make_up_date(self, deadline: Date, day: time.Day) -> Date {
+  @business_day_from(day_after(deadline.year_month().last_day()).with_day(day))
+}
+
 // The business days that were counted toward a deadline, which is the last of them.
 pub fn Calendar.counted_days(self, deadline: Deadline) -> List<Date> {
   :business_days(_, after) = deadline.timing else return [deadline.date]

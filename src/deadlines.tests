@@ -41,6 +41,14 @@ test "the next business day skips weekends and holidays" {
     == date("2027-01-16")
 }
 
+test "a make-up date is in the month after the deadline's, and is a business day" {
+  expect calendar().make_up_date(date("2027-03-01"), 15) == date("2027-04-15")
+  expect calendar().make_up_date(date("2027-03-31"), 31) == date("2027-04-30")
+  expect calendar().make_up_date(date("2027-01-29"), 13) == date("2027-02-16")
+  expect calendar().make_up_date(date("2027-01-29"), 30) == date("2027-03-01")
+  expect calendar().make_up_date(date("2027-12-15"), 1) == date("2028-01-03")
+}
+
 expect due(:monthly, "1999-12-01") fails history.NotInForce { rule: "monthly_due_day", .. }
 expect due(:monthly, "9999-12-01") fails dates.PastLastDate {}
 expect parse_holidays("date\n1 Jan\n") fails sheet.BadLine { line: 2, .. }

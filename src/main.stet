@@ -79,10 +79,14 @@ fn assess(
   calendar: Calendar,
   rules_file: Str,
 ) -> List<Shortfall> {
-  penalties.assess(accounts, as_of, calendar) catch gap {
-    fail Mistake {
-      message: "{rules_file}: no {gap.rule} rule is in force on {gap.date}, the deadline of a deposit with a shortfall",
+  penalties.assess(accounts, as_of, calendar) catch problem {
+    message = match problem {
+      history.NotInForce(gap) => "{rules_file}: no {gap.rule} rule is in force on {gap.date}, "
+        + "the deadline of a deposit with a shortfall"
+      dates.PastLastDate(_) => "a make-up date would fall after the year 9999"
     }
+
+    fail Mistake { message }
   }
 }
 

@@ -374,6 +374,7 @@ test "before anything is withheld, a payment made ahead is left over" with scena
 
 const twice_weekly = "lookback_total,2026-01-01,900000\nlookback_total,2027-01-01,900000"
 const usual_tiers = "penalty_tiers,2020-01-01,1:2% 6:5% 16:10%"
+const usual_allowance = "shortfall_allowed,2020-01-01,100.00 or 2% by day 15"
 const no_allowance = "shortfall_allowed,2020-01-01,none"
 
 fn penalties_on(as_of: Str) -> Text { "--payments paid.csv --as-of {as_of} --penalties" }
@@ -438,6 +439,95 @@ test "each part is charged for its own days late, by the tiers of its deadline" 
   more_rules = [monthly, usual_tiers, no_allowance, "penalty_tiers,2026-04-16,1:0% 3:1.5%"]
   with_bank_files("2026-01-01,0 2026-03-31,10000 2026-04-30,4000", paid, more_rules, () => {
     expect tables(penalties_on("2026-05-18")) == expected
+  })
+}
+
+test "a cent short makes the next deposits late, and costs nothing" with scenarios {
+  expected = """
+    As of Wed 2026-04-15
+    Overdue: 0.01
+    Due next: nothing
+
+    Deposits
+    No.  Deadline           Amount  Schedule      Period  Withheld    Status
+      1  Fri 2026-03-06  20,000.00  twice-weekly  2026    2026-03-03  0.01 LATE
+      2  Wed 2026-03-11  30,000.00  twice-weekly  2026    2026-03-06  0.01 LATE
+      3  Fri 2026-03-13  25,000.00  twice-weekly  2026    2026-03-10  0.01 OVERDUE
+         Total           75,000.00
+
+    Late payments
+    Line  Paid              Payment  Late part  Deposit  Deadline        Days late
+       3  Wed 2026-03-11  30,000.00       0.01        1  Fri 2026-03-06          5
+       4  Fri 2026-03-13  25,000.00       0.01        2  Wed 2026-03-11          2
+
+    Penalties
+    Deposit  Deadline        Paid            Amount  Days late  Penalty  Why
+          1  Fri 2026-03-06  Wed 2026-03-11    0.01          5     0.00  made up by Wed 2026-04-15 [shortfall_allowed, line 16]
+          2  Wed 2026-03-11  Fri 2026-03-13    0.01          2     0.00  made up by Wed 2026-04-15 [shortfall_allowed, line 16]
+          3  Fri 2026-03-13  not yet           0.01         33     0.00  make up by Wed 2026-04-15 [shortfall_allowed, line 16]
+             Total                                                 0.00
+    """
+  withheld = "2026-01-01,0 2026-03-03,20000 2026-03-06,30000 2026-03-10,25000"
+  paid = "2026-03-06,19999.99,2026 2026-03-11,30000,2026 2026-03-13,25000,2026"
+  with_bank_files(withheld, paid, [twice_weekly, usual_tiers, usual_allowance], () => {
+    expect tables(penalties_on("2026-04-15")) == expected
+  })
+}
+
+test "a shortfall is only excused if it's small, and all made up in time" with scenarios {
+  expected = """
+    As of Tue 2026-06-16
+    Overdue: 40.00
+    Due next: nothing
+
+    Deposits
+    No.  Deadline           Amount  Schedule  Period  Withheld    Status
+      1  Tue 2026-02-17  10,000.00  monthly   2026    2026-01-30  200.00 LATE
+      2  Mon 2026-03-16  10,000.00  monthly   2026    2026-02-27  200.01 LATE
+      3  Wed 2026-04-15   1,000.00  monthly   2026    2026-03-31  100.00 LATE
+      4  Fri 2026-05-15   1,000.00  monthly   2026    2026-04-30  60.00 LATE, 40.00 OVERDUE
+         Total           22,000.00
+
+    Late payments
+    Line  Paid            Payment  Late part  Deposit  Deadline        Days late
+       3  Mon 2026-03-16   200.00     200.00        1  Tue 2026-02-17         27
+       5  Tue 2026-03-17   200.01     200.01        2  Mon 2026-03-16          1
+       7  Fri 2026-04-17   100.00     100.00        3  Wed 2026-04-15          2
+       9  Mon 2026-05-18    60.00      60.00        4  Fri 2026-05-15          3
+
+    Penalties
+    Deposit  Deadline        Paid            Amount  Days late  Penalty  Why
+          1  Tue 2026-02-17  Mon 2026-03-16  200.00         27     0.00  made up by Mon 2026-03-16 [shortfall_allowed, line 15]
+          2  Mon 2026-03-16  Tue 2026-03-17  200.01          1     4.00  2.00% [penalty_tiers, line 14]
+          3  Wed 2026-04-15  Fri 2026-04-17  100.00          2     0.00  made up by Fri 2026-05-15 [shortfall_allowed, line 15]
+          4  Fri 2026-05-15  Mon 2026-05-18   60.00          3     1.20  2.00% [penalty_tiers, line 14]
+          4  Fri 2026-05-15  not yet          40.00         32     4.00  10.00% [penalty_tiers, line 14]
+             Total                                                 9.20
+    """
+  withheld = "2026-01-01,0 2026-01-30,10000 2026-02-27,10000 2026-03-31,1000 2026-04-30,1000"
+  paid = "2026-02-17,9800,2026-01 2026-03-16,200,2026-01 2026-03-16,9799.99,2026-02 "
+    + "2026-03-17,200.01,2026-02 2026-04-15,900,2026-03 2026-04-17,100,2026-03 "
+    + "2026-05-15,900,2026-04 2026-05-18,60,2026-04"
+  with_bank_files(withheld, paid, [monthly, usual_tiers, usual_allowance], () => {
+    expect tables(penalties_on("2026-06-16")) == expected
+  })
+}
+
+test "the allowed percentage of a deposit isn't rounded up" with scenarios {
+  // 2% of this deposit is 200.0098.
+  (paid, why) = each(("9800.49", "0.00  make up by"), ("9800.48", "4.00  2.00%"))
+  more_rules = [monthly, usual_tiers, usual_allowance]
+  with_bank_files("2026-03-31,10000.49", "2026-04-15,{paid},", more_rules, () => {
+    expect tables(penalties_on("2026-04-16")).contains(why)
+  })
+}
+
+test "a make-up date after the last date there is prints no calendar" with scenarios {
+  more_rules = ["lookback_total,9999-01-01,0", usual_tiers, usual_allowance]
+  message = "deposits: a make-up date would fall after the year 9999\n"
+  with_bank_files("9999-11-30,5", "", more_rules, () => {
+    expect run_command("{arguments} {penalties_on("9999-12-31")}")
+      == CommandResult { exit_code: 1, stderr: message }
   })
 }
 

@@ -148,12 +148,18 @@ fn penalty_table(listed: [Account], shortfalls: [Shortfall]) -> Text {
 }
 
 fn charge_cells(charge: Charge) -> List<Text> {
+  why = match charge.basis {
+    :rate(rate) => "{rate}%"
+    :made_up(date) => "made up by {with_weekday(date)}"
+    :to_make_up(date) => "make up by {with_weekday(date)}"
+  }
+
   [
     if charge.part.paid is some(date) { with_weekday(date) } else { "not yet" },
     show(charge.part.amount),
     "{charge.part.days_late}",
     show(charge.penalty),
-    "{charge.rate}% {reasons.cite(charge.citation)}",
+    "{why} {reasons.cite(charge.citation)}",
   ]
 }
 
