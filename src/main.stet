@@ -114,7 +114,7 @@ fn run(options: Options) -> Text {
   report.render(
     settled,
     has_payments: options.payments is not none,
-    warnings: warnings.find(planned, withheld, calendar),
+    warnings: warnings.find(planned, withheld, calendar, shortfalls else []),
     as_of: options.as_of,
     shortfalls: shortfalls,
   )

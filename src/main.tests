@@ -513,6 +513,47 @@ test "a shortfall is only excused if it's small, and all made up in time" with s
   })
 }
 
+test "a make-up date in a year with no holidays listed gets a warning" with scenarios {
+  expected = """
+    As of Mon 2026-12-21
+    Overdue: 30.00
+    Due next: nothing
+
+    Deposits
+    No.  Deadline          Amount  Schedule  Period  Withheld    Status
+      1  Tue 2026-12-15  5,000.00  monthly   2026    2026-11-30  20.00 LATE, 30.00 OVERDUE
+         Total           5,000.00
+
+    Warning: No holiday is listed for 2027, so its deadlines may be too early.
+
+    Late payments
+    Line  Paid            Payment  Late part  Deposit  Deadline        Days late
+       3  Fri 2026-12-18    20.00      20.00        1  Tue 2026-12-15          3
+
+    Penalties
+    Deposit  Deadline        Paid            Amount  Days late  Penalty  Why
+          1  Tue 2026-12-15  Fri 2026-12-18   20.00          3     0.00  make up by Mon 2027-02-01 [shortfall_allowed, line 15]
+          1  Tue 2026-12-15  not yet          30.00          6     0.00  make up by Mon 2027-02-01 [shortfall_allowed, line 15]
+             Total                                                 0.00
+    """
+  more_rules = ["{monthly}", "{usual_tiers}", usual_allowance.replace("day 15", "day 31")]
+  paid = "2026-12-15,4950,2026-11 2026-12-18,20,2026-11"
+  with_bank_files("2026-01-01,0 2026-11-30,5000", paid, more_rules, () => {
+    expect tables(penalties_on("2026-12-21")) == expected
+  })
+}
+
+test "so does one that was missed, but only a small shortfall has one" with scenarios {
+  warning = "Warning: No holiday is listed for 2027"
+  more_rules = [monthly, usual_tiers, usual_allowance]
+  with_bank_files("2026-01-01,0 2026-11-30,5000", "2026-12-15,4900,", more_rules, () => {
+    expect tables(penalties_on("2027-06-01")).contains(warning)
+    expect not tables("--payments paid.csv --as-of 2027-06-01").contains(warning)
+    write_payments("2026-12-15,4899.99,")
+    expect not tables(penalties_on("2027-06-01")).contains(warning)
+  })
+}
+
 test "the allowed percentage of a deposit isn't rounded up" with scenarios {
   // 2% of this deposit is 200.0098.
   (paid, why) = each(("9800.49", "0.00  make up by"), ("9800.48", "4.00  2.00%"))

@@ -3,8 +3,14 @@ import time { Date }
 import ./deadlines { Calendar }
 import ./deposits { Deposit }
 import ./ledger { Ledger }
+import ./penalties { Shortfall }
 
-pub fn find(planned: [Deposit], withheld: Ledger, calendar: Calendar) -> List<Text> {
+pub fn find(
+  planned: [Deposit],
+  withheld: Ledger,
+  calendar: Calendar,
+  shortfalls: [Shortfall] = [],
+) -> List<Text> {
   var warnings = List<Text>()
   if planned.first() is some(first) and withheld.first_date is some(start) {
     began = calendar.period_start(first.period.schedule, first.first_day())
@@ -28,6 +34,10 @@ pub fn find(planned: [Deposit], withheld: Ledger, calendar: Calendar) -> List<Te
   var counted = Set<time.Year>()
   for deposit in planned {
     for day in calendar.counted_days(deposit.deadline) { counted.add(day.year) }
+  }
+
+  for shortfall in shortfalls {
+    if shortfall.make_up is some(date) { counted.add(date.year) }
   }
 
   listed = Set.of(calendar.holidays.map(holiday => holiday.year))
