@@ -1,5 +1,6 @@
 // These tests run the real main on a simulated machine.
 import server/scenarios { CommandResult, run_command, start_command, write_file }
+import ./lateness { Terms }
 import ./printed { read_calendar }
 import ./samples { date, rules_with }
 
@@ -727,28 +728,75 @@ fn expect_every_cent_paid(calendar: printed.Printed, paid: [Paid]) {
   }
 }
 
-fn write_generated(withheld: Map<Offset, Cents>, paid: [Text]) {
-  rows = withheld.map((offset, cents) => "{day_at(offset)},{amount_cell(cents)}\n")
-  write_file("withheld.csv", "date,amount\n" + rows.join(""))
-  write_file("paid.csv", "date,amount,for\n" + paid.join(""))
+// A blank line takes each later row's place, so that the others keep their numbers.
+fn rows_until(as_of: time.Date, rows: [Text]) -> Text {
+  rows.map(row => if date(row[..10]) <= as_of { row } else { "\n" }).join("")
 }
 
 test "nothing withheld or paid after the as-of day changes the report for that day" (
   withheld: Map<Offset, Cents>,
   paid: List<Paid>,
   as_of: Offset,
+  terms: Terms,
+  has_penalties: Bool,
 ) with scenarios {
-  command = "{arguments} --payments paid.csv --as-of {day_at(as_of)}"
-  with_files("", "lookback_total,2028-01-01,0", () => {
-    write_generated(withheld, paid.map(each => each.line()))
+  day = date(day_at(as_of))
+  command =
+    "{arguments} --payments paid.csv --as-of {day}{if has_penalties { " --penalties" } else { "" }}"
+  rows = withheld.map((offset, cents) => "{day_at(offset)},{amount_cell(cents)}\n")
+  payment_rows = paid.map(each => each.line())
+  with_files(rows.join(""), "lookback_total,2028-01-01,0\n{terms.rows("2027-01-01")}", () => {
+    write_payments(payment_rows.join(""))
     result = run_command(command)
     expect result.exit_code == 0
 
-    // A blank line takes a later payment's place, so that the others keep their numbers.
-    var so_far = copy withheld
-    so_far.retain((offset, _) => offset <= as_of)
-    write_generated(so_far, paid.map(each => if each.on <= as_of { each.line() } else { "\n" }))
+    write_file("withheld.csv", "date,amount\n{rows_until(day, rows)}")
+    write_payments(rows_until(day, payment_rows))
     expect run_command(command) == result
+  })
+}
+
+// Amounts this small often land on an allowance's limit, or on half a cent.
+type FewCents = Int where 0 <= it <= 600
+
+test "a report for a day is the plain one so far, with a model's opening and penalties" (
+  withheld: Map<Offset, FewCents>,
+  paid: List<(Paid, FewCents)>,
+  days_left: Offset,
+  terms: [Terms; 2],
+  terms_change: Offset,
+  closed: List<Offset>,
+) with scenarios {
+  as_of = date(day_at(70 - days_left))
+  holidays = closed.map(offset => date(day_at(offset)))
+  payment_rows = paid.map(((each, cents)) => Paid { ..each, cents }.line())
+  rows = withheld.map((offset, cents) => "{day_at(offset)},{amount_cell(cents)}\n")
+  more_rules = "lookback_total,2028-01-01,60000\n{terms[0].rows("2027-01-01")}"
+    + terms[1].rows(day_at(terms_change))
+  with_files(rows.join(""), more_rules, () => {
+    write_file("holidays.csv", "date\n" + holidays.map(day => "{day}\n").join(""))
+    write_payments(payment_rows.join(""))
+    result = run_command("{arguments} {penalties_on("{as_of}")}")
+    expect result.exit_code == 0
+
+    calendar = read_calendar(result.stdout)
+    expect result.stdout.lines()[..3].join("\n")
+      == lateness.opening_lines(calendar, as_of).join("\n")
+    expect calendar.penalties == lateness.penalty_rows(calendar, as_of, holidays, deadline => {
+      if deadline < date(day_at(terms_change)) { (terms[0], 15) } else { (terms[1], 17) }
+    })
+
+    expect calendar.penalties.is_empty() == result.stdout.contains("\nNo penalty is owed.\n")
+
+    write_file("withheld.csv", "date,amount\n{rows_until(as_of, rows)}")
+    write_payments(rows_until(as_of, payment_rows))
+    plain = read_calendar(run_command("{arguments} --payments paid.csv").stdout)
+    expect calendar.late == plain.late and calendar.left_over == plain.left_over
+    expect calendar.deposits == plain.deposits.map(row => if date(row.deadline) < as_of {
+      printed.PrintedDeposit { ..row, unpaid_cents: 0, overdue_cents: row.unpaid_cents }
+    } else {
+      printed.PrintedDeposit { ..row, unpaid_cents: 0, to_pay_cents: row.unpaid_cents }
+    })
   })
 }
 

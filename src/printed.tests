@@ -9,6 +9,8 @@ pub data PrintedDeposit {
   last_day: Text,
   late_cents: Int,
   unpaid_cents: Int,
+  overdue_cents: Int,
+  to_pay_cents: Int,
 }
 
 // A late or left-over part of a payment. Only a late one has a deposit, which counts from 1.
@@ -19,6 +21,8 @@ pub data Printed {
   total_cents: Int,
   late: List<PrintedShare>,
   left_over: List<PrintedShare>,
+  // Each row of Penalties, with one space between words.
+  penalties: List<Text>,
 }
 
 pub fn read_calendar(text: Str) -> Printed {
@@ -28,6 +32,7 @@ pub fn read_calendar(text: Str) -> Printed {
     total_cents: rows.sum(row => if row[0] == "Total" { cents(row[1]) } else { 0 }),
     late: table_under("Late payments", text).map(row => share(row)),
     left_over: table_under("Payments of more", text).map(row => share(row)),
+    penalties: table_under("Penalties", text).map(row => row.join(" ")),
   }
 }
 
@@ -46,6 +51,8 @@ fn deposit(row: [Text]) -> PrintedDeposit {
     last_day: if row[7] == "to" { row[8] } else { row[6] },
     late_cents: cents_before("LATE", row),
     unpaid_cents: cents_before("unpaid", row),
+    overdue_cents: cents_before("OVERDUE", row),
+    to_pay_cents: if row.last() == "pay" { cents(row[row.size - 3]) } else { 0 },
   }
 }
 
