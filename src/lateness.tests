@@ -19,6 +19,8 @@ pub data Terms {
 
 fn decimal(hundredths: Int) -> Text { "{hundredths / 100}.{(hundredths % 100).zero_pad(2)}" }
 
+fn shown(cents: Int) -> Text { "{(cents / 100).with_commas()}.{(cents % 100).zero_pad(2)}" }
+
 pub fn Terms.rows(self, from: Str) -> Text {
   later = @later_rates.keys().sorted().map(days => " {days}:{decimal(@later_rates[days])}%")
   allowed = match @allowance {
@@ -59,12 +61,12 @@ pub fn opening_lines(calendar: Printed, as_of: Date) -> List<Text> {
   due_next = match calendar.deposits.first_where(row => row.to_pay_cents > 0) {
     some(first) => {
       due = calendar.deposits.filter(row => row.deadline == first.deadline)
-      "{decimal(due.sum(row => row.to_pay_cents))} on {titled(date(first.deadline))}"
+      "{shown(due.sum(row => row.to_pay_cents))} on {titled(date(first.deadline))}"
     }
     none => "nothing"
   }
 
-  ["As of {titled(as_of)}", "Overdue: {decimal(overdue)}", "Due next: {due_next}"]
+  ["As of {titled(as_of)}", "Overdue: {shown(overdue)}", "Due next: {due_next}"]
 }
 
 // The rows of Penalties, with one space between words. `terms_on` gives the terms for a deadline,
@@ -86,7 +88,7 @@ pub fn penalty_rows(
     make_up = terms.make_up_date(row, row.late_cents + row.overdue_cents, holidays)
     for (paid, until, cents) in parts {
       days = deadline.through(until).size - 1
-      start = "{at + 1} {titled(deadline)} {paid} {decimal(cents)} {days}"
+      start = "{at + 1} {titled(deadline)} {paid} {shown(cents)} {days}"
       if make_up is some(limit) and parts.all(part => part.1 <= limit) {
         verb = if row.overdue_cents > 0 { "make" } else { "made" }
         rows.push("{start} 0.00 {verb} up by {titled(limit)} [shortfall_allowed, line {line + 1}]")
@@ -94,12 +96,12 @@ pub fn penalty_rows(
         penalty = (cents * terms.rate(days) + 5000) / 10_000
         total += penalty
         rows.push(
-          "{start} {decimal(penalty)} {decimal(terms.rate(days))}% [penalty_tiers, line {line}]"
+          "{start} {shown(penalty)} {decimal(terms.rate(days))}% [penalty_tiers, line {line}]"
         )
       }
     }
   }
 
-  if not rows.is_empty() { rows.push("Total {decimal(total)}") }
+  if not rows.is_empty() { rows.push("Total {shown(total)}") }
   rows
 }

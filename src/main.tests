@@ -759,9 +759,13 @@ test "nothing withheld or paid after the as-of day changes the report for that d
 // Amounts this small often land on an allowance's limit, or on half a cent.
 type FewCents = Int where 0 <= it <= 600
 
+// A day's tax is made of installments that are each paid some days later, and perhaps a rest.
+data Installment { cents: FewCents, delay: Int where 0 <= it <= 45, target: Target }
+type Early = Int where 0 <= it <= 25
+
 test "a report for a day is the plain one so far, with a model's opening and penalties" (
-  withheld: Map<Offset, FewCents>,
-  paid: List<(Paid, FewCents)>,
+  withheld: Map<Early, (List<Installment>, FewCents?)>,
+  other_payments: List<(Paid, FewCents)>,
   days_left: Offset,
   terms: [Terms; 2],
   terms_change: Offset,
@@ -769,8 +773,17 @@ test "a report for a day is the plain one so far, with a model's opening and pen
 ) with scenarios {
   as_of = date(day_at(70 - days_left))
   holidays = closed.map(offset => date(day_at(offset)))
-  payment_rows = paid.map(((each, cents)) => Paid { ..each, cents }.line())
-  rows = withheld.map((offset, cents) => "{day_at(offset)},{amount_cell(cents)}\n")
+  var rows = List<Text>()
+  var payment_rows = other_payments.map(((each, cents)) => Paid { ..each, cents }.line())
+  for about, (installments, never_paid) in withheld {
+    total = installments.sum(each => each.cents) + (never_paid else 0)
+    rows.push("{day_at(about)},{amount_cell(total)}\n")
+    for each in installments {
+      on = about + each.delay
+      payment_rows.push(Paid { on, cents: each.cents, about, target: each.target }.line())
+    }
+  }
+
   more_rules = "lookback_total,2028-01-01,60000\n{terms[0].rows("2027-01-01")}"
     + terms[1].rows(day_at(terms_change))
   with_files(rows.join(""), more_rules, () => {
