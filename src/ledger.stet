@@ -36,6 +36,11 @@ spec fn has_distinct_dates(rows: [Withholding]) -> Bool {
 
 // Rows after `as_of` are checked like the rest, and then left out.
 pub fn parse(text: Str, as_of: Date? = none) -> Ledger {
+  claim if succeeds and as_of is some(last) {
+    (every day in result.days { day.date <= last })
+      and not (result.last_date is some(end) and last < end)
+  }
+
   var rows = List<Withholding>(), lines = Map<Date, Int>(), total: Money = 0
   sheet.each_row(text, ["date", "amount"], row => {
     invariant has_distinct_dates(rows) and every other in rows { lines.has(other.date) }
@@ -51,7 +56,17 @@ pub fn parse(text: Str, as_of: Date? = none) -> Ledger {
     rows.push(day)
   })
 
-  Ledger.new(rows.filter(day => dates.counts(day.date, as_of)))
+  Ledger.new(rows_by(as_of, rows))
+}
+
+fn rows_by(as_of: Date?, rows: [Withholding]) -> List<Withholding> {
+  claim every row: Withholding {
+    result.has(row) == (rows.has(row) and not (as_of is some(last) and last < row.date))
+  }
+
+  claim if has_distinct_dates(rows) { has_distinct_dates(result) }
+
+  rows.filter(row => dates.counts(row.date, as_of))
 }
 
 fn Ledger.new(take rows: List<Withholding>) -> Ledger {

@@ -20,6 +20,12 @@ pub fn parse(text: Str, as_of: Date? = none) -> List<Payment> {
     payments.push(Payment { line: row.line, date: row.date("date"), amount, target: target(row) })
   })
 
+  made_by(as_of, payments)
+}
+
+fn made_by(as_of: Date?, payments: [Payment]) -> List<Payment> {
+  claim result == payments.filter(payment => not (as_of is some(last) and last < payment.date))
+
   payments.filter(payment => dates.counts(payment.date, as_of))
 }
 
