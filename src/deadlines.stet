@@ -190,8 +190,24 @@ pub fn Calendar.next_day_deadline(self, date: Date) -> Deadline {
   Deadline { date: @business_day_from(day_after(date)), timing: :next_business_day(date) }
 }
 
-// That `day` of the month after the deadline's, or the first business day after it.
+// `date` is the first business day from that `day` of the month after the deadline's.
+pub spec fn Calendar.is_make_up_date(self, date: Date, deadline: Date, day: time.Day) -> Bool {
+  opaque
+  any unmoved: Date {
+    month_number(unmoved) == month_number(deadline) + 1
+      and unmoved.day == min(day, time.month_length(unmoved.year, unmoved.month))
+      and unmoved <= date
+      and @is_open(date)
+      and every skipped: Date {
+        if unmoved <= skipped < date { @is_day_off(skipped) }
+      }
+  }
+}
+
+// The last day on which a small shortfall on `deadline` may be made up.
 pub fn Calendar.make_up_date(self, deadline: Date, day: time.Day) -> Date {
+  claim if succeeds { @is_make_up_date(result, deadline, day) }
+
   @business_day_from(day_after(deadline.year_month().last_day()).with_day(day))
 }
 
