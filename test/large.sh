@@ -1,6 +1,7 @@
 #!/bin/sh
 # Runs $PROGRAM on YEARS years of totals for 28 days a month, each of which is due the next business
-# day. Each is paid on its own day, except for the last, which is paid a year later.
+# day. Each is paid on its own day, except for the last, which is paid a year later. It then
+# runs with the first payment a cent short, which leaves a cent late at every deadline.
 set -eu
 years=${YEARS:-300}
 
@@ -17,6 +18,8 @@ twice_weekly_business_days,2000-01-01,3
 next_day_threshold,2000-01-01,at least 100000
 switch_starts,2000-01-01,next day
 switch_years,2000-01-01,1
+penalty_tiers,2000-01-01,1:2% 6:5% 16:10%
+shortfall_allowed,2000-01-01,100.00 or 2% by day 15
 END
 
 awk -v years="$years" 'BEGIN {
@@ -46,3 +49,18 @@ expect_count ' next-day ' "$days"
 expect_count 'paid on time$' $((days - 1))
 expect_count '100,000.00 LATE$' 1
 [ "$(awk '$1 == "Total" { gsub(",", "", $2); print $2 }' out)" = "${days}00000.00" ]
+
+# Each deposit is now paid on its deadline, so the missing cent has to come from a later payment.
+awk '$1 ~ /^[0-9]+$/ && $5 == "next-day" {
+  if ($1 == 1) print "date,amount,for"
+  print $3 "," ($1 == 1 ? "99999.99" : "100000.00") ","
+}' out > short.csv
+deadlines=$(cut -d, -f1 short.csv | sed 1d | sort -u | wc -l)
+
+"$PROGRAM" withheld.csv --rules rules.csv --holidays holidays.csv --payments short.csv \
+  --as-of "$((2000 + years))-12-31" --penalties > out
+
+expect_count '^Overdue: 0.01$' 1
+expect_count ' 0.01 LATE$' $((deadlines - 1))
+expect_count ' 0.00  made up by ' $((deadlines - 1))
+expect_count ' not yet  *0.01 .* 0.00  10.00% ' 1
