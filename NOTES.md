@@ -1,7 +1,12 @@
 # Notes
 
 ## Open questions
-None.
+- **With `--as-of`, should a spanning deposit leave payments for one that isn't due yet?** It does,
+  since payments are applied as without the option. Say that 110,000 from January 31 and February 1
+  is due on February 2, 100,000 from February 2 on the 3rd, and 5,000 from January 30 on the 4th.
+  The first two are paid on the 2nd, marked by month. As of the 4th, until the 5,000 is recorded, it
+  shows as paid, and the second deposit as 5,000 OVERDUE, with any penalty. The alternative is to
+  show 5,000 to pay and nothing overdue. Marking the spanning deposit's payment with a day avoids it.
 
 ## Rules that must always hold
 1. Every cent withheld belongs to exactly one deposit.
@@ -15,7 +20,7 @@ None.
    later one, unless the late payment was too late for every deposit that it's for.
 7. A missing rule or lookback total is never guessed.
 8. If every payment is marked with a month, and each deposit is paid in full by its deadline,
-   nothing shows as late, unpaid or left over.
+   nothing shows as late, unpaid or left over. A payment after the as-of day doesn't count as made.
 9. There is a warning whenever a deadline rests on unrecorded days of the first deposit period, or
    on a year with no holidays listed. A small shortfall's make-up date counts as a deadline.
 10. Every late or overdue cent is in exactly one row of Penalties, and no other cent is.

@@ -606,6 +606,19 @@ test "penalties come after what's left over, and cite their rule's source" with 
   })
 }
 
+// NOTES.md asks the owner about this.
+test "a spanning deposit still leaves its first month's payments for one not yet due"
+    with scenarios {
+  withheld = "2026-01-28,0 2026-01-30,5000 2026-01-31,90000 2026-02-01,20000 2026-02-02,100000"
+  paid = "2026-02-02,90000,2026-01 2026-02-02,20000,2026-02 2026-02-02,100000,2026-02"
+  with_bank_files(withheld, paid, [twice_weekly], () => {
+    command = "--payments paid.csv --as-of 2026-02-04"
+    expect read_calendar(tables(command)).deposits.map(row => row.overdue_cents) == [0, 500_000, 0]
+    write_payments("{paid} 2026-02-04,5000,2026-01")
+    expect tables(command).count("paid on time") == 3
+  })
+}
+
 test "a bad as-of day, or an option without the one it needs, exits with 2" with scenarios {
   (options, message) = each(
     ("--as-of 2027-01-05", "--as-of needs --payments"),
