@@ -655,6 +655,22 @@ test "rows after the as-of day are still checked for mistakes" with scenarios {
 
 const example_files = embed "../example/"
 
+test "the example of penalties in README.md" with scenarios {
+  expected = """
+    Penalties
+    Deposit  Deadline        Paid                Amount  Days late   Penalty  Why
+          2  Wed 2026-07-01  Mon 2026-07-06  103,650.75          5  2,073.02  2.00% [penalty_tiers, line 15: Tax manual 7.1]
+          5  Wed 2027-01-06  not yet              75.40          1      0.00  make up by Mon 2027-02-15 [shortfall_allowed, line 16: Tax manual 7.2]
+             Total                                                  2,073.02
+    """
+  scenarios.run(main, autostart: false, () => {
+    for (name, contents) in example_files { write_file("./{name}", contents) }
+    printed = tables("--payments payments.csv --as-of 2027-01-07 --penalties")
+    expect printed.starts_with("As of Thu 2027-01-07\nOverdue: 75.40\nDue next: nothing\n")
+    expect printed.ends_with(expected)
+  })
+}
+
 test "the example in README.md" with scenarios {
   expected = """
     Deposits
