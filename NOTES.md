@@ -1,12 +1,15 @@
 # Notes
 
 ## Open questions
-- **With `--as-of`, should a spanning deposit leave payments for one that isn't due yet?** It does,
-  since payments are applied as without the option. Say that 110,000 from January 31 and February 1
-  is due on February 2, 100,000 from February 2 on the 3rd, and 5,000 from January 30 on the 4th.
-  The first two are paid on the 2nd, marked by month. As of the 4th, until the 5,000 is recorded, it
-  shows as paid, and the second deposit as 5,000 OVERDUE, with any penalty. The alternative is to
-  show 5,000 to pay and nothing overdue. Marking the spanning deposit's payment with a day avoids it.
+- **Should there be a warning that the month before the daily totals may have been carried?** There
+  is none: the first monthly period begins on the 1st, as before. With a minimum of 200 and totals
+  that start on May 1, May's 50 is carried to July. Had an unrecorded April been carried, it would be
+  due in June, and April's amount would count toward the next-day threshold. A warning would show on
+  most files that start in a month with tax, unless staff had a way to say that nothing was carried.
+- **Should monthly tax join a carried amount after twice-weekly tax has come between them?** It
+  doesn't, as within any month. Say that April's 80 is carried, May 5 is twice-weekly, and May 20 is
+  monthly again. The 80 is due in June, and May 20 starts a count of its own, which may be carried in
+  turn. Joining them would put one deposit's days inside another's, and `for` couldn't tell them apart.
 
 ## Rules that must always hold
 1. Every cent withheld belongs to exactly one deposit.
@@ -25,6 +28,9 @@
    on a year with no holidays listed. A small shortfall's make-up date counts as a deadline.
 10. Every late or overdue cent is in exactly one row of Penalties, and no other cent is.
 11. No amount withheld or paid after the as-of day changes the report for that day.
+12. Nothing waits more than one extra month, and an amount that reaches `monthly_minimum` in its
+    first month never waits.
+13. Without `monthly_minimum`, nothing is carried, and no report mentions it.
 
 ## Other rules
 - Years and quarters are those of the calendar.
@@ -46,6 +52,13 @@
   nothing is withheld then.
 - A deposit period takes the due day or the count of business days that is in force on its last day.
   A switch takes the rules in force on the day of the accumulation.
+- A monthly period that ends with less than the `monthly_minimum` in force on its last day is carried,
+  once, to the end of the next month. That is then its last day, for its deadline and for rule 5.
+- Only what has accumulated since the count last started is compared with the minimum, so what follows
+  a next-day deposit may be carried. An amount that crosses on the month's last day isn't.
+- A period is carried past the end of a reporting period too. Each side is then its own deposit, with
+  the same deadline, and the reasons of both say that the period was carried.
+- A month that the daily totals or `--as-of` cut short is carried by what it has so far.
 - A month that is too short for `monthly_due_day` uses its last day.
 - The reporting period may only change on a day that starts both the old kind and the new.
 - Where several causes make a day twice-weekly, the reason names the lookback total, or else the
@@ -62,6 +75,8 @@
   deposits on time. Payments for their own days count toward that. So does what the month before can
   spare, if one of them starts in it. It leaves them a late payment in place of a timely one only
   as far as it would otherwise take what its second month's deposits need.
+- It leaves them that even if they aren't due by the as-of day. Until their own payments are made,
+  they can show as paid, and a deposit of the second month as OVERDUE, with any penalty.
 - A spanning deposit isn't kept on time if that leaves its own late payment unused. Say that 2,000
   of it is paid late under its second month, and no later deposit could use that. It shows 2,000
   LATE, and the earlier deposit keeps its payment.

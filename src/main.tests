@@ -606,7 +606,7 @@ test "penalties come after what's left over, and cite their rule's source" with 
   })
 }
 
-// NOTES.md asks the owner about this.
+// The owner has settled this, and README.md gives it as a limit.
 test "a spanning deposit still leaves its first month's payments for one not yet due"
     with scenarios {
   withheld = "2026-01-28,0 2026-01-30,5000 2026-01-31,90000 2026-02-01,20000 2026-02-02,100000"
