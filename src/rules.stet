@@ -54,6 +54,7 @@ pub data Rules {
   lookback_threshold: History<Threshold> = History.new("lookback_threshold"),
   lookback_total: History<Amount> = History.new("lookback_total"),
   monthly_due_day: History<time.Day> = History.new("monthly_due_day"),
+  monthly_minimum: History<Amount> = History.new("monthly_minimum"),
   twice_weekly_closes: History<ClosingDays> = History.new("twice_weekly_closes"),
   twice_weekly_business_days: History<Positive> = History.new("twice_weekly_business_days"),
   next_day_threshold: History<Threshold> = History.new("next_day_threshold"),
@@ -95,6 +96,7 @@ fn Rules.add_row(edit self, row: Row) {
     "lookback_threshold" => add(edit @lookback_threshold, row, threshold(row))
     "lookback_total" => add(edit @lookback_total, row, row.amount("value"))
     "monthly_due_day" => add(edit @monthly_due_day, row, day_of_month(row))
+    "monthly_minimum" => add(edit @monthly_minimum, row, row.amount("value"))
     "twice_weekly_closes" => add(edit @twice_weekly_closes, row, closing_days(row))
     "twice_weekly_business_days" => add(edit @twice_weekly_business_days, row, positive(row))
     "next_day_threshold" => add(edit @next_day_threshold, row, threshold(row))

@@ -48,6 +48,14 @@ test "a row that makes no sense is refused" {
   expect parse(rules_with(row)) fails sheet.BadLine { line: 13, .. }
 }
 
+test "a monthly minimum is an amount, and nothing else" {
+  rules = parse(rules_with("monthly_minimum,2027-01-01,200.50\nmonthly_minimum,2027-02-01,0"))
+  expect rules.monthly_minimum.versions.map(version => "{version.value}") == ["200.50", "0.00"]
+
+  text = each("", "none", "under 200", "at least 200", "-1", "200.001", "2%", "\"1,000\"")
+  expect parse(rules_with("monthly_minimum,2027-01-01,{text}")) fails sheet.BadLine { line: 13, .. }
+}
+
 test "the penalty rules are read" {
   rules = parse(
     rules_with(
