@@ -71,7 +71,7 @@ pub fn find(start: Size, ledger: Ledger, calendar: Calendar, known: Schedules) -
 
   days = ledger.days
   var date = days[start].date, total: Money = days[start].amount, end = start + 1
-  period = calendar.deposit_period(known.cause_on(date).schedule(), date)
+  var period = calendar.deposit_period(known.cause_on(date).schedule(), date)
   loop {
     invariant start < end <= days.size and days[end - 1].date <= date <= period.last_day
     invariant every at in start..end {
@@ -91,8 +91,10 @@ pub fn find(start: Size, ledger: Ledger, calendar: Calendar, known: Schedules) -
 
     prove total == total_by(date, days[start..end])
     crossing = schedules.crossing(date, total, calendar.rules)
-    if crossing is not none or date >= period.last_day {
-      return Accumulation { start, end, period, crossing }
+    if crossing is not none { return Accumulation { start, end, period, crossing } }
+    if date >= period.last_day {
+      period = calendar.carried(period, total)
+        else return Accumulation { start, end, period, crossing: none }
     }
 
     date = day_after(date)

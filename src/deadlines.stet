@@ -2,6 +2,7 @@
 import time { Date }
 import ./dates { day_after, ends_month, month_number }
 import ./history { Version }
+import ./money { Amount, Money }
 import ./rules { Positive, Rules }
 import ./sheet
 
@@ -9,7 +10,10 @@ pub data Calendar { rules: Rules, holidays: Set<Date> }
 
 pub type Schedule = monthly | twice_weekly
 
-pub data DepositPeriod { schedule: Schedule, last_day: Date }
+// A month ended on `date` with a total under the minimum, so its period ran on for another.
+pub data Carry { date: Date, total: Money, minimum: Version<Amount> }
+
+pub data DepositPeriod { schedule: Schedule, last_day: Date, carry: Carry? = none }
   where schedule != :monthly or last_day.day == time.days_in_month(last_day.year, last_day.month)
 
 // How a deadline was counted.
@@ -127,7 +131,17 @@ pub fn Calendar.deposit_period(self, schedule: Schedule, date: Date) -> DepositP
   DepositPeriod { schedule, last_day }
 }
 
-// The first day of that period. A twice-weekly one can't begin before any rule says when it closes.
+// The longer period, if `period` is carried when it ends with `total` accumulated.
+pub fn Calendar.carried(self, period: DepositPeriod, total: Money) -> DepositPeriod? {
+  if period.schedule != :monthly or period.carry is not none { return none }
+  minimum = try @rules.monthly_minimum.latest(period.last_day)
+  if total >= minimum.value { return none }
+  next = @deposit_period(:monthly, day_after(period.last_day))
+  DepositPeriod { ..next, carry: Carry { date: period.last_day, total, minimum } }
+}
+
+// The first day of the period in which `date` falls. A twice-weekly one can't begin before any rule
+// says when it closes.
 pub fn Calendar.period_start(self, schedule: Schedule, date: Date) -> Date {
   if schedule == :monthly { return dates.period_of(date, :month).first_day() }
 

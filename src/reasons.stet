@@ -1,7 +1,7 @@
 // Puts into words which rule and which amount caused a deadline.
 import printf
 import ./dates { with_weekday }
-import ./deadlines { Deadline }
+import ./deadlines { Deadline, DepositPeriod }
 import ./deposits { Deposit }
 import ./history { Citation, Version }
 import ./lookback { Lookback }
@@ -11,10 +11,11 @@ import ./schedules { Crossing, Switch }
 
 // Returns one sentence for each step, from the amount to the deadline.
 pub fn explain(deposit: Deposit) -> List<Text> {
+  carry = explain_carry(deposit.period)
   cause = match deposit.reason {
-    :scheduled(:lookback(found)) => explain_lookback(found)
+    :scheduled(:lookback(found)) => explain_lookback(found) + carry
     :scheduled(:switch(switch)) => explain_switch(switch)
-    :next_day(crossing) => [explain_crossing(crossing)]
+    :next_day(crossing) => carry + [explain_crossing(crossing)]
   }
 
   cause + [explain_timing(deposit.deadline)]
@@ -36,6 +37,15 @@ fn explain_switch(switch: Switch) -> List<Text> {
   start = "{switch.first_day} {cite(switch.starts_rule)}"
   end = "the end of {switch.last_year} {cite(switch.years_rule)}"
   [explain_crossing(switch.crossing), "That makes it twice-weekly from {start} to {end}."]
+}
+
+fn explain_carry(period: DepositPeriod) -> List<Text> {
+  carry = period.carry else return []
+  minimum = "{show(carry.minimum.value)} {cite(carry.minimum.citation)}"
+  [
+    "On {carry.date}, {show(carry.total)} had accumulated, which is under {minimum}, "
+      + "so the period runs to {period.last_day}.",
+  ]
 }
 
 fn explain_crossing(crossing: Crossing) -> Text {
