@@ -164,6 +164,51 @@ test "an accumulation from before the records carries its switch into them" {
   ) fails schedules.BelowThreshold { .. }
 }
 
+const with_minimum = "{monthly}monthly_minimum,2027-01-01,200\n"
+
+test "a period is carried past the end of a quarter, as two deposits with one deadline" {
+  expect listed("2027-03-10,11.72 2027-04-12,50 2027-05-03,200", with_minimum) == [
+    "2027-Q1 11.72 due 2027-05-17",
+    "2027-Q2 50.00 due 2027-05-17",
+    "2027-Q2 200.00 due 2027-06-15",
+  ]
+  expect listed("2027-03-10,11.72 2027-04-12,99990", with_minimum)
+    == ["2027-Q1 11.72 due 2027-04-13", "2027-Q2 99990.00 due 2027-04-13"]
+}
+
+test "a December is carried into a year whose schedule isn't known yet" {
+  expect listed("2027-12-31,1", with_minimum) == ["2027-Q4 1.00 due 2028-02-15"]
+}
+
+test "twice-weekly and next-day deposits aren't carried, even from a month's last day" {
+  expect listed("2027-04-30,1", "{twice_weekly}monthly_minimum,2027-01-01,200")
+    == ["2027-Q2 1.00 due 2027-05-05"]
+  expect listed("2027-04-30,100000", "{monthly}monthly_minimum,2027-01-01,500000")
+    == ["2027-Q2 100000.00 due 2027-05-03"]
+}
+
+test "a lower next-day threshold catches a carried amount, with nothing more withheld" {
+  expect listed("2027-04-12,150", "{with_minimum}next_day_threshold,2027-05-20,over 100")
+    == ["2027-Q2 150.00 due 2027-05-21"]
+}
+
+// NOTES.md asks the owner about this.
+test "twice-weekly tax stops a carried amount from growing, as it does any other" {
+  there_and_back = "{with_minimum}lookback_total,2027-05-03,60000\nlookback_total,2027-05-10,0"
+  expect listed("2027-04-20,80 2027-05-05,500 2027-05-20,30", there_and_back) == [
+    "2027-Q2 80.00 due 2027-06-15",
+    "2027-Q2 500.00 due 2027-05-12",
+    "2027-Q2 30.00 due 2027-07-15",
+  ]
+  expect listed("2027-04-20,80 2027-05-20,30", there_and_back) == ["2027-Q2 110.00 due 2027-06-15"]
+}
+
+test "a period isn't carried to a deadline after the last date there is" {
+  last_year = "{with_minimum}lookback_total,9999-01-01,0"
+  expect listed("9999-10-01,1", last_year) == ["9999-Q4 1.00 due 9999-12-15"]
+  expect listed("9999-{each(11, 12)}-01,1", last_year) fails dates.PastLastDate {}
+}
+
 test "no rule is guessed, and a row isn't used before its first day" {
   // The first day on which the totals below need each rule.
   (rule, needed) = each(

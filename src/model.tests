@@ -99,6 +99,7 @@ data World {
   terms: Map<Int, Terms>,
   lookback_totals: Map<Int, Int> = Map(),
   earlier_accumulations: Map<Int, Int> = Map(),
+  minimums: Map<Int, Int> = Map(),
   // The daily totals start with a row for this day. 2024-01-01 is before every lookback period.
   first_row: Int = -731,
   withheld: Map<Int, Int> = Map(),
@@ -128,6 +129,10 @@ fn World.rows(self) -> List<Row> {
 
   for from, total in @earlier_accumulations {
     rows.push(Row { rule: "earlier_accumulation", from, value: "{total}" })
+  }
+
+  for from, minimum in @minimums {
+    rows.push(Row { rule: "monthly_minimum", from, value: "{minimum}" })
   }
 
   rows
@@ -165,8 +170,15 @@ fn first_after(day: Int, fits: fn(Int) -> Bool) -> Int {
   later
 }
 
-// Money that accumulates together. `crossed` is the day on which it crossed the next-day threshold.
-data Pot { is_monthly: Bool, days: List<Int> = [], closed: Int? = none, crossed: Int? = none }
+// Money that accumulates together. `crossed` is the day on which it crossed the next-day threshold,
+// and `carried` is the end of the month in which it stayed under the minimum.
+data Pot {
+  is_monthly: Bool,
+  days: List<Int> = [],
+  closed: Int? = none,
+  crossed: Int? = none,
+  carried: Int? = none,
+}
 
 fn World.total(self, days: [Int]) -> Int { days.sum(day => @withheld[day]) }
 
@@ -203,6 +215,21 @@ fn World.lookback(self, day: Int) -> (Int, Text) {
 fn World.crossing_sentence(self, day: Int, total: Int) -> Text {
   verdict = "{@terms_on(day).next_day.verdict(total)} {@cite("next_day_threshold", day)}"
   "On {date_of(day)}, {total}.00 had accumulated, which is {verdict}."
+}
+
+fn World.minimum_on(self, day: Int) -> Int {
+  from = latest(@minimums.keys(), day) else return 0
+  @minimums[from]
+}
+
+fn World.carry_sentences(self, pot: Pot) -> List<Text> {
+  day = pot.carried else return []
+  total = @total(pot.days.filter(withheld => withheld <= day))
+  verdict = "under {@minimum_on(day)}.00 {@cite("monthly_minimum", day)}"
+  end = date_of(first_of(month_of(day) + 2) - 1)
+  [
+    "On {date_of(day)}, {total}.00 had accumulated, which is {verdict}, so the period runs to {end}.",
+  ]
 }
 
 // The day and the total of each large accumulation, with the stated ones first.
@@ -249,7 +276,12 @@ fn World.pots(self) -> List<Pot> {
         closing_days[terms.closes].contains(weekday_of(day))
       }
 
-      if period_ends or pot.crossed is not none { pot.closed = day }
+      may_wait = pot.is_monthly and pot.carried is none and @total(pot.days) < @minimum_on(day)
+      if pot.crossed is not none or (period_ends and not may_wait) {
+        pot.closed = day
+      } else if period_ends {
+        pot.carried = day
+      }
     }
   }
 
@@ -292,9 +324,9 @@ fn World.entries(self) -> List<Entry> {
     (due, schedule, timing) = @deadline(pot)
     for label, days in pot.days.group_by(day => @reporting_label(day)) {
       cause: List<Text> = if pot.crossed is some(day) {
-        [@crossing_sentence(day, @total(pot.days))]
+        @carry_sentences(pot) + [@crossing_sentence(day, @total(pot.days))]
       } else {
-        @schedule(days[0], pots).1
+        @schedule(days[0], pots).1 + @carry_sentences(pot)
       }
 
       entries.push(Entry { days, label, due, schedule, reasons: cause + [timing] })
@@ -407,6 +439,22 @@ test "the deposits, deadlines and reasons match the model's" (story: Story) {
   world.start_totals_on(last)
   expect world.planned() fails schedules.NotEarlier { .. }
   world.start_totals_on(last + 1)
+  expect_same_as_model(world)
+}
+
+test "they do so with a monthly minimum too" (
+  story: Story,
+  first_minimum: Total?,
+  minimums: List<(When, Total)>,
+) {
+  var world = story.world()
+  if first_minimum is some(minimum) { world.minimums[0] = minimum }
+  for (when, minimum) in minimums { world.minimums[when.day()] = minimum }
+  expect_same_as_model(world)
+
+  // Low thresholds leave few months to carry, so try it with the monthly schedule made likelier.
+  for _, edit terms in world.terms { terms.next_day.halves = 6 }
+  for new_year in [0, 365, 730] { world.lookback_totals[new_year] = 0 }
   expect_same_as_model(world)
 }
 
