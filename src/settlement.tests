@@ -140,6 +140,15 @@ test "the limit in README.md: only a month's payments are left for others, and n
     == [on_time, on_time, on_time]
 }
 
+test "a carried deposit is paid under a month in which some of it was withheld" {
+  minimum = "monthly_minimum,2027-01-01,200"
+  paid = "2027-06-15,1050,{each("2027-04", "2027-05")}"
+  expect outcome("2027-04-28,150 2027-05-28,900", paid, 0, minimum) == [on_time]
+  expect outcome("2027-04-28,150", "2027-06-15,150,2027-04", 0, minimum) == [on_time]
+  expect outcome("2027-04-28,150", "2027-06-15,150,2027-05", 0, minimum)
+    == ["0.00 late, 150.00 unpaid", "150.00 left over"]
+}
+
 // The model's days are counted from 2027-03-25, so that they cross the end of a quarter.
 type Offset = Int where 0 <= it <= 14
 type Units = Int where 1 <= it <= 5
@@ -340,20 +349,56 @@ test "staff who mark every payment with a month or a day, and pay on time, are t
   threshold: Offset,
   is_twice_weekly: Bool,
 ) {
-  var withheld = Map<time.Date, Marked>()
-  for month, days in around_ends {
-    for at, marked in days {
-      day = samples.date(month_ends[month]).plus_days(at - 4) else panic("that's in 2027")
-      if marked.units > 0 { withheld[day] = marked }
+  more_rules = "lookback_total,2027-01-01,{Int(is_twice_weekly) * 60_000}\n"
+    + "next_day_threshold,2027-01-01,over {threshold}\n"
+    + "twice_weekly_business_days,2027-01-01,{business_days}"
+  expect_told_on_time(around_ends, more_rules)
+}
+
+data NearEnd { month: Int where 0 <= it <= 2, at: Int where 0 <= it <= 7 }
+
+// A carried deposit can span two months, and be overtaken by deposits of either schedule.
+test "they are told so too where months are carried" (
+  around_ends: [[Marked; 8]; 3],
+  is_quiet: [[Bool; 8]; 3],
+  business_days: BusinessDays,
+  due_day: time.Day,
+  threshold: Offset,
+  minimum: Offset,
+  is_twice_weekly: Map<NearEnd, Bool>,
+) {
+  var quieter = around_ends
+  for month, days in is_quiet {
+    for at, is_so in days {
+      if is_so { quieter[month][at].units = 0 }
     }
   }
 
-  more_rules = "lookback_total,2027-01-01,{Int(is_twice_weekly) * 60_000}\n"
-    + "next_day_threshold,2027-01-01,over {threshold}\n"
-    + "twice_weekly_business_days,2027-01-01,{business_days}\nreporting_period,2027-01-01,year"
+  changes = is_twice_weekly.map((when, is_so) => {
+    "lookback_total,{near_end(when.month, when.at)},{Int(is_so) * 60_000}\n"
+  })
+
+  more_rules = "lookback_total,2027-01-01,0\n{changes.join("")}switch_starts,2027-01-01,never\n"
+    + "next_day_threshold,2027-01-01,over {threshold}\nmonthly_minimum,2027-01-01,{minimum}\n"
+    + "twice_weekly_business_days,2027-01-01,{business_days}\nmonthly_due_day,2027-01-01,{due_day}"
+  expect_told_on_time(quieter, more_rules)
+}
+
+fn near_end(month: Int, at: Int) -> time.Date {
+  samples.date(month_ends[month]).plus_days(at - 4) else panic("that's in 2027")
+}
+
+fn expect_told_on_time(around_ends: [[Marked; 8]; 3], more_rules: Str) {
+  var withheld = Map<time.Date, Marked>()
+  for month, days in around_ends {
+    for at, marked in days {
+      if marked.units > 0 { withheld[near_end(month, at)] = marked }
+    }
+  }
+
   rows = withheld.map((day, marked) => "{day},{marked.units}\n").join("")
   planned = deposits.plan(ledger.parse("date,amount\n{rows}"), Calendar {
-    rules: rules.parse(rules_with(more_rules)),
+    rules: rules.parse(rules_with("{more_rules}\nreporting_period,2027-01-01,year")),
     holidays: Set(),
   })
 

@@ -34,6 +34,22 @@ test "one that only crosses after the records end, when the threshold drops, get
   expect warnings_for("2027-03-01,80000\n2027-03-20,0", lower).is_empty()
 }
 
+test "a carried period gets one until the records reach its new last day" {
+  minimum = "monthly_minimum,2027-01-01,200"
+  end = each("2027-03-11", "2027-03-31", "2027-04-29")
+  expect warnings_for("2027-03-10,5\n{end},0", minimum) == [
+    "The daily totals end on {end}, but the last deposit period runs to 2027-04-30. "
+      + "More withholding could bring its deadline forward.",
+  ]
+  expect warnings_for("2027-03-10,5\n2027-04-30,0", minimum).is_empty()
+}
+
+// NOTES.md asks the owner about this.
+test "nothing is taken to be carried from the month before the records" {
+  rules_text = rules_with("lookback_total,2027-01-01,0\nmonthly_minimum,2027-01-01,200")
+  expect warnings_from("2027-05-01,50\n2027-06-30,0", rules_text).is_empty()
+}
+
 fn starts_late(first_row: Str, began: Str) -> Text {
   "The daily totals start on {first_row}, but the first deposit period began on {began}. "
     + "Earlier withholding could change its deadline."
@@ -130,8 +146,10 @@ test "without a warning, no later withholding changes a deposit or its deadline"
   amounts: Map<Offset, Units>,
   thresholds: Map<Offset, Units>,
   is_twice_weekly: Map<Offset, Bool>,
+  minimum: Offset,
 ) {
-  calendar = calendar_with(thresholds, is_twice_weekly)
+  with_minimum = each("", "monthly_minimum,2027-01-01,{minimum}")
+  calendar = calendar_with(thresholds, is_twice_weekly, with_minimum)
   in_the_end = deposits.plan(ledger_until(20, amounts), calendar)
   for end in 0..20 {
     so_far = ledger_until(end, amounts)
