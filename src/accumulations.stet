@@ -40,6 +40,22 @@ pub spec fn Accumulation.crosses_on_time(self, ledger: Ledger, rules: Rules) -> 
     }
 }
 
+// It's carried exactly when it's monthly, and gets through its first month without crossing and
+// with less than that day's minimum. The carry names that total and that row.
+pub spec fn Accumulation.is_carried_by_rule(self, ledger: Ledger, rules: Rules) -> Bool {
+  opaque
+  if not (@start < @end <= ledger.days.size) { return false }
+  close = @period.first_close()
+  total = total_by(close, ledger.days[@start..@end])
+  minimum = rules.monthly_minimum.in_force(close)
+  (@period.carry is not none)
+      == (@period.schedule == :monthly
+        and not (@crossing is some(crossing) and crossing.date <= close)
+        and minimum is some(row)
+        and total < row.value)
+    and if @period.carry is some(carry) { carry.total == total and minimum == carry.minimum }
+}
+
 // Each of its days is under its schedule. The next day comes after its end, or is under the other.
 pub spec fn Accumulation.keeps_to_schedule(
   self,
@@ -68,6 +84,7 @@ pub fn find(start: Size, ledger: Ledger, calendar: Calendar, known: Schedules) -
 
   claim if succeeds { result.start == start and result.fits(ledger, calendar) }
   claim if succeeds { result.crosses_on_time(ledger, calendar.rules) }
+  claim if succeeds { result.is_carried_by_rule(ledger, calendar.rules) }
 
   days = ledger.days
   var date = days[start].date, total: Money = days[start].amount, end = start + 1
@@ -80,6 +97,14 @@ pub fn find(start: Size, ledger: Ledger, calendar: Calendar, known: Schedules) -
 
     invariant if days.get(end) is some(next) and next.date <= date {
       schedule_on(next.date, known.crossings, calendar.rules, ledger) != period.schedule
+    }
+
+    invariant calendar.is_period_from(days[start].date, period)
+    invariant if period.carry is some(carry) {
+      carry.date < date
+        and carry.total == total_by(carry.date, days[start..end])
+        and calendar.rules.monthly_minimum.in_force(carry.date) == carry.minimum
+        and carry.total < carry.minimum.value
     }
 
     invariant total == sum_of(days[start..end])

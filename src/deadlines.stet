@@ -65,11 +65,25 @@ spec fn Calendar.closes_on(self, schedule: Schedule, date: Date) -> Bool {
   }
 }
 
-// `period` runs from `date` to the first day on which its schedule closes.
+// The day on which it ended, or would have if it hadn't been carried.
+pub spec fn DepositPeriod.first_close(self) -> Date {
+  if @carry is some(carry) { carry.date } else { @last_day }
+}
+
+// `period` runs from `date` to the first day on which its schedule closes. If it's carried, it's
+// monthly, and runs on to the end of the next month.
 pub spec fn Calendar.is_period_from(self, date: Date, period: DepositPeriod) -> Bool {
-  date <= period.last_day and @closes_on(period.schedule, period.last_day) and every earlier: Date {
-    if date <= earlier < period.last_day { not @closes_on(period.schedule, earlier) }
-  }
+  close = period.first_close()
+  date <= close
+    and @closes_on(period.schedule, close)
+    and (every earlier: Date {
+      if date <= earlier < close { not @closes_on(period.schedule, earlier) }
+    })
+    and if period.carry is not none {
+      period.schedule == :monthly
+        and ends_month(period.last_day)
+        and month_number(period.last_day) == month_number(close) + 1
+    }
 }
 
 // `deadline` names the row that's in force on the period's last day, and is counted as that says.
@@ -120,7 +134,7 @@ fn Calendar.business_day_from(self, start: Date) -> Date {
 // The period in which `date` falls under `schedule`.
 pub fn Calendar.deposit_period(self, schedule: Schedule, date: Date) -> DepositPeriod {
   claim if succeeds {
-    result.schedule == schedule and @is_period_from(date, result)
+    result.schedule == schedule and result.carry is none and @is_period_from(date, result)
   }
 
   last_day = match schedule {
@@ -133,6 +147,23 @@ pub fn Calendar.deposit_period(self, schedule: Schedule, date: Date) -> DepositP
 
 // The longer period, if `period` is carried when it ends with `total` accumulated.
 pub fn Calendar.carried(self, period: DepositPeriod, total: Money) -> DepositPeriod? {
+  claim if succeeds {
+    (result is not none)
+      == (period.schedule == :monthly
+        and period.carry is none
+        and @rules.monthly_minimum.in_force(period.last_day) is some(minimum)
+        and total < minimum.value)
+  }
+
+  claim if succeeds and result is some(longer) {
+    longer.schedule == :monthly
+      and month_number(longer.last_day) == month_number(period.last_day) + 1
+      and longer.carry is some(carry)
+      and carry.date == period.last_day
+      and carry.total == total
+      and @rules.monthly_minimum.in_force(period.last_day) == carry.minimum
+  }
+
   if period.schedule != :monthly or period.carry is not none { return none }
   minimum = try @rules.monthly_minimum.latest(period.last_day)
   if total >= minimum.value { return none }

@@ -3,7 +3,7 @@ part proofs/deposits
 
 import time { Date }
 import ./accumulations { Accumulation }
-import ./dates { Period }
+import ./dates { Period, ends_month, month_number }
 import ./deadlines { Calendar, Deadline, DepositPeriod }
 import ./ledger { Ledger, Withholding }
 import ./money { Money }
@@ -53,6 +53,32 @@ spec fn Deposit.gains_no_time(self, calendar: Calendar) -> Bool {
     if @reason is :next_day(_) and calendar.is_normal_deadline(normal, @period) {
       @deadline.date <= normal.date
     }
+  }
+}
+
+// How many months later than usual the tax withheld on `date` is due, before days off are skipped.
+spec fn Deposit.months_waited(self, date: Date) -> Int {
+  :day_of_next_month(_, unmoved) = @deadline.timing else return 0
+  month_number(unmoved) - month_number(date) - 1
+}
+
+// In its first month, its accumulation reached whatever minimum was in force at that month's end.
+spec fn Deposit.reached_minimum(self, ledger: Ledger, rules: Rules) -> Bool {
+  if not (@accumulation.start < @accumulation.end <= ledger.days.size) { return false }
+  days = ledger.days[@accumulation.start..@accumulation.end]
+  every end: Date {
+    if ends_month(end)
+        and month_number(end) == month_number(days[0].date)
+        and rules.monthly_minimum.in_force(end) is some(minimum) {
+      minimum.value <= days.sum(day => if day.date <= end { day.amount } else { 0 })
+    }
+  }
+}
+
+spec fn Deposit.never_waits_too_long(self, ledger: Ledger, rules: Rules) -> Bool {
+  opaque
+  every day in @days {
+    @months_waited(day.date) <= if @reached_minimum(ledger, rules) { 0 } else { 1 }
   }
 }
 
@@ -137,6 +163,23 @@ pub fn plan(ledger: Ledger, calendar: Calendar) -> List<Deposit> {
     every deposit in result { deposit.accumulation.crosses_on_time(ledger, calendar.rules) }
   }
 
+  // A monthly period is carried just when it ends under the minimum.
+  claim if succeeds {
+    every deposit in result {
+      deposit.accumulation.is_carried_by_rule(ledger, calendar.rules)
+    }
+  }
+
+  // Nothing waits more than one extra month, and what reaches the minimum doesn't wait at all.
+  claim if succeeds {
+    every deposit in result { deposit.never_waits_too_long(ledger, calendar.rules) }
+  }
+
+  // Without a minimum, nothing is carried.
+  claim if succeeds and calendar.rules.monthly_minimum.versions.is_empty() {
+    every deposit in result { deposit.period.carry is none }
+  }
+
   // The accumulations that this is said of are the deposits' own, and cover the whole ledger.
   claim if succeeds {
     every deposit in result { deposit.lies_in_accumulation(ledger, calendar) }
@@ -189,6 +232,9 @@ pub fn plan(ledger: Ledger, calendar: Calendar) -> List<Deposit> {
   }
 
   prove every deposit in deposits { deposit.gains_no_time(calendar) }
+  prove every deposit in deposits { deposit.never_waits_too_long(ledger, calendar.rules) } by {
+    waits_only_if_small(deposit, ledger, calendar)
+  }
 
   proof stay_explained(
     deposits,
@@ -198,6 +244,29 @@ pub fn plan(ledger: Ledger, calendar: Calendar) -> List<Deposit> {
     calendar,
   )
   deposits
+}
+
+proof fn waits_only_if_small(deposit: Deposit, ledger: Ledger, calendar: Calendar) {
+  require deposit.lies_in_accumulation(ledger, calendar) and deposit.is_due_by_rule(calendar)
+  require deposit.accumulation.is_carried_by_rule(ledger, calendar.rules)
+  claim deposit.never_waits_too_long(ledger, calendar.rules)
+
+  if deposit.period.schedule == :monthly {
+    first = ledger.days[deposit.accumulation.start].date
+    month_end = Date {
+      year: first.year,
+      month: first.month,
+      day: time.month_length(first.year, first.month),
+    }
+
+    prove ends_month(month_end) and first <= month_end
+    prove deposit.period.first_close() == month_end
+    prove if deposit.period.carry is not none {
+      not deposit.reached_minimum(ledger, calendar.rules)
+    }
+
+    prove every day in deposit.days { month_number(first) <= month_number(day.date) }
+  }
 }
 
 fn reason_for(run: Accumulation, first_day: Date, known: Schedules) -> Reason {
