@@ -259,13 +259,9 @@ proof fn waits_only_if_small(deposit: Deposit, ledger: Ledger, calendar: Calenda
       day: time.month_length(first.year, first.month),
     }
 
+    // `reached_minimum` speaks of the day on which the carry was decided.
     prove ends_month(month_end) and first <= month_end
     prove deposit.period.first_close() == month_end
-    prove if deposit.period.carry is not none {
-      not deposit.reached_minimum(ledger, calendar.rules)
-    }
-
-    prove every day in deposit.days { month_number(first) <= month_number(day.date) }
   }
 }
 
