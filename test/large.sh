@@ -1,7 +1,8 @@
 #!/bin/sh
 # Runs $PROGRAM on YEARS years of totals for 28 days a month, each of which is due the next business
 # day. Each is paid on its own day, except for the last, which is paid a year later. It then
-# runs with the first payment a cent short, which leaves a cent late at every deadline.
+# runs with the first payment a cent short, which leaves a cent late at every deadline. Last,
+# it runs on a cent for each of those days, so that every other month is carried.
 set -eu
 years=${YEARS:-300}
 
@@ -64,3 +65,19 @@ expect_count '^Overdue: 0.01$' 1
 expect_count ' 0.01 LATE$' $((deadlines - 1))
 expect_count ' 0.00  made up by ' $((deadlines - 1))
 expect_count ' not yet  *0.01 .* 0.00  10.00% ' 1
+
+# Each period holds two months. March and April make two deposits, as do September and October,
+# since a quarter ends between them. Each deposit is paid whole under its first month.
+echo 'monthly_minimum,2000-01-01,200.00' >> rules.csv
+sed 's/,100000.00$/,0.01/' withheld.csv > small.csv
+"$PROGRAM" small.csv --rules rules.csv --holidays holidays.csv > out
+awk '$1 ~ /^[0-9]+$/ && $5 == "monthly" {
+  if ($1 == 1) print "date,amount,for"
+  print $3 "," $4 "," substr($7, 1, 7)
+}' out > by_month.csv
+
+"$PROGRAM" small.csv --rules rules.csv --holidays holidays.csv --payments by_month.csv > out
+
+expect_count ' 0.56  monthly .* paid on time$' $((years * 4))
+expect_count ' 0.28  monthly .* paid on time$' $((years * 4))
+expect_count ' 0.28 had accumulated, which is under 200.00 ' $((years * 8))
