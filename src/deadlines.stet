@@ -13,7 +13,8 @@ pub type Schedule = monthly | twice_weekly
 // A month ended on `date` with a total under the minimum, so its period ran on for another.
 pub data Carry { date: Date, total: Money, minimum: Version<Amount> }
 
-pub data DepositPeriod { schedule: Schedule, last_day: Date, carry: Carry? = none }
+// Every deposit holds one of these and few are carried, so the carry is kept behind a pointer.
+pub data DepositPeriod { schedule: Schedule, last_day: Date, carry: Frozen<Carry>? = none }
   where schedule != :monthly or last_day.day == time.days_in_month(last_day.year, last_day.month)
 
 // How a deadline was counted.
@@ -168,7 +169,7 @@ pub fn Calendar.carried(self, period: DepositPeriod, total: Money) -> DepositPer
   minimum = try @rules.monthly_minimum.latest(period.last_day)
   if total >= minimum.value { return none }
   next = @deposit_period(:monthly, day_after(period.last_day))
-  DepositPeriod { ..next, carry: Carry { date: period.last_day, total, minimum } }
+  DepositPeriod { ..next, carry: Frozen.of(Carry { date: period.last_day, total, minimum }) }
 }
 
 // The first day of the period in which `date` falls. A twice-weekly one can't begin before any rule
