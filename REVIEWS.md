@@ -67,3 +67,69 @@ totals cover whole months. Dates are in 2026 unless they say otherwise.
 8. **One missed deposit is charged again on each later one,** as README.md says. Withhold 1,000 on
    the 15th of January, February and March, miss the first, and pay the others on their deadlines
    for `2026`. As of April 16 the penalties are 220.00, where January's alone would be 100.00.
+
+## 2027-01-07, of 3299e1b (a second look at the same code)
+I found one more bug, which shows a paid deposit as overdue and charges for it. The review above
+still stands, and nothing in it is repeated here.
+
+### What I tried
+- 200,000 generated sets of files in which every deposit is paid in full, with up to two paid late,
+  under every kind of `for`. In 65 a deposit showed as OVERDUE, always after a late payment. Bug 1
+  and gap 1 come from those. Shuffling the rows never changed a status or the total penalty.
+- The same payment twice, totals that are stale or lack a year, and a year with few holidays listed.
+- Line numbers after blank rows and cells of several lines, odd text as a source, odd forms of
+  amounts, rules and `for`, UTF-16, files given as pipes, and odd options. I found nothing new.
+- 30 years with two rules changing every day, with a switch that never ends, and with a deposit
+  that spans every month end and overtakes others. Each takes under a second.
+
+The cases below use example/'s rules and holidays, `--penalties` with the as-of day shown, and a row
+of zero on the first day of the first year. Dates are in 2026 unless they say otherwise.
+
+### Bug
+1. **If a deposit that spans two months is paid late, an earlier one that was paid on time can show
+   as OVERDUE, while as much is left over.** Every payment here is marked with its month. Add
+   `lookback_total,2026-01-02,60000,` and take the ledger from the owner's ticket in 0abb1e5: 5,000
+   on January 30, 90,000 on January 31, 20,000 on February 2 and 700 on February 6. Pay 5,000 on
+   February 2 for `2026-01`. Pay 108,000 on February 3, 700 on February 11 and 2,000 on February 12,
+   all for `2026-02`. Report as of March 31.
+   - **The right answer:** the 110,000 deposit is 2,000 LATE, the others are paid on time, and
+     nothing is overdue or left over. There's no penalty, since the shortfall is small and was made
+     up. NOTES.md says "A spanning deposit isn't kept on time if that leaves its own late payment
+     unused", and gives this answer for 2,000 that no later deposit could use. The 700 deposit was
+     due and paid before the 2,000 was. Without the 700 and its payment, the program gives it too.
+   - **What it did:** it shows the 110,000 as paid on time, and 2,000 of the 5,000 as OVERDUE, with
+     a penalty of 200.00. It says "No recorded payment was late", and lists the whole 2,000 as left
+     over. So staff are told to pay 2,000 that they don't owe.
+   - **It also happens if the whole deposit is a day late.** Pay all 110,000 on February 4, and the
+     5,000 and the 700 as before. As of February 5 the 5,000 is paid on time, and the penalty is
+     2,200.00. As of March 31 it's OVERDUE, 5,000 is left over, and the penalties are 2,600.00.
+     NOTES.md says that a spanning deposit "leaves enough of the first month's payments to pay the
+     earlier deposits on time". But its rule 6 and README.md's order ("payments made by its deadline
+     before later ones") ask for what the program does, so the owner has to choose between them.
+
+### Gaps for the owner to decide
+Each follows the written rules, but could hurt a user. None gets a warning.
+
+1. **One late payment can do the same with no spanning deposit, if kinds of `for` are mixed.**
+   Withhold 5,000 on May 27, 100,000 on June 3 and 150 on June 26. Pay 5,000 on June 1 for `2026`,
+   and 100,000 on June 5 (a day late) and 150 on June 29 for `2026-06`. As of July 31, May's 5,000,
+   paid two weeks early, is OVERDUE with a penalty of 500.00, and 5,000 is left over. README.md
+   gives such a limit only for a deposit that spans two months.
+2. **A payment that's entered twice can hide a missed deposit.** Withhold 1,000 on January 15 and
+   on February 15, with a zero on February 28. Enter `2026-02-17,1000,2026` twice, and never pay
+   February's. As of April 30 both are "paid on time", and no penalty is owed.
+3. **A deposit that's paid on time and then again is charged as late.** With those totals, pay 1,000
+   for `2026` on February 17 and on March 16, and by mistake 1,000 more on April 1 for `2026-01`.
+   As of April 30, January is 43 days LATE, with a penalty of 100.00, and the March payment is the
+   one left over. This is the exception under "Payments" in README.md.
+4. **Stale totals give an all-clear.** With those totals and just the two timely payments,
+   `--as-of 2026-12-31` says "Overdue: 0.00" and "Due next: nothing". Nothing says that the totals
+   stop ten months earlier, since they stop at the end of a deposit period.
+5. **One holiday silences the warning for its whole year.** example/ lists only January 1 for 2027.
+   So 1,000 withheld on 2027-01-15 is due on February 15, which is Washington's Birthday, and paying
+   on the 16th is LATE and costs 20.00. README.md's own example gives that day as a make-up date.
+6. **A doubtful lookback total can leave a year monthly, and its deadlines weeks too late.**
+   - A stated total isn't compared with daily totals that cover its period. With 90,000 on
+     2025-06-16 (and `lookback_total,2025-01-01,0,`), 2027 is monthly by example/'s stated 47,500.
+   - A missing year counts as zero. Without that stated row, totals that have rows in 2024, 2026
+     and 2027, but none in 2025, give 2027 a lookback total of 0.00.
