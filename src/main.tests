@@ -624,6 +624,66 @@ test "a spanning deposit still leaves its first month's payments for one not yet
   })
 }
 
+// All that's printed ahead of the reasons on March 31, if January's 5,000 and February's 700 are
+// paid on time, and `spanning` is what was paid for the 110,000.
+fn expect_month_end_report(spanning: Str, expected: Str) {
+  paid = "2026-02-02,5000,2026-01 2026-02-11,700,2026-02 {spanning}"
+  more_rules = ["lookback_total,2026-01-01,60000", usual_tiers, usual_allowance]
+  with_bank_files("{month_end} 2026-02-06,700", paid, more_rules, () => {
+    expect tables(penalties_on("2026-03-31")) == expected
+  })
+}
+
+test "a spanning deposit that's partly late doesn't make a paid one overdue" with scenarios {
+  expected = """
+    As of Tue 2026-03-31
+    Overdue: 0.00
+    Due next: nothing
+
+    Deposits
+    No.  Deadline            Amount  Schedule      Period  Withheld                  Status
+      1  Tue 2026-02-03  110,000.00  next-day      2026    2026-01-31 to 2026-02-02  2,000.00 LATE
+      2  Wed 2026-02-04    5,000.00  twice-weekly  2026    2026-01-30                paid on time
+      3  Wed 2026-02-11      700.00  twice-weekly  2026    2026-02-06                paid on time
+         Total           115,700.00
+
+    Late payments
+    Line  Paid             Payment  Late part  Deposit  Deadline        Days late
+       5  Thu 2026-02-12  2,000.00   2,000.00        1  Tue 2026-02-03          9
+
+    Penalties
+    Deposit  Deadline        Paid              Amount  Days late  Penalty  Why
+          1  Tue 2026-02-03  Thu 2026-02-12  2,000.00          9     0.00  made up by Mon 2026-03-16 [shortfall_allowed, line 15]
+             Total                                                   0.00
+    """
+  expect_month_end_report("2026-02-03,108000,2026-02 2026-02-12,2000,2026-02", expected)
+}
+
+test "nor does one that's all a day late" with scenarios {
+  expected = """
+    As of Tue 2026-03-31
+    Overdue: 0.00
+    Due next: nothing
+
+    Deposits
+    No.  Deadline            Amount  Schedule      Period  Withheld                  Status
+      1  Tue 2026-02-03  110,000.00  next-day      2026    2026-01-31 to 2026-02-02  110,000.00 LATE
+      2  Wed 2026-02-04    5,000.00  twice-weekly  2026    2026-01-30                paid on time
+      3  Wed 2026-02-11      700.00  twice-weekly  2026    2026-02-06                paid on time
+         Total           115,700.00
+
+    Late payments
+    Line  Paid               Payment   Late part  Deposit  Deadline        Days late
+       4  Wed 2026-02-04  110,000.00  110,000.00        1  Tue 2026-02-03          1
+
+    Penalties
+    Deposit  Deadline        Paid                Amount  Days late   Penalty  Why
+          1  Tue 2026-02-03  Wed 2026-02-04  110,000.00          1  2,200.00  2.00% [penalty_tiers, line 14]
+             Total                                                  2,200.00
+    """
+  expect_month_end_report("2026-02-04,110000,2026-02", expected)
+}
+
 test "a bad as-of day, or an option without the one it needs, exits with 2" with scenarios {
   (options, message) = each(
     ("--as-of 2027-01-05", "--as-of needs --payments"),
