@@ -1,3 +1,4 @@
+import random
 import time
 import ./deadlines { Calendar }
 import ./dates
@@ -418,4 +419,82 @@ fn expect_told_on_time(around_ends: [[Marked; 8]; 3], more_rules: Str) {
   settled = settle(planned, payments.parse(paid))
   expect settled.accounts.all(account => account.unpaid == 0 and account.late_shares().is_empty())
   expect settled.left_over.is_empty()
+}
+
+// Generated values seldom line up a chain of spanning deposits, so these tests roll their own. Tax
+// is withheld around the three month ends, under either schedule, and some months are carried.
+fn busy_month_ends(edit rng: random.Rng) -> List<Deposit> {
+  var rows = List<Text>(), changes = ""
+  for month in 0..3 {
+    for at in 0..8 {
+      day = near_end(month, at)
+      if rng.below(4) > 0 { rows.push("{day},{1 + rng.below(4)}") }
+      if rng.below(12) == 0 {
+        changes.add("lookback_total,{day},{rng.below(2) * 60_000}\n")
+      }
+    }
+  }
+
+  more_rules = "{changes}reporting_period,2027-01-01,year\nswitch_starts,2027-01-01,never\n"
+    + "next_day_threshold,2027-01-01,over {3 + rng.below(6)}\n"
+    + "monthly_minimum,2027-01-01,{rng.below(8)}\n"
+    + "twice_weekly_business_days,2027-01-01,{1 + rng.below([5, 45][rng.below(2)])}"
+  planned_from(rows.join(" "), rng.below(3) * 60_000, more_rules)
+}
+
+// A row for each unit of each deposit, marked with one of its months. Some deposits are paid late.
+fn paid_by_month(planned: [Deposit], edit rng: random.Rng) -> List<Text> {
+  var rows = List<Text>()
+  for deposit in planned {
+    (most_days_late, in_first) = ([0, 0, 3, 40][rng.below(4)], rng.below(3))
+    for _ in 0..deposit.amount().to_int(:half_even) {
+      days_late = rng.below(most_days_late + 3) - 2
+      on = deposit.deadline.date.plus_days(days_late) else panic("that's in 2027")
+      about = if rng.below(2) < in_first { deposit.first_day() } else { deposit.last_day() }
+      rows.push("{on},1,{about.year_month()}\n")
+    }
+  }
+
+  rows
+}
+
+test "staff who pay in full by month, on time or late, have nothing unpaid or left over" (
+  seed: u64,
+) {
+  var rng = random.new(seed)
+  for _ in 0..10 {
+    planned = busy_month_ends(edit rng)
+    rows = paid_by_month(planned, edit rng)
+    settled = settle(planned, payments.parse("date,amount,for\n{rows.join("")}"))
+    expect settled.accounts.all(account => account.unpaid == 0) and settled.left_over.is_empty()
+  }
+}
+
+// However payments are applied, the deposits that lie within some months can have no more than was
+// paid for those months. The worst such gap is the least that can be unpaid (Hall's theorem).
+fn least_unpaid(planned: [Deposit], recorded: [Payment]) -> Money {
+  var least: Money = 0
+  for bits in 0..16 {
+    months = [1, 2, 3, 4].filter(month => ((bits >> (month - 1)) & 1) == 1)
+    within = planned.filter(deposit => deposit.days.all(day => months.has(day.date.month)))
+    paid = recorded.filter(payment => months.any(month => {
+      payment.target == :period(:month(2027, month))
+    }))
+
+    gap = within.sum(deposit => deposit.amount()) - paid.sum(payment => payment.amount)
+    least = max(least, gap)
+  }
+
+  least
+}
+
+test "whatever is paid by month, no other way to apply it would leave less unpaid" (seed: u64) {
+  var rng = random.new(seed)
+  for _ in 0..10 {
+    planned = busy_month_ends(edit rng)
+    rows = paid_by_month(planned, edit rng).map(row => row.repeat([0, 1, 1, 1, 1, 2][rng.below(6)]))
+    recorded = payments.parse("date,amount,for\n{rows.join("")}")
+    expect settle(planned, recorded).accounts.sum(account => account.unpaid)
+      == least_unpaid(planned, recorded)
+  }
 }
