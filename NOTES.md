@@ -1,6 +1,11 @@
 # Notes
 
 ## Open questions
+- **When a spanning deposit gives way, does "too late for every deposit" come first for all that it
+  takes late, or just for what it takes instead?** Just for that. Say that the 110,000 is paid a day
+  late and gives back 5,000, and that February's next 20,000 is paid a day late too. It takes 105,000
+  of its own payment and 5,000 of the later one. The other reading would give it all 20,000 of the
+  later one, at a higher penalty, however little it gave back.
 - **Should there be a warning that the month before the daily totals may have been carried?** There
   is none: the first monthly period begins on the 1st, as before. With a minimum of 200 and totals
   that start on May 1, May's 50 is carried to July. Had an unrecorded April been carried, it would be
@@ -20,7 +25,8 @@
    later than its deposit period would have been.
 6. A payment is called late exactly when it was made after the deadline, and no cent of it is lost
    or counted twice. No deposit is called late while a payment that was in time for it goes to a
-   later one, unless the late payment was too late for every deposit that it's for.
+   later one, unless the late payment was too late for every deposit that it's for, or a spanning
+   deposit took it in giving way (rule 14).
 7. A missing rule or lookback total is never guessed.
 8. If every payment is marked with a month, and each deposit is paid in full by its deadline,
    nothing shows as late, unpaid or left over. A payment after the as-of day doesn't count as made.
@@ -31,6 +37,10 @@
 12. Nothing waits more than one extra month, and an amount that reaches `monthly_minimum` in its
     first month never waits.
 13. Without `monthly_minimum`, nothing is carried, and no report mentions it.
+14. Where payments are marked with months, a deposit that spans two months doesn't take money that
+    another needs, if that leaves money over which it could have taken instead, even late. So if
+    every payment is marked with a month, and each deposit is paid in full, on time or late, nothing
+    shows as unpaid, overdue or left over.
 
 ## Other rules
 - Years and quarters are those of the calendar.
@@ -80,6 +90,12 @@
 - A spanning deposit isn't kept on time if that leaves its own late payment unused. Say that 2,000
   of it is paid late under its second month, and no later deposit could use that. It shows 2,000
   LATE, and the earlier deposit keeps its payment.
+- A spanning deposit that gives way gives back the latest of that month's payments. It does so for
+  a deposit that isn't due yet too, and for a chain, where the next spanning deposit gives way in turn.
+- If either of two spanning deposits could give way, the one that's due later does.
+- What a deposit needs of a month's payments is what other marks didn't cover under the usual order.
+  If giving way wouldn't leave less unpaid in all, which takes a mix of marks, no deposit does.
+- A deposit's late parts are listed in the order that it took them.
 - The program never reads today's date, so only `--as-of` makes an amount overdue. "Days late"
   counts calendar days.
 - With `--as-of`, a later row of zero is absent too, so it doesn't show how far the daily totals

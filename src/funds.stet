@@ -20,6 +20,10 @@ pub spec fn total_for(target: Target, shares: [Share]) -> Money {
   shares.sum(share => if share.payment.target == target { share.amount } else { 0 })
 }
 
+pub spec fn includes(shares: [Share], payment: Payment) -> Bool {
+  any share in shares { share.payment == payment }
+}
+
 // Keeps one share for each payment, though a deposit may come back for more of it.
 pub fn add_share(edit shares: List<Share>, share: Share) {
   claim total(shares) == total(old shares) + share.amount
@@ -33,12 +37,71 @@ pub fn add_share(edit shares: List<Share>, share: Share) {
 
   claim every kept in shares { kept.payment == share.payment or (old shares).has(kept) }
 
-  if shares.find_last_where(other => other.payment.target == share.payment.target) is some(at)
-      and shares[at].payment == share.payment {
+  // A whole payment can't be there already, and searching for each would be slow.
+  if share.amount < share.payment.amount
+      and shares.find_last_where(other => other.payment == share.payment) is some(at) {
     shares[at].amount += share.amount
   } else {
     shares.push(share)
   }
+}
+
+pub fn add_shares(edit shares: List<Share>, more: [Share]) {
+  claim total(shares) == total(old shares) + total(more)
+  claim every payment: Payment {
+    total_from(payment, shares) == total_from(payment, old shares) + total_from(payment, more)
+  }
+
+  claim every kept in shares {
+    includes(old shares, kept.payment) or includes(more, kept.payment)
+  }
+
+  for at, share in more {
+    invariant every payment: Payment {
+      total_from(payment, shares)
+        == total_from(payment, old shares) + total_from(payment, more[..at])
+    }
+
+    add_share(edit shares, share)
+  }
+}
+
+// Removes up to `wanted` from the shares whose payments it `picks`, starting with the last.
+pub fn take_last(
+  edit shares: List<Share>,
+  wanted: Amount,
+  picks: fn(Payment) -> Bool,
+) -> List<Share> {
+  claim total(shares) + total(result) == total(old shares)
+  claim every payment: Payment {
+    total_from(payment, shares) + total_from(payment, result) == total_from(payment, old shares)
+  }
+
+  claim every share in shares { includes(old shares, share.payment) }
+  claim every share in result { includes(old shares, share.payment) }
+  claim every target: Target {
+    if is_queue(old shares, target) { is_queue(shares, target) }
+  }
+
+  var taken = List<Share>(), left: Amount = wanted
+  for at in reverse 0..shares.size {
+    invariant shares.size == (old shares).size
+      and every other in 0..shares.size { shares[other].payment == (old shares)[other].payment }
+    invariant every share in taken { includes(old shares, share.payment) }
+    invariant total(shares) + total(taken) == total(old shares)
+    invariant every payment: Payment {
+      total_from(payment, shares) + total_from(payment, taken) == total_from(payment, old shares)
+    }
+
+    if left == 0 or not picks(shares[at].payment) { continue }
+    amount = min(left, shares[at].amount)
+    taken.push(Share { payment: shares[at].payment, amount })
+    shares[at].amount -= amount
+    left -= amount
+  }
+
+  shares.retain(share => share.amount > 0)
+  taken
 }
 
 // Each list has its earliest payment last.
@@ -130,6 +193,53 @@ pub fn Funds.draw(edit self, target: Target, wanted: Amount) -> Share {
   amount = min(wanted, next.amount)
   if amount < next.amount { waiting.push(Share { ..next, amount: next.amount - amount }) }
   Share { ..next, amount }
+}
+
+// Takes up to `wanted` from the payments with this target that it `picks`, earliest first.
+pub fn Funds.draw_where(
+  edit self,
+  target: Target,
+  wanted: Amount,
+  picks: fn(Payment) -> Bool,
+) -> List<Share> {
+  claim @left() + total(result) == (old self).left()
+  claim every payment: Payment {
+    @left_of(payment) + total_from(payment, result) == (old self).left_of(payment)
+  }
+
+  claim every share in result {
+    (old self).has(share.payment) and share.payment.target == target
+  }
+
+  claim every payment: Payment {
+    if @has(payment) { (old self).has(payment) }
+  }
+
+  take_last(edit @by_target[target], wanted, picks)
+}
+
+// Undoes a draw. Draws have to be undone latest first.
+pub fn Funds.put_back(edit self, share: Share) {
+  require share.amount > 0
+  claim @left() == (old self).left() + share.amount
+  claim every payment: Payment {
+    @left_of(payment) == (old self).left_of(payment) + total_from(payment, [share])
+  }
+
+  claim every payment: Payment {
+    if @has(payment) { (old self).has(payment) or payment == share.payment }
+  }
+
+  edit waiting = @by_target[share.payment.target]
+  if waiting.last() is some(next) and next.payment == share.payment {
+    waiting[waiting.size - 1].amount += share.amount
+  } else {
+    if waiting.last() is some(next) and next.payment.date < share.payment.date {
+      panic("the earliest payments were drawn first")
+    }
+
+    waiting.push(share)
+  }
 }
 
 pub fn Funds.left_over(self) -> List<Share> {

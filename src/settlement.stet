@@ -1,15 +1,19 @@
 // Applies the recorded payments to the deposits, and finds those that were late.
 import time { Date }
+import ./dates
 import ./deposits { Deposit }
-import ./funds { Funds, Share, recorded_as, total, total_for, total_from }
+import ./funds { Funds, Share, includes, recorded_as, total, total_for, total_from }
+import ./ledger
 import ./money { Amount, Money }
 import ./payments { Payment, Target }
-import ./spanning { Months }
+import ./spanning { Months, Swap }
 
 pub type Account {
   pub readonly deposit: Deposit,
   pub readonly shares: List<Share>,
   pub readonly unpaid: Amount,
+  // It gave back a payment that the usual order gave it, and took another instead.
+  gave_way: ProofOnly<Bool> = proof_only(false),
 }
   // A deposit never takes more than it's owed, and what it hasn't had is still owed.
   claim @shares.sum(share => share.amount) + @unpaid == @deposit.days.sum(day => day.amount)
@@ -33,6 +37,10 @@ pub fn Account.late_shares(self) -> List<Share> {
 
 spec fn covers(target: Target, deposit: Deposit) -> Bool {
   target.overlaps(deposit.first_day(), deposit.last_day())
+}
+
+spec fn spans_months(deposit: Deposit) -> Bool {
+  dates.month_number(deposit.first_day()) != dates.month_number(deposit.last_day())
 }
 
 // None of the deposits after the one `at` could use a payment with this target.
@@ -72,10 +80,12 @@ spec fn may_precede(first: Payment, other: Payment, at: Int, due: [Deposit]) -> 
   }
 }
 
-// If `payment` is for this deposit, that was paid in full by payments that may precede it.
+// If `payment` is for this deposit, that was paid in full. Unless it gave way, that was by payments
+// that may precede it.
 spec fn Account.has_no_need_of(self, payment: Payment, at: Int, due: [Deposit]) -> Bool {
   if covers(payment.target, @deposit) {
-    @unpaid == 0 and every share in @shares { may_precede(share.payment, payment, at, due) }
+    @unpaid == 0
+      and (@gave_way or every share in @shares { may_precede(share.payment, payment, at, due) })
   }
 }
 
@@ -108,6 +118,20 @@ spec fn Settlement.had_nothing_spare_for(self, deposit: Deposit) -> Bool {
         every share in account.shares { not is_in_time_for(share.payment, deposit) }
       }
     }
+}
+
+// A payment that was in time for one deposit is only called late for another that had no choice,
+// or that gave way.
+spec fn Settlement.is_late_only_if_short(self, due: [Deposit]) -> Bool {
+  every account in @accounts {
+    every share in account.shares {
+      if share.payment.date > account.deposit.deadline.date
+          and not account.gave_way
+          and any deposit in due { is_in_time_for(share.payment, deposit) } {
+        @had_nothing_spare_for(account.deposit)
+      }
+    }
+  }
 }
 
 spec fn is_by_deadline(due: [Deposit]) -> Bool {
@@ -145,21 +169,63 @@ pub fn settle(planned: [Deposit], recorded: [Payment]) -> Settlement {
     }
   }
 
-  // A payment that was in time for one deposit is only called late for another that had no choice.
+  claim result.is_late_only_if_short(by_deadline(planned))
+
+  // Only a deposit that spans two months gives way, and only if less is then unpaid and left over.
+  spec usually = pay_in_turn(by_deadline(planned), recorded, none)
   claim every account in result.accounts {
-    every share in account.shares {
-      if share.payment.date > account.deposit.deadline.date
-          and any deposit in planned { is_in_time_for(share.payment, deposit) } {
-        result.had_nothing_spare_for(account.deposit)
-      }
-    }
+    if account.gave_way { spans_months(account.deposit) }
   }
 
+  claim (identical(result, usually) and every account in result.accounts { not account.gave_way })
+    or (result.unpaid() < usually.unpaid() and total(result.left_over) < total(usually.left_over))
+
   due = by_deadline(planned)
+  usual = pay_in_turn(due, recorded, none)
+  if usual.left_over.is_empty() or usual.unpaid() == 0 { return usual }
+
+  // What payments with other marks will cover is only known once they've all been applied. Giving
+  // way can move those too, and so may turn out not to help.
+  mended = pay_in_turn(due, recorded, usual.accounts.map(account => account.owed_by_month()))
+  if mended.unpaid() < usual.unpaid() { mended } else { usual }
+}
+
+fn Settlement.unpaid(self) -> Money { @accounts.sum(account => account.unpaid) }
+
+// All of the deposit that payments with other marks than a month didn't cover.
+fn Account.owed_by_month(self) -> Amount {
+  by_month = @shares.filter(share => share.payment.target is :period(:month(_, _)))
+  @unpaid + by_month.sum(share => share.amount)
+}
+
+// Given what each deposit is `owed` by month, one that spans two months gives way where it has to.
+fn pay_in_turn(due: [Deposit], recorded: [Payment], owed: List<Amount>?) -> Settlement {
+  proved require is_by_deadline(due)
+  claim result.accounts.map(account => account.deposit) == due
+  claim applied(result.accounts) + result.accounts.sum(account => account.unpaid)
+    == due.sum(deposit => ledger.sum_of(deposit.days))
+  claim applied(result.accounts) + total(result.left_over)
+    == recorded.sum(payment => payment.amount)
+  claim every payment: Payment {
+    applied_from(payment, result.accounts) + total_from(payment, result.left_over)
+      == recorded_as(payment, recorded)
+  }
+
+  claim are_paid_in_order(result.accounts, due) and result.is_late_only_if_short(due)
+  claim every share in result.left_over {
+    every at, account in result.accounts { account.has_no_need_of(share.payment, at, due) }
+  }
+
+  claim every account in result.accounts {
+    if account.gave_way { owed is not none and spans_months(account.deposit) }
+  }
+
   last_chances = find_last_chances(due)
   months = Months(due)
   var accounts = List<Account>(), unspent = Funds(recorded)
   for at in 0..due.size {
+    invariant applied(accounts) + accounts.sum(account => account.unpaid)
+      == due[..at].sum(deposit => ledger.sum_of(deposit.days))
     invariant applied(accounts) + unspent.left() == recorded.sum(payment => payment.amount)
     invariant every payment: Payment {
       applied_from(payment, accounts) + unspent.left_of(payment) == recorded_as(payment, recorded)
@@ -174,14 +240,22 @@ pub fn settle(planned: [Deposit], recorded: [Payment]) -> Settlement {
 
     shared = shared_month(at, due, last_chances)
     spare: Amount = if shared is none { 0 } else { months.spare_for(at, unspent) }
-    accounts.push(pay(at, due, last_chances, spare, edit unspent))
+    var account = pay(at, due, last_chances, spare, edit unspent)
+    if owed is some(amounts)
+        and account.unpaid == 0
+        and months.swap_for(at, account.shares, amounts, unspent) is some(swap) {
+      account.give_way(swap, due[last_chances[swap.takes]].deadline.date, edit unspent)
+    }
+
+    accounts.push(account)
   }
 
   settled = Settlement { accounts, left_over: unspent.left_over() }
   prove every at, account in settled.accounts {
     every share in account.shares {
       if share.payment.date > account.deposit.deadline.date
-          and any deposit in planned { is_in_time_for(share.payment, deposit) } {
+          and not account.gave_way
+          and any deposit in due { is_in_time_for(share.payment, deposit) } {
         settled.had_nothing_spare_for(account.deposit)
       }
     }
@@ -202,11 +276,13 @@ proof fn late_only_if_short(settled: Settlement, due: [Deposit], at: Int, share:
   }
 
   claim if share.payment.date > due[at].deadline.date
+      and not settled.accounts[at].gave_way
       and any deposit in due { is_in_time_for(share.payment, deposit) } {
     settled.had_nothing_spare_for(due[at])
   }
 
   if share.payment.date > due[at].deadline.date
+      and not settled.accounts[at].gave_way
       and any deposit in due { is_in_time_for(share.payment, deposit) } {
     prove every other: Payment {
       if is_in_time_for(other, due[at]) { not settled.accounts[at].has_no_need_of(other, at, due) }
@@ -283,7 +359,7 @@ fn pay(
   edit unspent: Funds,
 ) -> Account {
   proved require at < due.size and are_last_chances(last_chances, due)
-  claim result.deposit == due[at]
+  claim result.deposit == due[at] and not result.gave_way
   claim total(result.shares) + unspent.left() == (old unspent).left()
   claim every payment: Payment {
     total_from(payment, result.shares) + unspent.left_of(payment) == (old unspent).left_of(payment)
@@ -385,4 +461,69 @@ fn choose(
         payment.date,
       )
     )
+}
+
+// What a deposit takes in place of what it gives back, in order.
+type Instead = timely | too_late_for_all | late
+
+// `last_deadline` is that of the last deposit that could use what it takes.
+fn Account.give_way(edit self, swap: Swap, last_deadline: Date, edit unspent: Funds) {
+  claim @deposit == old @deposit and @unpaid == old @unpaid
+  claim total(@shares) + unspent.left() == total(old @shares) + (old unspent).left()
+  claim every payment: Payment {
+    total_from(payment, @shares) + unspent.left_of(payment)
+      == total_from(payment, old @shares) + (old unspent).left_of(payment)
+  }
+
+  claim every share in @shares {
+    includes(old @shares, share.payment)
+      or ((old unspent).has(share.payment) and share.payment.target == swap.takes)
+  }
+
+  claim every payment: Payment {
+    if unspent.has(payment) { (old unspent).has(payment) or includes(old @shares, payment) }
+  }
+
+  claim @gave_way
+
+  @gave_way = proof_only(true)
+  given_back =
+    funds.take_last(edit @shares, swap.amount, payment => payment.target == swap.gives_back)
+  for at, share in given_back {
+    invariant every payment: Payment {
+      unspent.left_of(payment)
+        == (old unspent).left_of(payment) + total_from(payment, given_back[..at])
+    }
+
+    unspent.put_back(share)
+  }
+
+  deadline = @deposit.deadline.date
+  var short: Amount = given_back.sum(share => share.amount)
+  for kind in Instead.all {
+    invariant total(@shares) + short == total(old @shares)
+    invariant every payment: Payment {
+      total_from(payment, @shares) + unspent.left_of(payment)
+        == total_from(payment, old @shares) + (old unspent).left_of(payment)
+    }
+
+    invariant every share in @shares {
+      includes(old @shares, share.payment)
+        or ((old unspent).has(share.payment) and share.payment.target == swap.takes)
+    }
+
+    drawn = unspent.draw_where(
+      swap.takes,
+      short,
+      payment => kind == instead(payment.date, deadline, last_deadline),
+    )
+    short -= drawn.sum(share => share.amount)
+    funds.add_shares(edit @shares, drawn)
+  }
+
+  if short > 0 { panic("the other month has that much to spare") }
+}
+
+fn instead(paid: Date, deadline: Date, last_deadline: Date) -> Instead {
+  if paid <= deadline { :timely } else if paid > last_deadline { :too_late_for_all } else { :late }
 }

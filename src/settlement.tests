@@ -114,11 +114,64 @@ test "a payment that it takes in two turns is listed as late once" {
   expect shares.map(share => "{share.amount}") == ["60000.00", "10.00"]
 }
 
-// NOTES.md asks the owner about this.
 test "a late payment that no other deposit could use is still shown as late" {
   withheld = "2027-02-26,100 2027-02-27,60000 2027-03-01,40000"
   paid = "2027-03-01,100,2027-02 2027-03-02,99960,2027-03 2027-03-04,40,2027-03"
   expect outcome(withheld, paid, 60_000) == ["40.00 late, 0.00 unpaid", on_time]
+}
+
+// Each deposit's shares in the order that it took them, as the line and the amount.
+fn lines_taken(withheld: Str, paid: Str) -> List<Text> {
+  recorded = payments.parse("date,amount,for\n{paid.replace(" ", "\n")}")
+  settle(planned_from(withheld, 60_000), recorded).accounts.map(account => {
+    account.shares.map(share => "{share.payment.line}: {share.amount}").join(", ")
+  })
+}
+
+test "in place of what it gives back, it takes what's too late for all, and then the earliest" {
+  paid = "2027-03-01,100,2027-02 2027-03-04,99970,2027-03 2027-03-10,200,2027-03 "
+    + "2027-03-12,10,2027-03 2027-03-11,20,2027-03"
+  expect lines_taken(overtaking, paid)
+    == ["3: 99970.00, 6: 20.00, 5: 10.00", "2: 100.00", "4: 200.00"]
+}
+
+// NOTES.md asks the owner about this.
+test "the rest of what it takes is as usual, even where more is too late for all" {
+  paid = "2027-03-01,100,2027-02 2027-03-04,100000,2027-03 2027-03-11,200,2027-03"
+  expect lines_taken(overtaking, paid)
+    == ["3: 99900.00, 4: 100.00", "2: 100.00", "3: 100.00, 4: 100.00"]
+}
+
+test "it gives back no more than is needed, and no more than is left over" {
+  paid = "2027-03-01,100,2027-02 2027-03-02,99940,2027-03 2027-03-10,200,2027-03"
+  expect outcome(overtaking, "{paid} 2027-03-11,90,2027-03", 60_000)
+    == ["60.00 late, 0.00 unpaid", on_time, on_time, "30.00 left over"]
+  expect outcome(overtaking, "{paid} 2027-03-11,25,2027-03", 60_000)
+    == ["25.00 late, 0.00 unpaid", "0.00 late, 35.00 unpaid", on_time]
+}
+
+test "it gives nothing back for a deposit that a wider payment covers" {
+  paid = "2027-03-01,100,2027-02 2027-03-02,99900,2027-03 2027-03-03,100,2027-Q1 "
+    + "2027-03-10,200,2027-03 2027-03-11,90,2027-03"
+  expect outcome("{overtaking} 2027-06-01,7", paid, 60_000)
+    == [on_time, on_time, on_time, "0.00 late, 7.00 unpaid", "90.00 left over"]
+}
+
+test "a wider payment for another deposit doesn't stop it giving way" {
+  paid = "2027-03-01,100,2027-02 2027-03-04,100000,2027-03 2027-03-10,200,2027-03"
+  expect outcome("{overtaking} 2027-06-01,7", "{paid} 2027-06-01,7,2027-Q2", 60_000)
+    == ["100000.00 late, 0.00 unpaid", on_time, on_time, on_time]
+}
+
+test "the limit in README.md: a late payment can meet it with no spanning deposit" {
+  paid = "2027-06-01,5000,2027 2027-06-07,100000,2027-06 2027-06-29,150,2027-06"
+  expect outcome("2027-05-27,5000 2027-06-03,100000 2027-06-25,150", paid) == [
+    "95000.00 late, 0.00 unpaid",
+    "0.00 late, 5000.00 unpaid",
+    on_time,
+    "4850.00 left over",
+    "150.00 left over",
+  ]
 }
 
 test "an overtaken deposit that spans two months is left just what its own first month can't pay" {
@@ -237,6 +290,74 @@ test "they do so too where a deposit that spans two months overtakes others" (
   expect_same_as_model(busy, paid + more, :year, 5)
 }
 
+// The units that each deposit takes. Given those that it `usually` would, a spanning one gives way.
+fn pay_by_unit(due: [Deposit], paid: [Paid], usually: List<List<Paid>>?) -> List<List<Paid>> {
+  var units = copy paid, received = List<List<Paid>>()
+  for at, deposit in due {
+    var spare = spare_in_march(deposit, due[at + 1..], units), taken = List<Paid>()
+    while Money(taken.size) < deposit.amount() and units.any(unit => unit.is_for(deposit)) {
+      chosen = units.find_min_by(
+        unit => (
+          not unit.is_for(deposit),
+          due[at + 1..].any(later => unit.is_for(later)),
+          day_at(unit.on) > deposit.deadline.date,
+          if spare is some(left) and unit.is_for_month(3) {
+            if left > 0 { 0 } else { 2 }
+          } else {
+            1
+          },
+          unit.breadth,
+          unit.on,
+          unit.about,
+        )
+      ) else panic("there is a unit")
+      if units[chosen].is_for_month(3) { spare = spare.map(left => left - 1) }
+      taken.push(units.remove(chosen))
+    }
+
+    if usually is some(usual) and deposit.first_day().month != deposit.last_day().month {
+      give_way_by_unit(at, due, usual, edit taken, edit units)
+    }
+
+    received.push(taken)
+  }
+
+  received
+}
+
+// The deposit `at` gives back a unit that another needs, for as long as it can take one instead
+// that would be left over. It's the only one that spans two months.
+fn give_way_by_unit(
+  at: Int,
+  due: [Deposit],
+  usual: [List<Paid>],
+  edit taken: List<Paid>,
+  edit units: List<Paid>,
+) {
+  var needs = Map.of_pairs([(3, Money(0)), (4, Money(0))])
+  for later in at + 1..due.size {
+    by_other_marks = Money(usual[later].count(unit => unit.breadth != 1))
+    needs[due[later].first_day().month] += due[later].amount() - by_other_marks
+  }
+
+  for (needed, other) in [(3, 4), (4, 3)] {
+    while Money(units.count(unit => unit.is_for_month(needed))) < needs[needed]
+        and Money(units.count(unit => unit.is_for_month(other))) > needs[other]
+        and taken.find_last_where(unit => unit.is_for_month(needed)) is some(last) {
+      units.push(taken.remove(last))
+      chosen = units.find_min_by(
+        unit => (
+          not unit.is_for_month(other),
+          day_at(unit.on) > due[at].deadline.date,
+          due.any(deposit => unit.is_for(deposit) and day_at(unit.on) <= deposit.deadline.date),
+          unit.on,
+        )
+      ) else panic("there is a unit")
+      taken.push(units.remove(chosen))
+    }
+  }
+}
+
 fn expect_same_as_model(
   withheld: Map<Offset, Units>,
   paid: [Paid],
@@ -255,30 +376,16 @@ fn expect_same_as_model(
   })
 
   due = planned.sorted_by(deposit => deposit.deadline.date)
-  var owed = due.map(deposit => deposit.amount()), late = List.filled(due.size, Money(0))
-  var units = paid.flat_map(each => List.filled(each.units, each))
+  units = paid.flat_map(each => List.filled(each.units, each))
+  var received = pay_by_unit(due, units, none)
+  used = received.sum(taken => taken.size)
+  mended = pay_by_unit(due, units, received)
+  if mended.sum(taken => taken.size) > used { received = mended }
+
+  var owed = List<Money>(), late = List<Money>()
   for at, deposit in due {
-    var spare = spare_in_march(deposit, due[at + 1..], units)
-    while owed[at] > 0 and units.any(unit => unit.is_for(deposit)) {
-      chosen = units.find_min_by(
-        unit => (
-          not unit.is_for(deposit),
-          due[at + 1..].any(later => unit.is_for(later)),
-          day_at(unit.on) > deposit.deadline.date,
-          if spare is some(left) and unit.is_for_month(3) {
-            if left > 0 { 0 } else { 2 }
-          } else {
-            1
-          },
-          unit.breadth,
-          unit.on,
-          unit.about,
-        )
-      ) else panic("there is a unit")
-      owed[at] -= 1
-      if units[chosen].is_for_month(3) { spare = spare.map(left => left - 1) }
-      if day_at(units.remove(chosen).on) > deposit.deadline.date { late[at] += 1 }
-    }
+    owed.push(deposit.amount() - Money(received[at].size))
+    late.push(Money(received[at].count(unit => day_at(unit.on) > deposit.deadline.date)))
   }
 
   lines =

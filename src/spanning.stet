@@ -1,21 +1,25 @@
-// How much of its first month's payments a deposit that spans two months can take, and still leave
+// How much of each month's payments a deposit that spans two months can take, and still leave
 // enough for the deposits that are due after it.
 import time { Date, YearMonth }
 import ./deposits { Deposit }
-import ./funds { Funds }
+import ./funds { Funds, Share }
 import ./money { Amount, Money }
-import ./payments { month_target }
+import ./payments { Target, month_target }
 
-// The deposits in order of deadline, and the positions of those that end in each month.
-pub type Months { due: [Deposit], ending_in: Map<YearMonth, List<Int>> }
+// The deposits in order of deadline, and the positions of those that overlap each month.
+pub type Months { due: [Deposit], overlapping: Map<YearMonth, List<Int>> }
 
 pub fn Months.new(due: [Deposit]) -> Months {
-  var ending_in = Map<YearMonth, List<Int>>()
+  var overlapping = Map<YearMonth, List<Int>>()
   for at, deposit in due {
-    ending_in.get_or_insert(deposit.last_day().year_month(), []).push(at)
+    for month in months_of(deposit) { overlapping.get_or_insert(month, []).push(at) }
   }
 
-  Months { due, ending_in }
+  Months { due, overlapping }
+}
+
+fn months_of(deposit: Deposit) -> List<YearMonth> {
+  deposit.first_day().year_month().through(deposit.last_day().year_month())
 }
 
 // What a deposit that hasn't had its turn will need of one month's payments.
@@ -56,13 +60,13 @@ fn Months.spare_in_time(
 
 // One for each deposit that ends in `month` and comes after `turn`.
 fn Months.needs(self, month: YearMonth, turn: Int, unspent: Funds) -> List<Need> {
-  positions = @ending_in.get(month) else return []
+  positions = @overlapping.get(month) else return []
   var needs = List<Need>()
   for at in positions {
-    if at <= turn { continue }
     deposit = @due[at]
+    if at <= turn or deposit.last_day().year_month() != month { continue }
     var amount: Amount = unpaid_by_day(deposit, unspent)
-    for earlier in deposit.first_day().year_month().through(month) {
+    for earlier in months_of(deposit) {
       if earlier < month {
         amount -= min(amount, @spare_in_time(earlier, deposit, turn, unspent))
       }
@@ -78,4 +82,55 @@ fn Months.needs(self, month: YearMonth, turn: Int, unspent: Funds) -> List<Need>
 fn unpaid_by_day(deposit: Deposit, unspent: Funds) -> Amount {
   days = deposit.first_day().through(deposit.last_day())
   max(deposit.amount() - days.sum(day => unspent.balance(:day(day))), 0)
+}
+
+// A deposit gives back some of one month's payments, and takes as much of the other's instead.
+pub data Swap { gives_back: Target, takes: Target, amount: Amount }
+
+// The swap that the deposit `at` has to make if it has just taken `shares`, so that no other goes
+// short while money is left over. `owed` has what each deposit needs of payments marked with a
+// month.
+pub fn Months.swap_for(self, at: Int, shares: [Share], owed: [Amount], unspent: Funds) -> Swap? {
+  claim if result is some(swap) {
+    (first, last) = (@due[at].first_day(), @due[at].last_day())
+    first.year_month() != last.year_month() and swap.takes.overlaps(first, last)
+  }
+
+  (first, last) = (@due[at].first_day().year_month(), @due[at].last_day().year_month())
+  if first == last { return none }
+
+  for (needed, other) in [(first, last), (last, first)] {
+    gives_back = month_target(needed)
+    taken: Money =
+      shares.filter(share => share.payment.target == gives_back).sum(share => share.amount)
+    short = -@surplus(needed, at, at, owed, unspent)
+    amount = min(taken, min(short, @surplus(other, at, at, owed, unspent)))
+    if amount > 0 {
+      return Swap { gives_back, takes: month_target(other), amount }
+    }
+  }
+
+  none
+}
+
+// What's left of `month`'s payments once the deposits after `turn` are paid, however late, leaving
+// out the one `asking`. It's negative if they're short. One that spans two months takes all that it
+// can from the other. No deposit spans two years, so that chain ends within the year.
+fn Months.surplus(
+  self,
+  month: YearMonth,
+  asking: Int,
+  turn: Int,
+  owed: [Amount],
+  unspent: Funds,
+) -> Money {
+  var left: Money = unspent.balance(month_target(month))
+  for at in @overlapping[month] {
+    if at <= turn or at == asking { continue }
+    others = months_of(@due[at]).filter(other => other != month)
+    elsewhere: Money = others.sum(other => max(@surplus(other, at, turn, owed, unspent), 0))
+    left -= max(owed[at] - elsewhere, 0)
+  }
+
+  left
 }
