@@ -129,6 +129,19 @@ test "a mistake in the files prints no calendar, and exits with 1" with scenario
   })
 }
 
+test "a thousands separator is refused, even if the row leaves off its last cell" with scenarios {
+  (file, text) = each(
+    ("rules.csv", "rule,from,value,source\nlookback_total,2026-01-01,62,000.00"),
+    ("withheld.csv", "date,amount,note\n2026-01-15,1,850.25"),
+  )
+  with_files("", "", () => {
+    write_file("./{file}", text)
+    result = run_command(arguments)
+    expect result.exit_code == 1 and result.stdout == ""
+    expect result.stderr.contains("{file}, line 2: ") and result.stderr.contains("separator")
+  })
+}
+
 test "a wrong command line or a missing file exits with 2" with scenarios {
   with_files("", "", () => {
     expect run_command("withheld.csv --rules rules.csv").exit_code == 2
