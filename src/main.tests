@@ -142,6 +142,50 @@ test "a thousands separator is refused, even if the row leaves off its last cell
   })
 }
 
+// Every place where a cell ends in an amount. `#` stands for the amount.
+const amount_places: [(Str, Str, Str); 8] = [
+  ("withheld.csv", "date,amount", "2027-01-05,#"),
+  ("paid.csv", "date,amount,for", "2027-01-05,#,2027"),
+  ("rules.csv", "rule,from,value", "lookback_total,2027-01-01,#"),
+  ("rules.csv", "rule,from,value", "earlier_accumulation,2026-01-01,#"),
+  ("rules.csv", "rule,from,value", "monthly_minimum,2027-01-01,#"),
+  ("rules.csv", "rule,from,value", "lookback_threshold,2027-01-01,over #"),
+  ("rules.csv", "rule,from,value", "next_day_threshold,2027-01-01,over #"),
+  ("rules.csv", "rule,from,value", "next_day_threshold,2027-01-01,At Least #"),
+]
+
+type Thousands = Int where 1000 <= it <= 999_999_999
+type Few = Int where 0 <= it <= 2
+
+test "no amount with a separator is read, wherever it is and however many cells its row has" (
+  whole: Thousands,
+  decimals: Few,
+  spare_columns: Few,
+  is_first: Bool,
+) with scenarios {
+  amount = whole.with_commas() + ["", ".5", ".25"][decimals]
+  with_files("", "", () => {
+    for (file, header, row) in amount_places {
+      var (names, cells) = (header.split(',').list(), row.split(',').list())
+      if is_first and file != "rules.csv" {
+        names.swap(0, 1)
+        cells.swap(0, 1)
+      }
+
+      write_file("withheld.csv", "date,amount")
+      write_file("rules.csv", "rule,from,value")
+      write_file("paid.csv", "date,amount,for")
+      write_file(
+        "./{file}",
+        "{names.join(",")}{",".repeat(spare_columns)}\n{cells.join(",").replace("#", amount)}",
+      )
+      result = run_command("{arguments} --payments paid.csv")
+      expect result.exit_code == 1 and result.stdout == ""
+      expect result.stderr.contains("{file}, line 2: ") and result.stderr.contains("separator")
+    }
+  })
+}
+
 test "a wrong command line or a missing file exits with 2" with scenarios {
   with_files("", "", () => {
     expect run_command("withheld.csv --rules rules.csv").exit_code == 2
