@@ -45,7 +45,9 @@ pub fn parse(text: Str, as_of: Date? = none) -> Ledger {
   sheet.each_row(text, ["date", "amount"], row => {
     invariant has_distinct_dates(rows) and every other in rows { lines.has(other.date) }
 
-    day = Withholding { date: row.date("date"), amount: row.amount("amount") }
+    // The amount is read first, since a separator in it can spill into the date.
+    amount = row.amount("amount")
+    day = Withholding { date: row.date("date"), amount }
     if lines.get(day.date) is some(line) {
       fail row.mistake("{day.date} already has a total, on line {line}")
     }

@@ -41,6 +41,23 @@ test "a mistake is reported with its line" {
   }
 }
 
+test "a row that a separator may have split is refused, and the message says what to do" {
+  expect parse("date,amount,note\n2027-02-01,1,850.25") fails BadLine {
+    line: 2,
+    message: `"1,850.25" looks like an amount with a thousands separator. Leave the separator out, or if these are two cells, write the amount with its decimals`,
+  }
+
+  expect parse("date,amount,note\n2027-02-01,1.00,850.25").days[0].amount == 1
+  expect parse("date,amount,note,branch,room\n2027-02-01,1,,7,850").days[0].amount == 1
+}
+
+test "any other row of the wrong length is refused for just that, even a blank one" {
+  expect parse("date,amount\n{each("2027-02-01", "2027-02-01,1,x", ",,")}") fails BadLine {
+    line: 2,
+    message: "a row has a different number of cells than the header",
+  }
+}
+
 test "rows after the as-of day are absent, even those of zero" {
   text = "date,amount\n2027-04-01,0\n2027-03-01,5\n2027-01-01,0\n2027-02-01,0\n2027-01-15,7\n"
   ledger = parse(text, date(each("2027-02-01", "2027-02-28")))

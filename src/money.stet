@@ -20,6 +20,14 @@ pub fn parse_percent(text: Str) -> Percent? {
   Percent.units(number.units)
 }
 
+// Whether two cells of a row could be an amount that was cut in two at a thousands separator.
+pub fn looks_split(cell: Str, next: Str) -> Bool {
+  thousands = cell.words().last() else return false
+  (units, fraction) = next.trim().cut('.')
+  if fraction is some(decimals) and not is_digits(decimals) { return false }
+  is_digits(thousands) and thousands.size <= 3 and is_digits(units) and units.size == 3
+}
+
 fn is_digits(text: Str) -> Bool {
   not text.is_empty() and text.bytes.all(byte => byte.is_digit())
 }

@@ -21,3 +21,18 @@ test "a percentage is rounded to the cent, even of the largest amount" {
   expect percent_of(92233720368547758.07, 100, :half_up) == 92233720368547758.07
   expect percent_of(92233720368547758.07, 50, :half_up) == 46116860184273879.04
 }
+
+test looks_split {
+  "1", "850"                => true
+  "0", "000.5"              => true
+  " over  999 ", " 000.25 " => true
+  "1200", "945"             => false
+  "50.00", "945"            => false
+  "1.5", "945"              => false
+  "7", "2026"               => false
+  "7", "94"                 => false
+  "7", "945 Main St"        => false
+  "7", "945.b"              => false
+  "7", ""                   => false
+  "", "945"                 => false
+}

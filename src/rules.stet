@@ -175,6 +175,7 @@ fn weekdays(text: Str) -> ClosingDays? {
 
 // The comparison has to be spelled out, since a total can land exactly on a round threshold.
 fn threshold(row: Row) -> Threshold {
+  row.refuse_split_amount("value")
   match value(row).words().list() {
     ["over", limit] if money.parse(limit) is some(amount) => :over(amount)
     ["at", "least", limit] if money.parse(limit) is some(amount) => :at_least(amount)

@@ -139,3 +139,18 @@ expect not Threshold.over(100).is_crossed_by(100)
 expect Threshold.over(100).is_crossed_by(100.01)
 expect Threshold.at_least(100).is_crossed_by(100)
 expect not Threshold.at_least(100).is_crossed_by(99.99)
+
+test "a count, a day or an amount with its decimals may be followed by three digits" {
+  (rule, text) = each(
+    ("monthly_due_day", "15"),
+    ("lookback_months", "12"),
+    ("lookback_gap_months", "6"),
+    ("twice_weekly_business_days", "3"),
+    ("switch_years", "1"),
+    ("shortfall_allowed", "100 or 2% by day 15"),
+    ("monthly_minimum", "200.00"),
+    ("lookback_total", "42000"),
+    ("next_day_threshold", "over 100.0"),
+  )
+  expect parse("rule,from,value,source\n{rule},2027-01-01,{text},945") succeeds
+}

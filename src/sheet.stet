@@ -10,21 +10,43 @@ pub type Row { pub readonly line: Int, names: [Text], cells: [Text] }
 // Calls `handle` for each row that isn't blank. Columns are found by name, in any order.
 pub fn each_row(text: Str, required_columns: [Str], handle: fn(Row) fails BadLine) {
   {
-    var reader = csv.named_reader(text, ',')
-    reader.rename_columns(name => name.trim().lower_ascii())
+    var reader = csv.reader(text, ',')
+    names: List<Text> = if reader.next() {
+      reader.row.map(name => name.trim().lower_ascii())
+    } else {
+      []
+    }
+
+    if names.any(name => not name.is_empty() and names.count(other => other == name) > 1) {
+      fail csv.ParseError { line: reader.line, kind: :duplicate_column }
+    }
+
     for column in required_columns {
-      if not reader.names.any(name => name == column) {
+      if not names.any(name => name == column) {
         fail BadLine { line: reader.line, message: "the header has no column \"{column}\"" }
       }
     }
 
     while reader.next() {
-      if reader.row.all(cell => cell.is_blank()) { continue }
-      handle(Row { line: reader.line, names: reader.names, cells: reader.row })
+      row = Row { line: reader.line, names, cells: reader.row }
+      if row.cells.size != names.size { fail row.wrong_length() }
+      if row.cells.all(cell => cell.is_blank()) { continue }
+      handle(row)
     }
   } catch csv.ParseError(error) {
     fail BadLine { line: error.line, message: "{error.kind.message()}" }
   }
+}
+
+fn Row.wrong_length(self) -> BadLine {
+  message = "{csv.ErrorKind.wrong_cell_count.message()}"
+  for at in 1..@cells.size {
+    if money.looks_split(@cells[at - 1], @cells[at]) {
+      return @mistake("{message}, perhaps because of a thousands separator")
+    }
+  }
+
+  @mistake(message)
 }
 
 // An optional column that the file leaves out reads as blank.
@@ -44,5 +66,18 @@ pub fn Row.date(self, column: Str) -> Date {
 }
 
 pub fn Row.amount(self, column: Str) -> Amount {
+  @refuse_split_amount(column)
   money.parse(@cell(column)) else fail @unexpected(column, "an amount such as 1250.00")
+}
+
+// Call this for any cell that ends in an amount, before reading the next. If the row leaves off its
+// last cell, a thousands separator gives it the right length, and cuts the amount short.
+pub fn Row.refuse_split_amount(self, column: Str) {
+  at = @names.find_where(name => name == column) else return
+  if @cells.get(at + 1) is some(next) and money.looks_split(@cells[at], next) {
+    fail @mistake(
+      "\"{@cell(column)},{next.trim()}\" looks like an amount with a thousands separator. "
+        + "Leave the separator out, or if these are two cells, write the amount with its decimals"
+    )
+  }
 }
