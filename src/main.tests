@@ -964,6 +964,36 @@ test "so does a report for a day, whose warning gives the period's new last day"
   })
 }
 
+test "totals that start with a month get a warning if the one before may have been carried"
+    with scenarios {
+  expected = """
+    Deposits
+    No.  Deadline        Amount  Schedule  Period  Withheld
+      1  Wed 2026-07-15   50.00  monthly   2026    2026-05-12
+         Total            50.00
+
+    Warning: The daily totals start on 2026-05-01, but the first deposit period began on 2026-04-01 if that month was carried. Earlier withholding could change its deadline.
+    """
+  with_bank_files("2026-05-01,0 2026-05-12,50 2026-07-31,0", "", [monthly, minimum], () => {
+    expect tables() == expected
+  })
+}
+
+test "it replaces the usual warning about the start" with scenarios {
+  expected = """
+    Deposits
+    No.  Deadline        Amount  Schedule  Period  Withheld
+      1  Tue 2026-02-17  940.00  monthly   2026    2026-01-12 to 2026-01-20
+         Total           940.00
+
+    Warning: The daily totals start on 2026-01-12, but the first deposit period began on 2025-12-01 if that month was carried. Earlier withholding could change its deadline.
+    Warning: The daily totals end on 2026-01-20, but the last deposit period runs to 2026-01-31. More withholding could bring its deadline forward.
+    """
+  with_bank_files("2026-01-12,900 2026-01-20,40", "", [monthly, minimum], () => {
+    expect tables() == expected
+  })
+}
+
 const example_files = embed "../example/"
 
 test "the example of penalties in README.md" with scenarios {
