@@ -167,9 +167,12 @@ test "without a warning, no earlier withholding changes a deposit or its deadlin
   thresholds: Map<Offset, Units>,
   is_twice_weekly: Map<Offset, Bool>,
   closes: Map<Offset, dates.Weekday>,
+  minimums: Map<Offset, Offset>,
 ) {
-  rows = closes.map((from, day) => "twice_weekly_closes,{day_at(from)},{day.name}\n").join("")
-  calendar = calendar_with(thresholds, is_twice_weekly, "{rows}switch_starts,2027-01-01,never")
+  rows = closes.map((from, day) => "twice_weekly_closes,{day_at(from)},{day.name}\n")
+    + minimums.map((from, amount) => "monthly_minimum,{day_at(from)},{amount}\n")
+  calendar =
+    calendar_with(thresholds, is_twice_weekly, "{rows.join("")}switch_starts,2027-01-01,never")
   from_the_start = deposits.plan(ledger_until(20, amounts), calendar)
   for start in 1..=20 {
     known = ledger.parse("{rows_between(start, 20, amounts)}2027-12-31,0")
