@@ -6,11 +6,6 @@
   late and gives back 5,000, and that February's next 20,000 is paid a day late too. It takes 105,000
   of its own payment and 5,000 of the later one. The other reading would give it all 20,000 of the
   later one, at a higher penalty, however little it gave back.
-- **Should there be a warning that the month before the daily totals may have been carried?** There
-  is none: the first monthly period begins on the 1st, as before. With a minimum of 200 and totals
-  that start on May 1, May's 50 is carried to July. Had an unrecorded April been carried, it would be
-  due in June, and April's amount would count toward the next-day threshold. A warning would show on
-  most files that start in a month with tax, unless staff had a way to say that nothing was carried.
 - **Should monthly tax join a carried amount after twice-weekly tax has come between them?** It
   doesn't, as within any month. Say that April's 80 is carried, May 5 is twice-weekly, and May 20 is
   monthly again. The 80 is due in June, and May 20 starts a count of its own, which may be carried in
@@ -31,7 +26,8 @@
 8. If every payment is marked with a month, and each deposit is paid in full by its deadline,
    nothing shows as late, unpaid or left over. A payment after the as-of day doesn't count as made.
 9. There is a warning whenever a deadline rests on unrecorded days of the first deposit period, or
-   on a year with no holidays listed. A small shortfall's make-up date counts as a deadline.
+   on a year with no holidays listed. A small shortfall's make-up date counts as a deadline. There
+   is one whenever an unrecorded carry could join the first deposit.
 10. Every late or overdue cent is in exactly one row of Penalties, and no other cent is.
 11. No amount withheld or paid after the as-of day changes the report for that day.
 12. Nothing waits more than one extra month, and an amount that reaches `monthly_minimum` in its

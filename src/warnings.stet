@@ -1,6 +1,6 @@
 // Points out deadlines that may move once the files are more complete.
 import time { Date }
-import ./deadlines { Calendar }
+import ./deadlines { Calendar, Schedule }
 import ./deposits { Deposit }
 import ./ledger { Ledger }
 import ./penalties { Shortfall }
@@ -13,10 +13,13 @@ pub fn find(
 ) -> List<Text> {
   var warnings = List<Text>()
   if planned.first() is some(first) and withheld.first_date is some(start) {
-    began = calendar.period_start(first.period.schedule, first.first_day())
+    usual = calendar.period_start(first.period.schedule, first.first_day())
+    if_carried = start_if_carried(first.period.schedule, usual, calendar)
+    began = if_carried else usual
     if began < start {
+      condition = if if_carried is none { "" } else { " if that month was carried" }
       warnings.push(
-        "The daily totals start on {start}, but the first deposit period began on {began}. "
+        "The daily totals start on {start}, but the first deposit period began on {began}{condition}. "
           + "Earlier withholding could change its deadline."
       )
     }
@@ -46,6 +49,15 @@ pub fn find(
   }
 
   warnings
+}
+
+// The first day of the month before a period that starts on `usual`, if that month could be
+// carried.
+fn start_if_carried(schedule: Schedule, usual: Date, calendar: Calendar) -> Date? {
+  if schedule != :monthly { return none }
+  eve = try usual.plus_days(-1)
+  minimum = try calendar.rules.monthly_minimum.latest(eve)
+  if minimum.value > 0 { calendar.period_start(:monthly, eve) } else { none }
 }
 
 // A lower threshold can make a deposit cross on a day that the records don't reach.

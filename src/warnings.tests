@@ -44,12 +44,6 @@ test "a carried period gets one until the records reach its new last day" {
   expect warnings_for("2027-03-10,5\n2027-04-30,0", minimum).is_empty()
 }
 
-// NOTES.md asks the owner about this.
-test "nothing is taken to be carried from the month before the records" {
-  rules_text = rules_with("lookback_total,2027-01-01,0\nmonthly_minimum,2027-01-01,200")
-  expect warnings_from("2027-05-01,50\n2027-06-30,0", rules_text).is_empty()
-}
-
 fn starts_late(first_row: Str, began: Str) -> Text {
   "The daily totals start on {first_row}, but the first deposit period began on {began}. "
     + "Earlier withholding could change its deadline."
@@ -83,6 +77,33 @@ test "a twice-weekly period doesn't begin before the first rule for its close" {
 
 test "nor before the first day that there is" {
   rules_text = rules_with("lookback_total,0000-01-01,60000").replace("2000-01-01", "0000-01-01")
+  expect warnings_from("0000-01-02,5", rules_text)[0] == starts_late("0000-01-02", "0000-01-01")
+}
+
+test "the month before may have been carried, unless the records start by its first day" {
+  rules_text = rules_with("lookback_total,2027-01-01,0\nmonthly_minimum,2027-04-30,0.01")
+  rows = "2027-05-12,{each(50, 100_000)}\n2027-06-30,0"
+  start = each("2027-04-02", "2027-05-01", "2027-05-11")
+  expect warnings_from("{start},0\n{rows}", rules_text)
+    == [starts_late(start, "2027-04-01 if that month was carried")]
+  expect warnings_from("2027-04-01,0\n{rows}", rules_text).is_empty()
+}
+
+test "it wasn't without a minimum on its last day, and it doesn't join twice-weekly tax" {
+  more_rules = each(
+    "monthly_minimum,2027-05-01,200",
+    "monthly_minimum,2027-01-01,200\nmonthly_minimum,2027-04-30,0",
+    "monthly_minimum,2027-01-01,200\nlookback_total,2027-05-01,60000",
+  )
+  rules_text = rules_with("lookback_total,2027-01-01,0\n{more_rules}")
+  expect warnings_from("2027-05-01,50\n2027-06-30,0", rules_text).is_empty()
+  expect warnings_from("2027-05-03,50\n2027-06-30,0", rules_text)
+    == [starts_late("2027-05-03", "2027-05-01")]
+}
+
+test "nothing was carried into the first month that there is" {
+  rules_text = rules_with("lookback_total,0000-01-01,0\nmonthly_minimum,0000-01-01,200")
+    .replace("2000-01-01", "0000-01-01")
   expect warnings_from("0000-01-02,5", rules_text)[0] == starts_late("0000-01-02", "0000-01-01")
 }
 
