@@ -994,6 +994,21 @@ test "it replaces the usual warning about the start" with scenarios {
   })
 }
 
+test "ignored columns may share a name, and three digits may follow what can't be split"
+    with scenarios {
+  expected = """
+    Deposits
+    No.  Deadline          Amount  Schedule  Period  Withheld
+      1  Wed 2026-07-15  1,257.00  monthly   2026    2026-05-12 to 2026-06-30
+         Total           1,257.00
+    """
+  rows = "2026-05-01,0,a,b\n2026-05-12,50.00,945,b\n2026-06-10,1200,945,b\n2026-06-30,7,2026,b"
+  with_bank_files("", "", [monthly, "monthly_minimum,2026-05-01,200.00"], () => {
+    write_file("withheld.csv", "date,amount,note,note\n{rows}")
+    expect tables() == expected
+  })
+}
+
 const example_files = embed "../example/"
 
 test "the example of penalties in README.md" with scenarios {
