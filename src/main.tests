@@ -1009,6 +1009,38 @@ test "ignored columns may share a name, and three digits may follow what can't b
   })
 }
 
+type Heading = date | amount | about | rule | from | value | source | note | blank
+
+fn Heading.cell(self, is_shouted: Bool) -> Text {
+  name = if self == :about { "for" } else if self == :blank { "" } else { @name }
+  if is_shouted { " {name.upper_ascii()}" } else { name }
+}
+
+// Of these headings, each of the example's files has just those that are read from it.
+test "more columns change nothing, unless one repeats a column that's read" (
+  more: List<(Heading, Bool)>,
+) with scenarios {
+  command = "{arguments} --payments payments.csv"
+  scenarios.run(main, autostart: false, () => {
+    for (name, contents) in example_files { write_file("./{name}", contents) }
+    plain = run_command(command)
+    for (name, contents) in example_files {
+      lines = contents.utf8_lossy().lines()
+      headings = more.map(((heading, is_shouted)) => ",{heading.cell(is_shouted)}").join("")
+      rows = lines[1..].map(line => "{line}{",x".repeat(more.size)}\n").join("")
+      write_file("./{name}", "{lines[0]}{headings}\n{rows}")
+      if more.any(((heading, _)) => lines[0].split(',').has(heading.cell(false))) {
+        message = "deposits: {name}, line 1: two columns have the same name\n"
+        expect run_command(command) == CommandResult { exit_code: 1, stderr: message }
+      } else {
+        expect run_command(command) == plain
+      }
+
+      write_file("./{name}", contents)
+    }
+  })
+}
+
 const example_files = embed "../example/"
 
 test "the example of penalties in README.md" with scenarios {
