@@ -82,7 +82,9 @@ pub fn Rules.reporting_period_of(self, date: Date) -> Period {
 
 pub fn parse(text: Str) -> Rules {
   var rules = Rules {}
-  sheet.each_row(text, ["rule", "from", "value"], row => rules.add_row(row))
+  sheet.each_row(text, ["rule", "from", "value"], row => rules.add_row(row), optional_columns: [
+    "source",
+  ])
   check_reporting_periods(rules.reporting_period.versions)
   rules
 }

@@ -7,8 +7,14 @@ pub data BadLine { line: Int, message: Text }
 
 pub type Row { pub readonly line: Int, names: [Text], cells: [Text] }
 
-// Calls `handle` for each row that isn't blank. Columns are found by name, in any order.
-pub fn each_row(text: Str, required_columns: [Str], handle: fn(Row) fails BadLine) {
+// Calls `handle` for each row that isn't blank. Columns are found by name, in any order. Any
+// that is neither required nor optional is ignored, so its name may be repeated.
+pub fn each_row(
+  text: Str,
+  required_columns: [Str],
+  handle: fn(Row) fails BadLine,
+  optional_columns: [Str] = [],
+) {
   {
     var reader = csv.reader(text, ',')
     names: List<Text> = if reader.next() {
@@ -17,7 +23,9 @@ pub fn each_row(text: Str, required_columns: [Str], handle: fn(Row) fails BadLin
       []
     }
 
-    if names.any(name => not name.is_empty() and names.count(other => other == name) > 1) {
+    if (required_columns + optional_columns).any(
+      column => names.count(name => name == column) > 1
+    ) {
       fail csv.ParseError { line: reader.line, kind: :duplicate_column }
     }
 
