@@ -752,6 +752,10 @@ test "a bad as-of day, or an option without the one it needs, exits with 2" with
     ("--payments paid.csv --as-of 2027-01-05T12:00:00Z", "--as-of"),
     ("--payments paid.csv --as-of", "--as-of"),
     ("--payments paid.csv --as-of 2027-01-05 --as-of 2027-01-06", "--as-of was given twice"),
+    (
+      "--payments paid.csv --as-of 2027-01-05 --penalties --penalties",
+      "--penalties was given twice",
+    ),
   )
   with_files("2027-01-05,100", "", () => {
     write_payments("")
