@@ -205,6 +205,22 @@ test "a second file for one option is refused, and doesn't replace the first" wi
   })
 }
 
+// The options come from the help, so that a new one is tried too.
+test "every option is refused if it's given twice" with scenarios {
+  with_files("2027-01-05,100", "", () => {
+    write_payments("")
+    listed = run_command("--help").stdout.lines().filter(line => line.trim().starts_with("--"))
+    expect listed.size >= 5
+    for line in listed {
+      words = line.words().list()
+      option = "{words[0]} {if words[1] == "FILE" { "paid.csv" } else if words[1] == "DATE" { "2027-01-05" } else { "" }}"
+      result = run_command("{arguments} {penalties_on("2027-01-05")} {option} {option}")
+      expect result.exit_code == 2 and result.stdout == ""
+      expect result.stderr.contains("{words[0]} was given twice")
+    }
+  })
+}
+
 test "output that is lost exits with 3" with scenarios {
   with_files("2027-01-05,1", "", () => {
     process = start_command(arguments)
