@@ -129,6 +129,13 @@ fn main() -> u8 {
     return cli.report(error)
   }
 
+  // `reject_repeats` lets a flag be repeated. After "--", the same word would be a file's name.
+  words = Env.args()
+  end = words.find_where(word => word == "--") else words.size
+  if words[..end].count(word => word == "--penalties") > 1 {
+    return cli.report(cli.invalid("deposits", "--penalties was given twice"))
+  }
+
   text = run(options) catch failure {
     return match failure {
       Mistake(mistake) => complain(1, mistake.message)
