@@ -6,10 +6,6 @@
   late and gives back 5,000, and that February's next 20,000 is paid a day late too. It takes 105,000
   of its own payment and 5,000 of the later one. The other reading would give it all 20,000 of the
   later one, at a higher penalty, however little it gave back.
-- **Should monthly tax join a carried amount after twice-weekly tax has come between them?** It
-  doesn't, as within any month. Say that April's 80 is carried, May 5 is twice-weekly, and May 20 is
-  monthly again. The 80 is due in June, and May 20 starts a count of its own, which may be carried in
-  turn. Joining them would put one deposit's days inside another's, and `for` couldn't tell them apart.
 
 ## Rules that must always hold
 1. Every cent withheld belongs to exactly one deposit.

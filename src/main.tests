@@ -940,6 +940,26 @@ test "twice-weekly tax doesn't join a carried amount, which still gets the later
   })
 }
 
+test "it isn't counted with twice-weekly tax, and monthly tax after that doesn't join it"
+    with scenarios {
+  expected = """
+    Deposits
+    No.  Deadline            Amount  Schedule      Period  Withheld
+      1  Fri 2026-05-08   99,950.00  twice-weekly  2026    2026-05-05
+      2  Mon 2026-06-15       80.00  monthly       2026    2026-04-20
+      3  Wed 2026-07-15      150.00  monthly       2026    2026-05-20
+         Total           100,180.00
+    """
+  withheld = "2026-01-01,0 2026-04-20,80 2026-05-05,99950 2026-05-20,150 2026-06-30,0"
+  more_rules = [
+    monthly,
+    minimum,
+    "lookback_total,2026-05-01,60000",
+    "lookback_total,2026-05-15,42000",
+  ]
+  with_bank_files(withheld, "", more_rules, () => { expect tables() == expected })
+}
+
 test "payments go by a carried deposit's new deadline" with scenarios {
   expected = """
     Deposits
