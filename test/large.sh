@@ -1,8 +1,9 @@
 #!/bin/sh
 # Runs $PROGRAM on YEARS years of totals for 28 days a month, each of which is due the next business
 # day. Each is paid on its own day, except for the last, which is paid a year later. It then
-# runs with the first payment a cent short, which leaves a cent late at every deadline. Last,
-# it runs on a cent for each of those days, so that every other month is carried.
+# runs with the first payment a cent short, which leaves a cent late at every deadline. Next,
+# it runs on a cent for each of those days, so that every other month is carried. Last, it runs with
+# a deposit that has to give way at most month ends.
 set -eu
 years=${YEARS:-300}
 
@@ -81,3 +82,31 @@ awk '$1 ~ /^[0-9]+$/ && $5 == "monthly" {
 expect_count ' 0.56  monthly .* paid on time$' $((years * 4))
 expect_count ' 0.28  monthly .* paid on time$' $((years * 4))
 expect_count ' 0.28 had accumulated, which is under 200.00 ' $((years * 8))
+
+# Twice-weekly tax on each month's 20th has 30 business days. Tax on its last day and the next 1st
+# crosses the threshold, and so overtakes it, unless a period closes between those two days. That
+# deposit is paid late under its second month, and every other one on the day that it's withheld.
+printf '%s\n' 'reporting_period,2001-01-01,year' 'twice_weekly_business_days,2001-01-01,30' \
+  'lookback_threshold,2001-01-01,at least 0' >> rules.csv
+awk -v years="$years" 'BEGIN {
+  print "date,amount\n1998-07-01,0"
+  split("31 28 31 30 31 30 31 31 30 31 30", last)
+  for (year = 2001; year < 2001 + years; year++) for (month = 1; month <= 11; month++) {
+    printf "%d-%02d-20,5000\n%d-%02d-%d,90000\n", year, month, year, month, last[month]
+    printf "%d-%02d-01,20000\n", year, month + 1
+  }
+}' > ends.csv
+"$PROGRAM" ends.csv --rules rules.csv --holidays holidays.csv > out
+awk '$1 ~ /^[0-9]+$/ {
+  if ($1 == 1) print "date,amount,for"
+  gsub(",", "", $4)
+  print ($5 == "next-day" ? substr($9, 1, 8) "10" : $7) "," $4 "," substr($NF, 1, 7)
+}' out > late.csv
+spanning=$(grep -c ' next-day ' out)
+[ "$spanning" -gt $((years * 6)) ]
+
+"$PROGRAM" ends.csv --rules rules.csv --holidays holidays.csv --payments late.csv > out
+
+expect_count ' next-day .* 110,000.00 LATE$' "$spanning"
+expect_count ' unpaid$' 0
+expect_count 'Left over$' 0
