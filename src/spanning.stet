@@ -127,9 +127,12 @@ fn Months.surplus(
   var left: Money = unspent.balance(month_target(month))
   for at in @overlapping[month] {
     if at <= turn or at == asking { continue }
-    others = months_of(@due[at]).filter(other => other != month)
-    elsewhere: Money = others.sum(other => max(@surplus(other, at, turn, owed, unspent), 0))
-    left -= max(owed[at] - elsewhere, 0)
+    var needed: Money = owed[at]
+    for other in months_of(@due[at]) {
+      if other != month { needed -= max(@surplus(other, at, turn, owed, unspent), 0) }
+    }
+
+    left -= max(needed, 0)
   }
 
   left
