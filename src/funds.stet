@@ -56,14 +56,7 @@ pub fn add_shares(edit shares: List<Share>, more: [Share]) {
     includes(old shares, kept.payment) or includes(more, kept.payment)
   }
 
-  for at, share in more {
-    invariant every payment: Payment {
-      total_from(payment, shares)
-        == total_from(payment, old shares) + total_from(payment, more[..at])
-    }
-
-    add_share(edit shares, share)
-  }
+  for share in more { add_share(edit shares, share) }
 }
 
 // Removes up to `wanted` from the shares whose payments it `picks`, starting with the last.
@@ -87,7 +80,6 @@ pub fn take_last(
   for at in reverse 0..shares.size {
     invariant shares.size == (old shares).size
       and every other in 0..shares.size { shares[other].payment == (old shares)[other].payment }
-    invariant every share in taken { includes(old shares, share.payment) }
     invariant total(shares) + total(taken) == total(old shares)
     invariant every payment: Payment {
       total_from(payment, shares) + total_from(payment, taken) == total_from(payment, old shares)
