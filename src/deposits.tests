@@ -192,7 +192,6 @@ test "a lower next-day threshold catches a carried amount, with nothing more wit
     == ["2027-Q2 150.00 due 2027-05-21"]
 }
 
-// NOTES.md asks the owner about this.
 test "twice-weekly tax stops a carried amount from growing, as it does any other" {
   there_and_back = "{with_minimum}lookback_total,2027-05-03,60000\nlookback_total,2027-05-10,0"
   expect listed("2027-04-20,80 2027-05-05,500 2027-05-20,30", there_and_back) == [

@@ -135,7 +135,6 @@ test "in place of what it gives back, it takes what's too late for all, and then
     == ["3: 99970.00, 6: 20.00, 5: 10.00", "2: 100.00", "4: 200.00"]
 }
 
-// NOTES.md asks the owner about this.
 test "the rest of what it takes is as usual, even where more is too late for all" {
   paid = "2027-03-01,100,2027-02 2027-03-04,100000,2027-03 2027-03-11,200,2027-03"
   expect lines_taken(overtaking, paid)
