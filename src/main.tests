@@ -1,19 +1,13 @@
 // These tests run the real main on a simulated machine.
-import server/scenarios { CommandResult, read_file, run_command, start_command, write_file }
+import server/scenarios { CommandResult, run_command, start_command, write_file }
+import ./end_to_end/setup {
+  Files, arguments, bank_files, example_files, minimum, monthly, no_allowance, penalties_on,
+  quarterly_files, tables, twice_weekly, twice_weekly_in_2026, usual_allowance, usual_tiers,
+  with_example_files, with_files, write_payments,
+}
 import ./lateness { Terms }
 import ./printed { read_calendar }
-import ./samples { date, rules_with }
-
-const arguments = "withheld.csv --rules rules.csv --holidays holidays.csv"
-
-fn with_files(withheld: Str, more_rules: Str, scene: fn()) {
-  scenarios.run(main, autostart: false, () => {
-    write_file("withheld.csv", "date,amount\n{withheld}")
-    write_file("rules.csv", rules_with("lookback_total,2027-01-01,60000\n{more_rules}"))
-    write_file("holidays.csv", "date\n2027-01-18\n")
-    scene()
-  })
-}
+import ./samples { date }
 
 test "deposits are listed by deadline, each with its reason" with scenarios {
   expected = """
@@ -33,7 +27,7 @@ test "deposits are listed by deadline, each with its reason" with scenarios {
       It is due 3 business days after Tue 2027-01-19 [twice_weekly_business_days, line 9].
 
     """
-  with_files("2027-01-16,200.50\n2027-01-19,1000\n2027-01-20,100000", "", () => {
+  with_files(quarterly_files("2027-01-16,200.50\n2027-01-19,1000\n2027-01-20,100000"), () => {
     expect run_command(arguments) == CommandResult { stdout: expected }
   })
 }
@@ -56,29 +50,30 @@ test "late, unpaid and left-over amounts are all shown" with scenarios {
 
     Reasons
     """
-  with_files("2027-01-02,0\n2027-01-05,100\n2027-01-06,200\n2027-01-08,0", "", () => {
-    write_file("paid.csv", "date,amount,for\n2027-01-08,130,\n2027-01-19,150,\n2027-01-20,5,2026\n")
+  paid = "2027-01-08,130, 2027-01-19,150, 2027-01-20,5,2026"
+  files = quarterly_files("2027-01-02,0\n2027-01-05,100\n2027-01-06,200\n2027-01-08,0", paid)
+  with_files(files, () => {
     result = run_command("{arguments} --payments paid.csv")
     expect result.exit_code == 0 and result.stdout.first_bytes(expected.size) == expected
   })
 }
 
 test "with no late payment, it says so" with scenarios {
-  with_files("2027-01-05,100", "", () => {
-    write_file("paid.csv", "date,amount,for\n2027-01-08,100,2027-Q1\n")
+  paid = "2027-01-08,100,2027-Q1"
+  with_files(quarterly_files("2027-01-05,100", paid), () => {
     printed = run_command("{arguments} --payments paid.csv").stdout
     expect printed.contains("\nNo recorded payment was late.\n")
   })
 }
 
 test "a warning follows the table" with scenarios {
-  with_files("2027-01-06,100", "", () => {
+  with_files(quarterly_files("2027-01-06,100"), () => {
     expect run_command(arguments).stdout.contains("100.00\n\nWarning: The daily totals end on")
   })
 }
 
 test "with nothing withheld, it says so" with scenarios {
-  with_files("", "", () => {
+  with_files(quarterly_files(""), () => {
     expect run_command(arguments)
       == CommandResult { stdout: "Nothing was withheld, so no deposit is due.\n" }
   })
@@ -124,18 +119,21 @@ test "a mistake in the files prints no calendar, and exits with 1" with scenario
         + "with 0 if nothing was withheld",
     ),
   )
-  with_files(withheld, more_rules, () => {
+  with_files(quarterly_files(withheld, more_rules: more_rules), () => {
     expect run_command(arguments) == CommandResult { exit_code: 1, stderr: "deposits: {message}\n" }
   })
 }
 
 test "a thousands separator is refused, even if the row leaves off its last cell" with scenarios {
-  (file, text) = each(
-    ("rules.csv", "rule,from,value,source\nlookback_total,2026-01-01,62,000.00"),
-    ("withheld.csv", "date,amount,note\n2026-01-15,1,850.25"),
+  usual = quarterly_files("")
+  (file, files) = each(
+    (
+      "rules.csv",
+      Files { ..usual, rules: "rule,from,value,source\nlookback_total,2026-01-01,62,000.00" },
+    ),
+    ("withheld.csv", Files { ..usual, withheld: "date,amount,note\n2026-01-15,1,850.25" }),
   )
-  with_files("", "", () => {
-    write_file("./{file}", text)
+  with_files(files, () => {
     result = run_command(arguments)
     expect result.exit_code == 1 and result.stdout == ""
     expect result.stderr.contains("{file}, line 2: ") and result.stderr.contains("separator")
@@ -164,7 +162,7 @@ test "no amount with a separator is read, wherever it is and however many cells 
   is_first: Bool,
 ) with scenarios {
   amount = whole.with_commas() + ["", ".5", ".25"][decimals]
-  with_files("", "", () => {
+  with_files(quarterly_files(""), () => {
     for (file, header, row) in amount_places {
       var (names, cells) = (header.split(',').list(), row.split(',').list())
       if is_first and file != "rules.csv" {
@@ -187,7 +185,7 @@ test "no amount with a separator is read, wherever it is and however many cells 
 }
 
 test "a wrong command line or a missing file exits with 2" with scenarios {
-  with_files("", "", () => {
+  with_files(quarterly_files(""), () => {
     expect run_command("withheld.csv --rules rules.csv").exit_code == 2
     expect run_command("x --rules rules.csv --holidays holidays.csv")
       == CommandResult { exit_code: 2, stderr: "deposits: \"x\": no such file or folder\n" }
@@ -197,8 +195,8 @@ test "a wrong command line or a missing file exits with 2" with scenarios {
 test "a second file for one option is refused, and doesn't replace the first" with scenarios {
   (option, file) =
     each(("--payments", "paid.csv"), ("--rules", "rules.csv"), ("--holidays", "holidays.csv"))
-  with_files("2027-01-05,100", "", () => {
-    write_file("paid.csv", "date,amount,for\n2027-01-11,100,\n")
+  paid = "2027-01-11,100,"
+  with_files(quarterly_files("2027-01-05,100", paid), () => {
     result = run_command("{arguments} --payments paid.csv {option} {file}")
     expect result.exit_code == 2 and result.stdout == ""
     expect result.stderr.contains("{option} was given twice")
@@ -207,8 +205,7 @@ test "a second file for one option is refused, and doesn't replace the first" wi
 
 // The options come from the help, so that a new one is tried too.
 test "every option is refused if it's given twice" with scenarios {
-  with_files("2027-01-05,100", "", () => {
-    write_payments("")
+  with_files(quarterly_files("2027-01-05,100"), () => {
     listed = run_command("--help").stdout.lines().filter(line => line.trim().starts_with("--"))
     expect listed.size >= 5
     for line in listed {
@@ -222,35 +219,14 @@ test "every option is refused if it's given twice" with scenarios {
 }
 
 test "output that is lost exits with 3" with scenarios {
-  with_files("2027-01-05,1", "", () => {
+  with_files(quarterly_files("2027-01-05,1"), () => {
     process = start_command(arguments)
     process.close_output()
     expect process.wait_for_exit(1m) == 3
   })
 }
 
-// The rules as the bank has them for 2026, with `more_rules` from line 14 on.
-fn with_2026_files(withheld: Str, lookback_total: Int, more_rules: Str, scene: fn()) {
-  rules_text = rules_with("lookback_total,2026-01-01,{lookback_total}\n{more_rules}")
-  with_files(withheld.replace(" ", "\n"), "", () => {
-    write_file("rules.csv", rules_text.replace(",quarter", ",year"))
-    write_file("holidays.csv", "date\n2026-01-01\n")
-    scene()
-  })
-}
-
-// All that's printed ahead of the reasons, by a run that succeeds.
-fn tables(more_arguments: Str = "") -> Text {
-  result = run_command("{arguments} {more_arguments}")
-  expect result.exit_code == 0 and result.stderr == ""
-  result.stdout.cut_text("\n\nReasons\n").0
-}
-
 const month_end = "2026-01-28,0 2026-01-30,5000 2026-01-31,90000 2026-02-02,20000"
-
-fn write_payments(rows: Str) {
-  write_file("paid.csv", "date,amount,for\n{rows.replace(" ", "\n")}")
-}
 
 test "a deposit that spans two months may be paid whole under the second" with scenarios {
   expected = """
@@ -263,8 +239,8 @@ test "a deposit that spans two months may be paid whole under the second" with s
 
     No recorded payment was late.
     """
-  with_2026_files("{month_end} 2026-02-06,700", 60_000, "", () => {
-    write_payments("2026-02-02,5000,2026-01 2026-02-03,110000,2026-02 2026-02-11,700,2026-02")
+  paid = "2026-02-02,5000,2026-01 2026-02-03,110000,2026-02 2026-02-11,700,2026-02"
+  with_files(bank_files("{month_end} 2026-02-06,700", paid, [twice_weekly_in_2026]), () => {
     expect tables("--payments paid.csv") == expected
   })
 }
@@ -280,11 +256,9 @@ test "it may be split between its months" with scenarios {
 
     No recorded payment was late.
     """
-  with_2026_files("{month_end} 2026-02-03,700", 60_000, "", () => {
-    write_payments(
-      "2026-01-30,5000,2026-01 2026-02-02,90000,2026-01 2026-02-02,20000,2026-02 "
-        + "2026-02-03,700,2026-02"
-    )
+  paid = "2026-01-30,5000,2026-01 2026-02-02,90000,2026-01 2026-02-02,20000,2026-02 "
+    + "2026-02-03,700,2026-02"
+  with_files(bank_files("{month_end} 2026-02-03,700", paid, [twice_weekly_in_2026]), () => {
     expect tables("--payments paid.csv") == expected
   })
 }
@@ -300,8 +274,8 @@ test "where there isn't enough for both, the earlier deadline comes first" with 
 
     No recorded payment was late.
     """
-  with_2026_files("{month_end} 2026-02-06,700", 60_000, "", () => {
-    write_payments("2026-02-02,5000,2026-01 2026-02-03,108000,2026-02 2026-02-11,700,2026-02")
+  paid = "2026-02-02,5000,2026-01 2026-02-03,108000,2026-02 2026-02-11,700,2026-02"
+  with_files(bank_files("{month_end} 2026-02-06,700", paid, [twice_weekly_in_2026]), () => {
     expect tables("--payments paid.csv") == expected
   })
 }
@@ -311,7 +285,7 @@ test "an earlier accumulation is refused from the first row on, even one of zero
   message = "deposits: rules.csv, line 14: an earlier_accumulation has to be dated before the "
     + "daily totals, which start on 2026-03-04\n"
   withheld = each("2026-03-06,500 2026-03-04,0", "2026-03-04,0")
-  with_2026_files(withheld, 42_000, "earlier_accumulation,{from},{amount}", () => {
+  with_files(bank_files(withheld, "", [monthly, "earlier_accumulation,{from},{amount}"]), () => {
     expect run_command(arguments) == CommandResult { exit_code: 1, stderr: message }
   })
 }
@@ -324,7 +298,7 @@ test "it's accepted on the day before, or if the totals have no rows" with scena
          Total           500.00
     """
   stated = "earlier_accumulation,2026-03-03,120000"
-  with_2026_files("2026-03-04,0 2026-03-06,500", 42_000, stated, () => {
+  with_files(bank_files("2026-03-04,0 2026-03-06,500", "", [monthly, stated]), () => {
     expect tables() == expected
     write_file("withheld.csv", "date,amount\n")
     expect tables() == "Nothing was withheld, so no deposit is due.\n"
@@ -341,7 +315,7 @@ test "totals that start partway through a deposit period get the first warning" 
     Warning: The daily totals start on 2026-03-16, but the first deposit period began on 2026-03-01. Earlier withholding could change its deadline.
     Warning: The daily totals end on 2026-03-16, but the last deposit period runs to 2026-03-31. More withholding could bring its deadline forward.
     """
-  with_2026_files("2026-03-16,60000", 42_000, "", () => { expect tables() == expected })
+  with_files(bank_files("2026-03-16,60000", "", [monthly]), () => { expect tables() == expected })
 }
 
 test "they get none if nothing was withheld until a later period" with scenarios {
@@ -351,7 +325,7 @@ test "they get none if nothing was withheld until a later period" with scenarios
       1  Fri 2026-05-15  500.00  monthly   2026    2026-04-10
          Total           500.00
     """
-  with_2026_files("2026-03-16,0 2026-04-10,500 2026-04-30,0", 42_000, "", () => {
+  with_files(bank_files("2026-03-16,0 2026-04-10,500 2026-04-30,0", "", [monthly]), () => {
     expect tables() == expected
   })
 }
@@ -366,25 +340,11 @@ test "business days counted in a December with no holidays listed get a warning"
     Warning: The daily totals start on 2026-12-29, but the first deposit period began on 2026-12-26. Earlier withholding could change its deadline.
     Warning: No holiday is listed for 2026, so its deadlines may be too early.
     """
-  with_2026_files("2026-12-29,500", 60_000, "", () => {
-    write_file("holidays.csv", "date\n2027-01-01\n")
+  files = bank_files("2026-12-29,500", "", [twice_weekly_in_2026])
+  with_files(Files { ..files, holidays: "date\n2027-01-01\n" }, () => {
     expect tables() == expected
   })
 }
-
-// The bank's holidays for 2026, and its rules with `more_rules` from line 13 on. `withheld` and
-// `paid` have a word for each row.
-fn with_bank_files(withheld: Str, paid: Str, more_rules: [Str], scene: fn()) {
-  holidays = "01-01 01-19 02-16 05-25 06-19 07-03 09-07 10-12 11-11 11-26 12-25"
-  with_files(withheld.replace(" ", "\n"), "", () => {
-    write_file("rules.csv", rules_with(more_rules.join("\n")).replace(",quarter", ",year"))
-    write_file("holidays.csv", "date\n" + holidays.words().map(day => "2026-{day}\n").join(""))
-    write_payments(paid)
-    scene()
-  })
-}
-
-const monthly = "lookback_total,2026-01-01,42000"
 
 test "a report for a day says what's overdue, and what is still to pay" with scenarios {
   expected = """
@@ -408,7 +368,7 @@ test "a report for a day says what's overdue, and what is still to pay" with sce
   withheld = "2026-01-01,0 2026-04-30,3000 2026-05-29,2000 2026-06-15,12400 2026-06-30,91250.75"
   paid = "2026-07-01,103650.75,2026-06 2026-05-15,3000,2026-04 2026-06-17,1500,2026-05 "
     + "2026-06-23,500,2026-05"
-  with_bank_files(withheld, paid, [monthly], () => {
+  with_files(bank_files(withheld, paid, [monthly]), () => {
     expect tables("--payments paid.csv --as-of 2026-06-22") == expected
   })
 }
@@ -418,14 +378,14 @@ test "a deposit is only overdue once its deadline has passed" with scenarios {
     ("2026-05-15", "Overdue: 0.00\nDue next: 300.00 on Fri 2026-05-15\n", "300.00 to pay\n"),
     ("2026-05-16", "Overdue: 300.00\nDue next: nothing\n", "300.00 OVERDUE\n"),
   )
-  with_bank_files("2026-04-30,300", "", [monthly], () => {
+  with_files(bank_files("2026-04-30,300", "", [monthly]), () => {
     printed = tables("--payments paid.csv --as-of {as_of}")
     expect printed.contains(summary) and printed.contains(status)
   })
 }
 
 test "a deadline that has been paid ahead isn't what is due next" with scenarios {
-  with_bank_files("2026-04-30,300 2026-05-04,20", "2026-05-01,300,", [monthly], () => {
+  with_files(bank_files("2026-04-30,300 2026-05-04,20", "2026-05-01,300,", [monthly]), () => {
     expect tables("--payments paid.csv --as-of 2026-05-04")
       .contains("Due next: 20.00 on Mon 2026-06-15\n")
   })
@@ -446,17 +406,10 @@ test "before anything is withheld, a payment made ahead is left over" with scena
        2  Wed 2026-04-29   300.00     300.00
 
     """
-  with_bank_files("2026-04-30,300", "2026-04-29,300,", [monthly], () => {
+  with_files(bank_files("2026-04-30,300", "2026-04-29,300,", [monthly]), () => {
     expect tables("--payments paid.csv --as-of 2026-04-29") == expected
   })
 }
-
-const twice_weekly = "lookback_total,2026-01-01,900000\nlookback_total,2027-01-01,900000"
-const usual_tiers = "penalty_tiers,2020-01-01,1:2% 6:5% 16:10%"
-const usual_allowance = "shortfall_allowed,2020-01-01,100.00 or 2% by day 15"
-const no_allowance = "shortfall_allowed,2020-01-01,none"
-
-fn penalties_on(as_of: Str) -> Text { "--payments paid.csv --as-of {as_of} --penalties" }
 
 test "without a shortfall, no penalty is owed and no rule for one is needed" with scenarios {
   expected = """
@@ -476,8 +429,8 @@ test "without a shortfall, no penalty is owed and no rule for one is needed" wit
     No penalty is owed.
     """
   withheld = "2026-12-26,0 2026-12-31,8900 2027-01-01,75.40 2027-01-05,600"
-  with_bank_files(withheld, "2027-01-06,900,2026", [twice_weekly], () => {
-    write_file("holidays.csv", "date\n2026-12-25\n2027-01-01\n")
+  files = bank_files(withheld, "2027-01-06,900,2026", [twice_weekly])
+  with_files(Files { ..files, holidays: "date\n2026-12-25\n2027-01-01\n" }, () => {
     expect tables(penalties_on("2027-01-06")) == expected
   })
 }
@@ -516,7 +469,7 @@ test "each part is charged for its own days late, by the tiers of its deadline" 
   paid = "2026-04-15,1000,2026-03 2026-04-20,1000.25,2026-03 2026-04-21,2000,2026-03 "
     + "2026-04-30,3000,2026-03 2026-05-01,999.75,2026-03 2026-05-17,1000,2026-04"
   more_rules = [monthly, usual_tiers, no_allowance, "penalty_tiers,2026-04-16,1:0% 3:1.5%"]
-  with_bank_files("2026-01-01,0 2026-03-31,10000 2026-04-30,4000", paid, more_rules, () => {
+  with_files(bank_files("2026-01-01,0 2026-03-31,10000 2026-04-30,4000", paid, more_rules), () => {
     expect tables(penalties_on("2026-05-18")) == expected
   })
 }
@@ -548,7 +501,7 @@ test "a cent short makes the next deposits late, and costs nothing" with scenari
     """
   withheld = "2026-01-01,0 2026-03-03,20000 2026-03-06,30000 2026-03-10,25000"
   paid = "2026-03-06,19999.99,2026 2026-03-11,30000,2026 2026-03-13,25000,2026"
-  with_bank_files(withheld, paid, [twice_weekly, usual_tiers, usual_allowance], () => {
+  with_files(bank_files(withheld, paid, [twice_weekly, usual_tiers, usual_allowance]), () => {
     expect tables(penalties_on("2026-04-15")) == expected
   })
 }
@@ -587,7 +540,7 @@ test "a shortfall is only excused if it's small, and all made up in time" with s
   paid = "2026-02-17,9800,2026-01 2026-03-16,200,2026-01 2026-03-16,9799.99,2026-02 "
     + "2026-03-17,200.01,2026-02 2026-04-15,900,2026-03 2026-04-17,100,2026-03 "
     + "2026-05-15,900,2026-04 2026-05-18,60,2026-04"
-  with_bank_files(withheld, paid, [monthly, usual_tiers, usual_allowance], () => {
+  with_files(bank_files(withheld, paid, [monthly, usual_tiers, usual_allowance]), () => {
     expect tables(penalties_on("2026-06-16")) == expected
   })
 }
@@ -617,7 +570,7 @@ test "a make-up date in a year with no holidays listed gets a warning" with scen
     """
   more_rules = ["{monthly}", "{usual_tiers}", usual_allowance.replace("day 15", "day 31")]
   paid = "2026-12-15,4950,2026-11 2026-12-18,20,2026-11"
-  with_bank_files("2026-01-01,0 2026-11-30,5000", paid, more_rules, () => {
+  with_files(bank_files("2026-01-01,0 2026-11-30,5000", paid, more_rules), () => {
     expect tables(penalties_on("2026-12-21")) == expected
   })
 }
@@ -625,7 +578,7 @@ test "a make-up date in a year with no holidays listed gets a warning" with scen
 test "so does one that was missed, but only a small shortfall has one" with scenarios {
   warning = "Warning: No holiday is listed for 2027"
   more_rules = [monthly, usual_tiers, usual_allowance]
-  with_bank_files("2026-01-01,0 2026-11-30,5000", "2026-12-15,4900,", more_rules, () => {
+  with_files(bank_files("2026-01-01,0 2026-11-30,5000", "2026-12-15,4900,", more_rules), () => {
     expect tables(penalties_on("2027-06-01")).contains(warning)
     expect not tables("--payments paid.csv --as-of 2027-06-01").contains(warning)
     write_payments("2026-12-15,4899.99,")
@@ -637,7 +590,7 @@ test "the allowed percentage of a deposit isn't rounded up" with scenarios {
   // 2% of this deposit is 200.0098.
   (paid, why) = each(("9800.49", "0.00  make up by"), ("9800.48", "4.00  2.00%"))
   more_rules = [monthly, usual_tiers, usual_allowance]
-  with_bank_files("2026-03-31,10000.49", "2026-04-15,{paid},", more_rules, () => {
+  with_files(bank_files("2026-03-31,10000.49", "2026-04-15,{paid},", more_rules), () => {
     expect tables(penalties_on("2026-04-16")).contains(why)
   })
 }
@@ -645,7 +598,7 @@ test "the allowed percentage of a deposit isn't rounded up" with scenarios {
 test "a make-up date after the last date there is prints no calendar" with scenarios {
   more_rules = ["lookback_total,9999-01-01,0", usual_tiers, usual_allowance]
   message = "deposits: a make-up date would fall after the year 9999\n"
-  with_bank_files("9999-11-30,5", "", more_rules, () => {
+  with_files(bank_files("9999-11-30,5", "", more_rules), () => {
     expect run_command("{arguments} {penalties_on("9999-12-31")}")
       == CommandResult { exit_code: 1, stderr: message }
   })
@@ -661,7 +614,8 @@ test "a shortfall needs both rules to be in force on its deadline" with scenario
   more_rules = ["{monthly}", "penalty_tiers,{tiers_from},1:2%", allowed]
   message = "deposits: rules.csv: no {missing} rule is in force on 2026-04-15, the deadline of a "
     + "deposit with a shortfall\n"
-  with_bank_files("2026-03-31,10000", each("2026-04-20,10000,2026-03", ""), more_rules, () => {
+  files = bank_files("2026-03-31,10000", each("2026-04-20,10000,2026-03", ""), more_rules)
+  with_files(files, () => {
     expect run_command("{arguments} {penalties_on("2026-05-01")}")
       == CommandResult { exit_code: 1, stderr: message }
     expect not tables("--payments paid.csv --as-of 2026-05-01").contains("enalt")
@@ -677,9 +631,10 @@ test "penalties come after what's left over, and cite their rule's source" with 
           1  Wed 2026-04-15  not yet  100.00          1     2.00  2.00% [penalty_tiers, line 14: Manual 7.1]
              Total                                          2.00
     """
-  with_bank_files("2026-03-31,100", "2026-04-15,5,2025", [], () => {
-    rows = rules_with("{monthly}\n{usual_tiers}\n{no_allowance}\n").replace("\n", ",\n")
-    write_file("rules.csv", rows.replace("value,", "value,source").replace("%,", "%,Manual 7.1"))
+  files = bank_files("2026-03-31,100", "2026-04-15,5,2025", [monthly, usual_tiers, no_allowance])
+  rows = "{files.rules}\n".replace("\n", ",\n")
+  rules = rows.replace("value,", "value,source").replace("%,", "%,Manual 7.1")
+  with_files(Files { ..files, rules }, () => {
     expect tables(penalties_on("2026-04-16")).ends_with(expected)
   })
 }
@@ -689,7 +644,7 @@ test "a spanning deposit still leaves its first month's payments for one not yet
     with scenarios {
   withheld = "2026-01-28,0 2026-01-30,5000 2026-01-31,90000 2026-02-01,20000 2026-02-02,100000"
   paid = "2026-02-02,90000,2026-01 2026-02-02,20000,2026-02 2026-02-02,100000,2026-02"
-  with_bank_files(withheld, paid, [twice_weekly], () => {
+  with_files(bank_files(withheld, paid, [twice_weekly]), () => {
     command = "--payments paid.csv --as-of 2026-02-04"
     expect read_calendar(tables(command)).deposits.map(row => row.overdue_cents) == [0, 500_000, 0]
     write_payments("{paid} 2026-02-04,5000,2026-01")
@@ -701,8 +656,8 @@ test "a spanning deposit still leaves its first month's payments for one not yet
 // paid on time, and `spanning` is what was paid for the 110,000.
 fn expect_month_end_report(spanning: Str, expected: Str) {
   paid = "2026-02-02,5000,2026-01 2026-02-11,700,2026-02 {spanning}"
-  more_rules = ["lookback_total,2026-01-01,60000", usual_tiers, usual_allowance]
-  with_bank_files("{month_end} 2026-02-06,700", paid, more_rules, () => {
+  more_rules = [twice_weekly_in_2026, usual_tiers, usual_allowance]
+  with_files(bank_files("{month_end} 2026-02-06,700", paid, more_rules), () => {
     expect tables(penalties_on("2026-03-31")) == expected
   })
 }
@@ -773,8 +728,7 @@ test "a bad as-of day, or an option without the one it needs, exits with 2" with
       "--penalties was given twice",
     ),
   )
-  with_files("2027-01-05,100", "", () => {
-    write_payments("")
+  with_files(quarterly_files("2027-01-05,100"), () => {
     result = run_command("{arguments} {options}")
     expect result.exit_code == 2 and result.stdout == ""
     expect result.stderr.lines()[0].contains(message)
@@ -788,14 +742,11 @@ test "rows after the as-of day are still checked for mistakes" with scenarios {
     ("", "2027-03-01,lots,", "paid.csv, line 2"),
     ("", "2027-03-01,1,March", "paid.csv, line 2"),
   )
-  with_files(withheld, "", () => {
-    write_payments(paid)
+  with_files(quarterly_files(withheld, paid), () => {
     result = run_command("{arguments} --payments paid.csv --as-of 2027-01-05")
     expect result.exit_code == 1 and result.stdout == "" and result.stderr.contains(place)
   })
 }
-
-const minimum = "monthly_minimum,2020-01-01,200.00"
 
 test "a month under the minimum goes in with the next, and exactly the minimum doesn't"
     with scenarios {
@@ -825,7 +776,7 @@ test "a month under the minimum goes in with the next, and exactly the minimum d
 
     """
   withheld = "2026-01-01,0 2026-04-28,11.72 2026-05-28,900 2026-06-26,200 2026-07-10,100 2026-07-28,99.99 2026-09-30,0"
-  with_bank_files(withheld, "", [monthly, minimum], () => {
+  with_files(bank_files(withheld, "", [monthly, minimum]), () => {
     expect run_command(arguments) == CommandResult { stdout: expected }
   })
 }
@@ -839,7 +790,7 @@ test "a period is carried only once, and the month after starts afresh" with sce
          Total           410.00
     """
   withheld = "2026-01-01,0 2026-04-28,50 2026-05-28,60 2026-06-30,300"
-  with_bank_files(withheld, "", [monthly, minimum], () => { expect tables() == expected })
+  with_files(bank_files(withheld, "", [monthly, minimum]), () => { expect tables() == expected })
 }
 
 test "a carried amount counts toward the next-day threshold" with scenarios {
@@ -862,7 +813,7 @@ test "a carried amount counts toward the next-day threshold" with scenarios {
 
     """
   withheld = "2026-01-01,0 2026-04-28,150 2026-05-20,99900 2026-05-28,40 2026-06-30,0"
-  with_bank_files(withheld, "", [monthly, minimum], () => {
+  with_files(bank_files(withheld, "", [monthly, minimum]), () => {
     expect run_command(arguments) == CommandResult { stdout: expected }
   })
 }
@@ -900,7 +851,7 @@ test "the minimum is that of the first month's last day, and the due day that of
     "monthly_minimum,2026-07-31,0",
     "monthly_due_day,2026-06-30,20",
   ]
-  with_bank_files(withheld, "", more_rules, () => {
+  with_files(bank_files(withheld, "", more_rules), () => {
     expect run_command(arguments) == CommandResult { stdout: expected }
   })
 }
@@ -931,11 +882,8 @@ test "twice-weekly tax doesn't join a carried amount, which still gets the later
 
     """
   withheld = "2026-01-01,0 2026-04-09,100000 2026-04-20,80 2026-05-05,500 2026-06-30,0"
-  with_bank_files(withheld, "", [monthly, minimum], () => {
-    write_file(
-      "rules.csv",
-      (read_file("rules.csv") else panic("it was written")).replace("next day", "next month"),
-    )
+  files = bank_files(withheld, "", [monthly, minimum])
+  with_files(Files { ..files, rules: files.rules.replace("next day", "next month") }, () => {
     expect run_command(arguments) == CommandResult { stdout: expected }
   })
 }
@@ -957,7 +905,7 @@ test "it isn't counted with twice-weekly tax, and monthly tax after that doesn't
     "lookback_total,2026-05-01,60000",
     "lookback_total,2026-05-15,42000",
   ]
-  with_bank_files(withheld, "", more_rules, () => { expect tables() == expected })
+  with_files(bank_files(withheld, "", more_rules), () => { expect tables() == expected })
 }
 
 test "payments go by a carried deposit's new deadline" with scenarios {
@@ -972,12 +920,10 @@ test "payments go by a carried deposit's new deadline" with scenarios {
        3  Thu 2026-06-18   900.00     900.00        1  Mon 2026-06-15          3
     """
   withheld = "2026-01-01,0 2026-04-28,150 2026-05-28,900 2026-06-30,0"
-  with_bank_files(
-    withheld,
-    "2026-05-29,150,2026-04 2026-06-18,900,2026-05",
-    [monthly, minimum],
-    () => { expect tables("--payments paid.csv") == expected },
-  )
+  paid = "2026-05-29,150,2026-04 2026-06-18,900,2026-05"
+  with_files(bank_files(withheld, paid, [monthly, minimum]), () => {
+    expect tables("--payments paid.csv") == expected
+  })
 }
 
 test "so does a report for a day, whose warning gives the period's new last day" with scenarios {
@@ -999,7 +945,7 @@ test "so does a report for a day, whose warning gives the period's new last day"
     No penalty is owed.
     """
   withheld = "2026-01-01,0 2026-02-10,250 2026-04-28,150 2026-05-28,900"
-  with_bank_files(withheld, "2026-03-16,250,2026-02", [monthly, minimum], () => {
+  with_files(bank_files(withheld, "2026-03-16,250,2026-02", [monthly, minimum]), () => {
     expect tables(penalties_on("2026-05-20")) == expected
   })
 }
@@ -1014,7 +960,7 @@ test "totals that start with a month get a warning if the one before may have be
 
     Warning: The daily totals start on 2026-05-01, but the first deposit period began on 2026-04-01 if that month was carried. Earlier withholding could change its deadline.
     """
-  with_bank_files("2026-05-01,0 2026-05-12,50 2026-07-31,0", "", [monthly, minimum], () => {
+  with_files(bank_files("2026-05-01,0 2026-05-12,50 2026-07-31,0", "", [monthly, minimum]), () => {
     expect tables() == expected
   })
 }
@@ -1029,7 +975,7 @@ test "it replaces the usual warning about the start" with scenarios {
     Warning: The daily totals start on 2026-01-12, but the first deposit period began on 2025-12-01 if that month was carried. Earlier withholding could change its deadline.
     Warning: The daily totals end on 2026-01-20, but the last deposit period runs to 2026-01-31. More withholding could bring its deadline forward.
     """
-  with_bank_files("2026-01-12,900 2026-01-20,40", "", [monthly, minimum], () => {
+  with_files(bank_files("2026-01-12,900 2026-01-20,40", "", [monthly, minimum]), () => {
     expect tables() == expected
   })
 }
@@ -1043,8 +989,8 @@ test "ignored columns may share a name, and three digits may follow what can't b
          Total           1,257.00
     """
   rows = "2026-05-01,0,a,b\n2026-05-12,50.00,945,b\n2026-06-10,1200,945,b\n2026-06-30,7,2026,b"
-  with_bank_files("", "", [monthly, "monthly_minimum,2026-05-01,200.00"], () => {
-    write_file("withheld.csv", "date,amount,note,note\n{rows}")
+  files = bank_files("", "", [monthly, "monthly_minimum,2026-05-01,200.00"])
+  with_files(Files { ..files, withheld: "date,amount,note,note\n{rows}" }, () => {
     expect tables() == expected
   })
 }
@@ -1061,8 +1007,7 @@ test "more columns change nothing, unless one repeats a column that's read" (
   more: List<(Heading, Bool)>,
 ) with scenarios {
   command = "{arguments} --payments payments.csv"
-  scenarios.run(main, autostart: false, () => {
-    for (name, contents) in example_files { write_file("./{name}", contents) }
+  with_example_files(() => {
     plain = run_command(command)
     for (name, contents) in example_files {
       lines = contents.utf8_lossy().lines()
@@ -1081,8 +1026,6 @@ test "more columns change nothing, unless one repeats a column that's read" (
   })
 }
 
-const example_files = embed "../example/"
-
 test "the example of penalties in README.md" with scenarios {
   expected = """
     Penalties
@@ -1091,8 +1034,7 @@ test "the example of penalties in README.md" with scenarios {
           5  Wed 2027-01-06  not yet              75.40          1      0.00  make up by Mon 2027-02-15 [shortfall_allowed, line 16: Tax manual 7.2]
              Total                                                  2,073.02
     """
-  scenarios.run(main, autostart: false, () => {
-    for (name, contents) in example_files { write_file("./{name}", contents) }
+  with_example_files(() => {
     printed = tables("--payments payments.csv --as-of 2027-01-07 --penalties")
     expect printed.starts_with("As of Thu 2027-01-07\nOverdue: 75.40\nDue next: nothing\n")
     expect printed.ends_with(expected)
@@ -1110,8 +1052,7 @@ test "the example in README.md" with scenarios {
       5  Wed 2027-01-06       75.40  twice-weekly  2027    2027-01-01                75.40 unpaid
          Total           117,426.50
     """
-  scenarios.run(main, autostart: false, () => {
-    for (name, contents) in example_files { write_file("./{name}", contents) }
+  with_example_files(() => {
     result = run_command("{arguments} --payments payments.csv")
     expect result.exit_code == 0 and result.stdout.first_bytes(expected.size) == expected
   })
@@ -1202,8 +1143,8 @@ test "nothing withheld or paid after the as-of day changes the report for that d
     "{arguments} --payments paid.csv --as-of {day}{if has_penalties { " --penalties" } else { "" }}"
   rows = withheld.map((offset, cents) => "{day_at(offset)},{amount_cell(cents)}\n")
   payment_rows = paid.map(each => each.line())
-  with_files(rows.join(""), "lookback_total,2028-01-01,0\n{terms.rows("2027-01-01")}", () => {
-    write_payments(payment_rows.join(""))
+  more_rules = "lookback_total,2028-01-01,0\n{terms.rows("2027-01-01")}"
+  with_files(quarterly_files(rows.join(""), payment_rows.join(""), more_rules), () => {
     result = run_command(command)
     expect result.exit_code == 0
 
@@ -1243,9 +1184,12 @@ test "a report for a day is the plain one so far, with a model's opening and pen
 
   more_rules = "lookback_total,2028-01-01,60000\n{terms[0].rows("2027-01-01")}"
     + terms[1].rows(day_at(terms_change))
-  with_files(rows.join(""), more_rules, () => {
-    write_file("holidays.csv", "date\n" + holidays.map(day => "{day}\n").join(""))
-    write_payments(payment_rows.join(""))
+  files = Files {
+    ..quarterly_files(rows.join(""), payment_rows.join(""), more_rules),
+    holidays: "date\n" + holidays.map(day => "{day}\n").join(""),
+  }
+
+  with_files(files, () => {
     result = run_command("{arguments} {penalties_on("{as_of}")}")
     expect result.exit_code == 0
 
@@ -1275,10 +1219,13 @@ test "every cent in the files is in the printed tables, once" (
   style: Style,
   paid: List<Paid>,
 ) with scenarios {
-  with_files("", "lookback_total,2028-01-01,0", () => {
-    rows = withheld.map((offset, cents) => style.line(day_at(offset), amount_cell(cents)))
-    write_file("withheld.csv", style.line("date", "amount") + rows.join(""))
-    write_file("paid.csv", "date,amount,for\n" + paid.map(each => each.line()).join(""))
+  rows = withheld.map((offset, cents) => style.line(day_at(offset), amount_cell(cents)))
+  files = Files {
+    ..quarterly_files("", paid.map(each => each.line()).join(""), "lookback_total,2028-01-01,0"),
+    withheld: style.line("date", "amount") + rows.join(""),
+  }
+
+  with_files(files, () => {
     result = run_command("{arguments} --payments paid.csv")
     expect result.exit_code == 0
 
