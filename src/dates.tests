@@ -16,6 +16,6 @@ expect day_after(date("9999-12-31")) fails PastLastDate {}
 
 test "every period reads back" (period: Period) { expect parse_period("{period}") == period }
 
-test "anything else isn't a period" {
+test "text that isn't a month, a quarter or a year isn't read as a period" {
   expect parse_period(each("", "27", "2027-", "2027-13", "2027-Q0", "2027-Q5", "+027")) is none
 }

@@ -76,7 +76,7 @@ test "a lower next-day threshold takes effect on its day, even with nothing with
   expect listed("2027-03-01,80000", lower) == ["2027-Q1 80000.00 due 2027-03-11"]
 }
 
-test "it does so even after the schedule has changed" {
+test "a lower next-day threshold catches what accumulated before the schedule changed" {
   lower = "lookback_threshold,2027-03-08,over 1\nnext_day_threshold,2027-03-10,at least 75000"
   expect listed("2027-03-01,80000 2027-03-08,5", "{monthly}{lower}")
     == ["2027-Q1 80000.00 due 2027-03-11", "2027-Q1 5.00 due 2027-03-12"]

@@ -51,7 +51,7 @@ test "a row that a separator may have split is refused, and the message says wha
   expect parse("date,amount,note,branch,room\n2027-02-01,1,,7,850").days[0].amount == 1
 }
 
-test "any other row of the wrong length is refused for just that, even a blank one" {
+test "a row of the wrong length with no separator is refused for just that, even a blank one" {
   expect parse("date,amount\n{each("2027-02-01", "2027-02-01,1,x", ",,")}") fails BadLine {
     line: 2,
     message: "a row has a different number of cells than the header",

@@ -58,7 +58,7 @@ test "late, unpaid and left-over amounts are all shown" with scenarios {
   })
 }
 
-test "with no late payment, it says so" with scenarios {
+test "with no late payment, the report says so" with scenarios {
   paid = "2027-01-08,100,2027-Q1"
   with_files(quarterly_files("2027-01-05,100", paid), () => {
     printed = run_command("{arguments} --payments paid.csv").stdout
@@ -72,7 +72,7 @@ test "a warning follows the table" with scenarios {
   })
 }
 
-test "with nothing withheld, it says so" with scenarios {
+test "with nothing withheld, the report says so" with scenarios {
   with_files(quarterly_files(""), () => {
     expect run_command(arguments)
       == CommandResult { stdout: "Nothing was withheld, so no deposit is due.\n" }
@@ -245,7 +245,7 @@ test "a deposit that spans two months may be paid whole under the second" with s
   })
 }
 
-test "it may be split between its months" with scenarios {
+test "a deposit that spans two months may be paid in part under each" with scenarios {
   expected = """
     Deposits
     No.  Deadline            Amount  Schedule      Period  Withheld                  Status
@@ -263,7 +263,8 @@ test "it may be split between its months" with scenarios {
   })
 }
 
-test "where there isn't enough for both, the earlier deadline comes first" with scenarios {
+test "a spanning deposit comes before the one it overtakes, if there isn't enough for both"
+    with scenarios {
   expected = """
     Deposits
     No.  Deadline            Amount  Schedule      Period  Withheld                  Status
@@ -290,7 +291,8 @@ test "an earlier accumulation is refused from the first row on, even one of zero
   })
 }
 
-test "it's accepted on the day before, or if the totals have no rows" with scenarios {
+test "an earlier accumulation is accepted before the first row, or if there is none"
+    with scenarios {
   expected = """
     Deposits
     No.  Deadline        Amount  Schedule      Period  Withheld
@@ -318,7 +320,8 @@ test "totals that start partway through a deposit period get the first warning" 
   with_files(bank_files("2026-03-16,60000", "", [monthly]), () => { expect tables() == expected })
 }
 
-test "they get none if nothing was withheld until a later period" with scenarios {
+test "totals that start partway through a period with nothing withheld get no warning"
+    with scenarios {
   expected = """
     Deposits
     No.  Deadline        Amount  Schedule  Period  Withheld
@@ -575,7 +578,8 @@ test "a make-up date in a year with no holidays listed gets a warning" with scen
   })
 }
 
-test "so does one that was missed, but only a small shortfall has one" with scenarios {
+test "a small shortfall's make-up date gets the holiday warning even if it was missed"
+    with scenarios {
   warning = "Warning: No holiday is listed for 2027"
   more_rules = [monthly, usual_tiers, usual_allowance]
   with_files(bank_files("2026-01-01,0 2026-11-30,5000", "2026-12-15,4900,", more_rules), () => {
@@ -687,7 +691,7 @@ test "a spanning deposit that's partly late doesn't make a paid one overdue" wit
   expect_month_end_report("2026-02-03,108000,2026-02 2026-02-12,2000,2026-02", expected)
 }
 
-test "nor does one that's all a day late" with scenarios {
+test "a spanning deposit that's all a day late doesn't make a paid one overdue" with scenarios {
   expected = """
     As of Tue 2026-03-31
     Overdue: 0.00
@@ -888,7 +892,7 @@ test "twice-weekly tax doesn't join a carried amount, which still gets the later
   })
 }
 
-test "it isn't counted with twice-weekly tax, and monthly tax after that doesn't join it"
+test "a carried amount isn't counted with twice-weekly tax, or with monthly tax after that"
     with scenarios {
   expected = """
     Deposits
@@ -926,7 +930,8 @@ test "payments go by a carried deposit's new deadline" with scenarios {
   })
 }
 
-test "so does a report for a day, whose warning gives the period's new last day" with scenarios {
+test "a report for a day has a carried period's new deadline, and warns of its new last day"
+    with scenarios {
   expected = """
     As of Wed 2026-05-20
     Overdue: 0.00
@@ -965,7 +970,8 @@ test "totals that start with a month get a warning if the one before may have be
   })
 }
 
-test "it replaces the usual warning about the start" with scenarios {
+test "the warning that a month may have been carried replaces the usual one about the start"
+    with scenarios {
   expected = """
     Deposits
     No.  Deadline        Amount  Schedule  Period  Withheld
@@ -1026,7 +1032,7 @@ test "more columns change nothing, unless one repeats a column that's read" (
   })
 }
 
-test "the example of penalties in README.md" with scenarios {
+test "README.md's example of penalties prints what it shows" with scenarios {
   expected = """
     Penalties
     Deposit  Deadline        Paid                Amount  Days late   Penalty  Why
@@ -1041,7 +1047,7 @@ test "the example of penalties in README.md" with scenarios {
   })
 }
 
-test "the example in README.md" with scenarios {
+test "README.md's first example prints what it shows" with scenarios {
   expected = """
     Deposits
     No.  Deadline            Amount  Schedule      Period  Withheld                  Status

@@ -442,7 +442,7 @@ test "the deposits, deadlines and reasons match the model's" (story: Story) {
   expect_same_as_model(world)
 }
 
-test "they do so with a monthly minimum too" (
+test "with a monthly minimum, the deposits, deadlines and reasons match the model's" (
   story: Story,
   first_minimum: Total?,
   minimums: List<(When, Total)>,

@@ -5,7 +5,7 @@ test "an amount has at most two decimal places" {
   expect parse("92233720368547758.07") == Money.units(Int.max_value())
 }
 
-test "anything else is refused, and never rounded" {
+test "a malformed amount is refused, and never rounded" {
   text = each("", ".5", "1.", "1.500", "-1", "+1", "1,000", "1e3", "$5", "92233720368547758.08")
   expect parse(text) is none
 }

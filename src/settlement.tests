@@ -74,7 +74,7 @@ test "two months' payments share a deposit that spans both, whichever row comes 
     == ["0.00 late, 0.00 unpaid", "0.00 late, 0.00 unpaid"]
 }
 
-test "a late payment for one of those months isn't hidden by the other's" {
+test "a late payment for one of a spanning deposit's months isn't hidden by the other's" {
   paid = "2027-03-05,250,2027-03 2027-03-20,100,2027-02"
   expect outcome("2027-02-27,100 2027-03-02,50 2027-03-05,200", paid, 60_000)
     == ["100.00 late, 0.00 unpaid", "0.00 late, 0.00 unpaid"]
@@ -92,13 +92,13 @@ test "a next-day deposit that spans two months leaves an earlier deposit its pay
   expect outcome(overtaking, "{february} {spanning} {march}", 60_000) == [on_time, on_time, on_time]
 }
 
-test "a second payment for that deposit, made late, doesn't stand in for the first" {
+test "a second, late payment for an overtaken deposit doesn't stand in for the first" {
   paid = "2027-03-01,100,2027-02 2027-03-02,100000,2027-03 2027-03-10,200,2027-03"
   expect outcome(overtaking, "{paid} 2027-03-20,100,2027-02", 60_000)
     == [on_time, on_time, on_time, "100.00 left over"]
 }
 
-test "if its only payment was late, that's shown, and no other deposit goes unpaid" {
+test "an overtaken deposit that was paid late shows as late, and no other goes unpaid" {
   paid = "2027-03-02,60000,2027-02 2027-03-02,40200,2027-03 2027-03-20,100,2027-02"
   expect outcome(overtaking, paid, 60_000) == [on_time, "100.00 late, 0.00 unpaid", on_time]
 }
@@ -108,7 +108,7 @@ test "a spanning deposit that's late anyway still leaves the earlier one its pay
   expect outcome(overtaking, paid, 60_000) == ["100000.00 late, 0.00 unpaid", on_time, on_time]
 }
 
-test "a payment that it takes in two turns is listed as late once" {
+test "a payment that a spanning deposit takes in two turns is listed as late once" {
   paid = payments.parse("date,amount,for\n2027-03-04,60000,2027-02\n2027-03-04,10,2027-03")
   shares = settle(planned_from(overtaking, 60_000), paid).accounts[0].late_shares()
   expect shares.map(share => "{share.amount}") == ["60000.00", "10.00"]
@@ -128,20 +128,20 @@ fn lines_taken(withheld: Str, paid: Str) -> List<Text> {
   })
 }
 
-test "in place of what it gives back, it takes what's too late for all, and then the earliest" {
+test "a deposit that gives way takes what's too late for all instead, and then the earliest" {
   paid = "2027-03-01,100,2027-02 2027-03-04,99970,2027-03 2027-03-10,200,2027-03 "
     + "2027-03-12,10,2027-03 2027-03-11,20,2027-03"
   expect lines_taken(overtaking, paid)
     == ["3: 99970.00, 6: 20.00, 5: 10.00", "2: 100.00", "4: 200.00"]
 }
 
-test "the rest of what it takes is as usual, even where more is too late for all" {
+test "a deposit that gives way keeps its other payments, even where more is too late for all" {
   paid = "2027-03-01,100,2027-02 2027-03-04,100000,2027-03 2027-03-11,200,2027-03"
   expect lines_taken(overtaking, paid)
     == ["3: 99900.00, 4: 100.00", "2: 100.00", "3: 100.00, 4: 100.00"]
 }
 
-test "it gives back no more than is needed, and no more than is left over" {
+test "a deposit gives back no more than is needed, and no more than is left over" {
   paid = "2027-03-01,100,2027-02 2027-03-02,99940,2027-03 2027-03-10,200,2027-03"
   expect outcome(overtaking, "{paid} 2027-03-11,90,2027-03", 60_000)
     == ["60.00 late, 0.00 unpaid", on_time, on_time, "30.00 left over"]
@@ -149,20 +149,20 @@ test "it gives back no more than is needed, and no more than is left over" {
     == ["25.00 late, 0.00 unpaid", "0.00 late, 35.00 unpaid", on_time]
 }
 
-test "it gives nothing back for a deposit that a wider payment covers" {
+test "nothing is given back for a deposit that a wider payment covers" {
   paid = "2027-03-01,100,2027-02 2027-03-02,99900,2027-03 2027-03-03,100,2027-Q1 "
     + "2027-03-10,200,2027-03 2027-03-11,90,2027-03"
   expect outcome("{overtaking} 2027-06-01,7", paid, 60_000)
     == [on_time, on_time, on_time, "0.00 late, 7.00 unpaid", "90.00 left over"]
 }
 
-test "a wider payment for another deposit doesn't stop it giving way" {
+test "a wider payment for another deposit doesn't stop a spanning one giving way" {
   paid = "2027-03-01,100,2027-02 2027-03-04,100000,2027-03 2027-03-10,200,2027-03"
   expect outcome("{overtaking} 2027-06-01,7", "{paid} 2027-06-01,7,2027-Q2", 60_000)
     == ["100000.00 late, 0.00 unpaid", on_time, on_time, on_time]
 }
 
-test "the limit in README.md: a late payment can meet it with no spanning deposit" {
+test "a limit in README.md: with mixed marks, a late payment can leave another deposit unpaid" {
   paid = "2027-06-01,5000,2027 2027-06-07,100000,2027-06 2027-06-29,150,2027-06"
   expect outcome("2027-05-27,5000 2027-06-03,100000 2027-06-25,150", paid) == [
     "95000.00 late, 0.00 unpaid",
@@ -183,7 +183,7 @@ test "an overtaken deposit that spans two months is left just what its own first
     == [on_time, on_time, on_time, on_time]
 }
 
-test "the limit in README.md: only a month's payments are left for others, and not a quarter's" {
+test "a limit in README.md: only a month's payments are left for others, and not a quarter's" {
   withheld = "2027-03-30,100 2027-03-31,60000 2027-04-01,40000 2027-04-02,200"
   more_rules = "reporting_period,2027-01-01,year\ntwice_weekly_business_days,2027-01-01,4"
   (march, later) = ("2027-04-01,100,2027-Q1", "2027-04-08,200,2027-Q2")
@@ -278,7 +278,7 @@ test "payments go where a model that pays one unit at a time puts them" (
 }
 
 // Scattered days seldom make such a deposit. This one is withheld on March 31 and April 1.
-test "they do so too where a deposit that spans two months overtakes others" (
+test "payments match the model's where a deposit that spans two months overtakes others" (
   withheld: Map<Offset, Units>,
   paid: List<Paid>,
   by_month: [(Offset, Units, Offset); 6],
@@ -465,7 +465,7 @@ test "staff who mark every payment with a month or a day, and pay on time, are t
 data NearEnd { month: Int where 0 <= it <= 2, at: Int where 0 <= it <= 7 }
 
 // A carried deposit can span two months, and be overtaken by deposits of either schedule.
-test "they are told so too where months are carried" (
+test "staff who pay on time by month or by day are told so where months are carried" (
   around_ends: [[Marked; 8]; 3],
   is_quiet: [[Bool; 8]; 3],
   business_days: BusinessDays,

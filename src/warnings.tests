@@ -21,11 +21,11 @@ test "a deposit period that the records don't finish gets a warning" {
   ]
 }
 
-test "one that has finished, or that was sped up, doesn't" {
+test "a deposit period that has finished, or that was sped up, gets no warning" {
   expect warnings_for(each("", "2027-03-10,5\n2027-03-31,0", "2027-03-10,100000")).is_empty()
 }
 
-test "one that only crosses after the records end, when the threshold drops, gets a warning" {
+test "a period that only crosses after the records end, when the threshold drops, gets a warning" {
   lower = "next_day_threshold,2027-03-20,at least 75000"
   expect warnings_for("2027-03-01,80000", lower) == [
     "The daily totals end on 2027-03-01, but the last deposit period runs to 2027-03-31. "
@@ -34,7 +34,7 @@ test "one that only crosses after the records end, when the threshold drops, get
   expect warnings_for("2027-03-01,80000\n2027-03-20,0", lower).is_empty()
 }
 
-test "a carried period gets one until the records reach its new last day" {
+test "a carried period gets a warning until the records reach its new last day" {
   minimum = "monthly_minimum,2027-01-01,200"
   end = each("2027-03-11", "2027-03-31", "2027-04-29")
   expect warnings_for("2027-03-10,5\n{end},0", minimum) == [
@@ -62,7 +62,7 @@ test "the first period is that of the first day's schedule, even for a next-day 
   expect warnings_from("2027-03-15,0\n{rows}", rules_text) == [starts_late("2027-03-15", began)]
 }
 
-test "a row of zero on or before its first day silences that warning" {
+test "a row of zero by the first period's first day silences the warning about the start" {
   (total, zero) = each((0, "2027-03-01"), (0, "2027-02-27"), (60_000, "2027-03-13"))
   rules_text = rules_with("lookback_total,2027-01-01,{total}")
   expect warnings_from("{zero},0\n2027-03-16,5\n2027-03-31,0", rules_text).is_empty()
@@ -75,7 +75,7 @@ test "a twice-weekly period doesn't begin before the first rule for its close" {
   expect warnings_from("2027-03-15,5\n2027-03-16,0", rules_text).is_empty()
 }
 
-test "nor before the first day that there is" {
+test "a twice-weekly period doesn't begin before the first day that there is" {
   rules_text = rules_with("lookback_total,0000-01-01,60000").replace("2000-01-01", "0000-01-01")
   expect warnings_from("0000-01-02,5", rules_text)[0] == starts_late("0000-01-02", "0000-01-01")
 }
@@ -89,7 +89,7 @@ test "the month before may have been carried, unless the records start by its fi
   expect warnings_from("2027-04-01,0\n{rows}", rules_text).is_empty()
 }
 
-test "it wasn't without a minimum on its last day, and it doesn't join twice-weekly tax" {
+test "the month before only counts with a minimum on its last day, and for monthly tax" {
   more_rules = each(
     "monthly_minimum,2027-05-01,200",
     "monthly_minimum,2027-01-01,200\nmonthly_minimum,2027-04-30,0",
@@ -112,7 +112,7 @@ test "a year with deadlines but no holidays gets one warning" {
     == ["No holiday is listed for 2028, so its deadlines may be too early."]
 }
 
-test "a December gets one only if a business day was counted in it" {
+test "a December gets the holiday warning only if a business day was counted in it" {
   rules_text = rules_with("lookback_total,2028-01-01,60000")
   no_holidays = ["2028", "2029"].map(year => {
     "No holiday is listed for {year}, so its deadlines may be too early."
@@ -123,7 +123,7 @@ test "a December gets one only if a business day was counted in it" {
   expect warnings_from("2028-12-01,0\n2028-12-26,5\n2028-12-29,5", rules_text) == no_holidays
 }
 
-test "each year that a long count passes through gets one" {
+test "each year that a long count passes through gets the holiday warning" {
   warned = warnings_for(
     "2027-12-28,5",
     "lookback_total,2027-12-01,60000\ntwice_weekly_business_days,2027-01-01,600",
