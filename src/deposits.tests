@@ -1,14 +1,13 @@
 import ./samples { date, rules_with }
 import ./history
-import ./rules
+import ./planning { planned_from }
 
 const monthly = "lookback_total,2027-01-01,50000\n"
 const twice_weekly = "lookback_total,2027-01-01,50000.01\n"
 
 // `withheld` has a "date,amount" word for each day.
 fn planned(withheld: Str, more_rules: Str) -> List<Deposit> {
-  calendar = Calendar { rules: rules.parse(rules_with(more_rules)), holidays: Set() }
-  plan(ledger.parse("date,amount\n{withheld.replace(" ", "\n")}"), calendar)
+  planned_from(withheld, rules_with(more_rules))
 }
 
 fn listed(withheld: Str, more_rules: Str) -> List<Text> {
@@ -232,7 +231,5 @@ test "no rule is guessed, and a row isn't used before its first day" {
 // Makes a monthly, a next-day and a twice-weekly deposit, with one rule starting on `from`.
 fn plan_with_rule_from(rule: Str, from: Date) -> List<Deposit> {
   rules_text = rules_with("").replace("{rule},2000-01-01", "{rule},{from}")
-  withheld =
-    ledger.parse("date,amount\n2025-07-01,0\n2027-02-10,1\n2027-03-09,100000\n2027-03-10,1")
-  plan(withheld, Calendar { rules: rules.parse(rules_text), holidays: Set() })
+  planned_from("2025-07-01,0 2027-02-10,1 2027-03-09,100000 2027-03-10,1", rules_text)
 }

@@ -7,7 +7,7 @@ import ./end_to_end/setup {
 }
 import ./lateness { Terms }
 import ./printed { read_calendar }
-import ./samples { date }
+import ./samples { date, day_from }
 
 test "deposits are listed by deadline, each with its reason" with scenarios {
   expected = """
@@ -1064,19 +1064,24 @@ test "README.md's first example prints what it shows" with scenarios {
   })
 }
 
-// The days run from 2027-12-01 into 2028. The amounts reach past the next-day threshold.
+// The days run from this one into 2028. The amounts reach past the next-day threshold.
+const day_zero = date("2027-12-01")
+
 type Offset = Int where 0 <= it <= 70
 type Cents = Int where 0 <= it <= 12_345_678
-type Target = Int where 0 <= it <= 3
 
-data Paid { on: Offset, cents: Cents, about: Offset, target: Target }
+// What the column "for" says of a day: the start of its date, with this many characters.
+table Mark | size: Size {
+  day      | 10
+  month    | 7
+  year     | 4
+  blank    | 0
+}
+
+data Paid { on: Offset, cents: Cents, about: Offset, mark: Mark }
 
 // The ways in which a spreadsheet may write the same daily totals.
 data Style { is_amount_first: Bool, is_quoted: Bool, drops_zeros: Bool, has_crlf: Bool }
-
-fn day_at(offset: Offset) -> Text {
-  "{date("2027-12-01").plus_days(offset) else panic("that's in 2028")}"
-}
 
 fn amount_cell(cents: Cents) -> Text { "{cents / 100}.{(cents % 100).zero_pad(2)}" }
 
@@ -1088,9 +1093,12 @@ fn Style.line(self, day: Str, amount: Str) -> Text {
 }
 
 fn Paid.line(self) -> Text {
-  about = day_at(@about)
-  "{day_at(@on)},{amount_cell(@cents)},{about[..[10, 7, 4, 0][@target]]}\n"
+  about = "{day_from(day_zero, @about)}"
+  "{@day()},{amount_cell(@cents)},{about[..@mark.size]}\n"
 }
+
+// The day on which it was paid, as it's printed.
+fn Paid.day(self) -> Text { "{day_from(day_zero, @on)}" }
 
 fn quarter_of(day: Str) -> Text { "{day[..4]}-Q{(date(day).month + 2) / 3}" }
 
@@ -1098,7 +1106,7 @@ fn expect_every_cent_withheld(calendar: printed.Printed, withheld: Map<Offset, C
   var found = List.filled(calendar.deposits.size, 0)
   for offset, cents in withheld {
     if cents == 0 { continue }
-    day = day_at(offset)
+    day = "{day_from(day_zero, offset)}"
     expect calendar.deposits.count(row => row.first_day <= day <= row.last_day) == 1
     for at, row in calendar.deposits {
       if not (row.first_day <= day <= row.last_day) { continue }
@@ -1117,7 +1125,7 @@ fn expect_every_cent_paid(calendar: printed.Printed, paid: [Paid]) {
 
   for share in calendar.late + calendar.left_over {
     payment = paid[share.line - 2]
-    expect share.paid == day_at(payment.on) and share.payment_cents == payment.cents
+    expect share.paid == payment.day() and share.payment_cents == payment.cents
   }
 
   for at, row in calendar.deposits {
@@ -1128,7 +1136,7 @@ fn expect_every_cent_paid(calendar: printed.Printed, paid: [Paid]) {
     // No more is shown as paid on time than had been paid by then.
     due = calendar.deposits.filter(other => other.deadline <= row.deadline)
     expect due.sum(other => other.cents - other.late_cents - other.unpaid_cents)
-      <= paid.filter(each => day_at(each.on) <= row.deadline).sum(each => each.cents)
+      <= paid.filter(each => each.day() <= row.deadline).sum(each => each.cents)
   }
 }
 
@@ -1144,10 +1152,10 @@ test "nothing withheld or paid after the as-of day changes the report for that d
   terms: Terms,
   has_penalties: Bool,
 ) with scenarios {
-  day = date(day_at(as_of))
+  day = day_from(day_zero, as_of)
   command =
     "{arguments} --payments paid.csv --as-of {day}{if has_penalties { " --penalties" } else { "" }}"
-  rows = withheld.map((offset, cents) => "{day_at(offset)},{amount_cell(cents)}\n")
+  rows = withheld.map((offset, cents) => "{day_from(day_zero, offset)},{amount_cell(cents)}\n")
   payment_rows = paid.map(each => each.line())
   more_rules = "lookback_total,2028-01-01,0\n{terms.rows("2027-01-01")}"
   with_files(quarterly_files(rows.join(""), payment_rows.join(""), more_rules), () => {
@@ -1164,7 +1172,7 @@ test "nothing withheld or paid after the as-of day changes the report for that d
 type FewCents = Int where 0 <= it <= 600
 
 // A day's tax is made of installments that are each paid some days later, and perhaps a rest.
-data Installment { cents: FewCents, delay: Int where 0 <= it <= 45, target: Target }
+data Installment { cents: FewCents, delay: Int where 0 <= it <= 45, mark: Mark }
 type Early = Int where 0 <= it <= 25
 
 test "a report for a day is the plain one so far, with a model's opening and penalties" (
@@ -1175,21 +1183,21 @@ test "a report for a day is the plain one so far, with a model's opening and pen
   terms_change: Offset,
   closed: List<Offset>,
 ) with scenarios {
-  as_of = date(day_at(70 - days_left))
-  holidays = closed.map(offset => date(day_at(offset)))
+  as_of = day_from(day_zero, 70 - days_left)
+  holidays = closed.map(offset => day_from(day_zero, offset))
   var rows = List<Text>()
   var payment_rows = other_payments.map(((each, cents)) => Paid { ..each, cents }.line())
   for about, (installments, never_paid) in withheld {
     total = installments.sum(each => each.cents) + (never_paid else 0)
-    rows.push("{day_at(about)},{amount_cell(total)}\n")
+    rows.push("{day_from(day_zero, about)},{amount_cell(total)}\n")
     for each in installments {
       on = about + each.delay
-      payment_rows.push(Paid { on, cents: each.cents, about, target: each.target }.line())
+      payment_rows.push(Paid { on, cents: each.cents, about, mark: each.mark }.line())
     }
   }
 
   more_rules = "lookback_total,2028-01-01,60000\n{terms[0].rows("2027-01-01")}"
-    + terms[1].rows(day_at(terms_change))
+    + terms[1].rows("{day_from(day_zero, terms_change)}")
   files = Files {
     ..quarterly_files(rows.join(""), payment_rows.join(""), more_rules),
     holidays: "date\n" + holidays.map(day => "{day}\n").join(""),
@@ -1203,7 +1211,7 @@ test "a report for a day is the plain one so far, with a model's opening and pen
     expect result.stdout.lines()[..3].join("\n")
       == lateness.opening_lines(calendar, as_of).join("\n")
     expect calendar.penalties == lateness.penalty_rows(calendar, as_of, holidays, deadline => {
-      if deadline < date(day_at(terms_change)) { (terms[0], 15) } else { (terms[1], 17) }
+      if deadline < day_from(day_zero, terms_change) { (terms[0], 15) } else { (terms[1], 17) }
     })
 
     expect calendar.penalties.is_empty() == result.stdout.contains("\nNo penalty is owed.\n")
@@ -1225,7 +1233,8 @@ test "every cent in the files is in the printed tables, once" (
   style: Style,
   paid: List<Paid>,
 ) with scenarios {
-  rows = withheld.map((offset, cents) => style.line(day_at(offset), amount_cell(cents)))
+  rows =
+    withheld.map((offset, cents) => style.line("{day_from(day_zero, offset)}", amount_cell(cents)))
   files = Files {
     ..quarterly_files("", paid.map(each => each.line()).join(""), "lookback_total,2028-01-01,0"),
     withheld: style.line("date", "amount") + rows.join(""),

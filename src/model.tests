@@ -1,11 +1,9 @@
 // Compares the deposits with a slow model, which lives through the calendar a day at a time. The
 // model is written from README.md, and shares none of the program's code.
 import time { Date }
-import ./deadlines { Calendar }
 import ./deposits { Deposit }
-import ./ledger
+import ./planning { planned_from }
 import ./report
-import ./rules
 import ./samples { date }
 import ./schedules
 import ./settlement
@@ -420,12 +418,7 @@ fn World.rules_file(self) -> Text {
 fn World.planned(self) -> List<Deposit> {
   var rows = @withheld.map((day, amount) => "{date_of(day)},{amount}\n")
   if not @withheld.has(@first_row) { rows.push("{date_of(@first_row)},0\n") }
-  calendar = Calendar {
-    rules: rules.parse(@rules_file()),
-    holidays: Set.of(@holidays.map(day => date_of(day))),
-  }
-
-  deposits.plan(ledger.parse("date,amount\n{rows.join("")}"), calendar)
+  planned_from(rows.join(""), @rules_file(), @holidays.map(day => date_of(day)))
 }
 
 test "the deposits, deadlines and reasons match the model's" (story: Story) {

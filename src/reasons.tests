@@ -1,10 +1,8 @@
-import ./deadlines { Calendar }
-import ./ledger
+import ./planning { planned_from }
 import ./samples { rules_with }
 
 fn explain_last(withheld: Str, rules_text: Str) -> List<Text> {
-  calendar = Calendar { rules: rules.parse(rules_text), holidays: Set() }
-  planned = deposits.plan(ledger.parse("date,amount\n{withheld}"), calendar)
+  planned = planned_from(withheld, rules_text)
   explain(planned[planned.size - 1])
 }
 

@@ -3,6 +3,13 @@ import time { Date }
 
 pub fn date(text: Str) -> Date { Date.parse(text) else panic("a test has an invalid date") }
 
+pub fn day_from(start: Date, offset: Int) -> Date {
+  start.plus_days(offset) else panic("a test's dates are near 2027")
+}
+
+// `rows` has a word or a line for each row.
+pub fn csv_file(header: Str, rows: Str) -> Text { "{header}\n{rows.replace(" ", "\n")}" }
+
 // A table like the one for payroll taxes in the United States, with `more_rows` from line 13 on.
 pub fn rules_with(more_rows: Str) -> Text {
   usual = """

@@ -1,27 +1,20 @@
 import random
 import time
-import ./deadlines { Calendar }
 import ./dates
-import ./deposits
-import ./ledger
-import ./rules
-import ./samples { rules_with }
+import ./planning { payments_from, planned_from }
+import ./samples { date, day_from, rules_with }
 
 // Three monthly deposits, due on March 15, April 15 and May 17.
 const three_months = "2027-02-10,100 2027-03-10,200 2027-04-10,300"
 
-fn planned_from(withheld: Str, lookback_total: Int, more_rules: Str = "") -> List<Deposit> {
-  rules_text = rules_with("lookback_total,2027-01-01,{lookback_total}\n{more_rules}")
-  deposits.plan(ledger.parse("date,amount\n{withheld.replace(" ", "\n")}"), Calendar {
-    rules: rules.parse(rules_text),
-    holidays: Set(),
-  })
+fn planned_in_2027(withheld: Str, lookback_total: Int, more_rules: Str = "") -> List<Deposit> {
+  planned_from(withheld, rules_with("lookback_total,2027-01-01,{lookback_total}\n{more_rules}"))
 }
 
 // `withheld` and `paid` have a word for each row of their files.
 fn outcome(withheld: Str, paid: Str, lookback_total: Int = 0, more_rules: Str = "") -> List<Text> {
-  planned = planned_from(withheld, lookback_total, more_rules)
-  settled = settle(planned, payments.parse("date,amount,for\n{paid.replace(" ", "\n")}"))
+  planned = planned_in_2027(withheld, lookback_total, more_rules)
+  settled = settle(planned, payments_from(paid))
   accounts = settled.accounts.map(account => {
     "{account.late_shares().sum(share => share.amount)} late, {account.unpaid} unpaid"
   })
@@ -109,8 +102,8 @@ test "a spanning deposit that's late anyway still leaves the earlier one its pay
 }
 
 test "a payment that a spanning deposit takes in two turns is listed as late once" {
-  paid = payments.parse("date,amount,for\n2027-03-04,60000,2027-02\n2027-03-04,10,2027-03")
-  shares = settle(planned_from(overtaking, 60_000), paid).accounts[0].late_shares()
+  paid = payments_from("2027-03-04,60000,2027-02 2027-03-04,10,2027-03")
+  shares = settle(planned_in_2027(overtaking, 60_000), paid).accounts[0].late_shares()
   expect shares.map(share => "{share.amount}") == ["60000.00", "10.00"]
 }
 
@@ -122,8 +115,8 @@ test "a late payment that no other deposit could use is still shown as late" {
 
 // Each deposit's shares in the order that it took them, as the line and the amount.
 fn lines_taken(withheld: Str, paid: Str) -> List<Text> {
-  recorded = payments.parse("date,amount,for\n{paid.replace(" ", "\n")}")
-  settle(planned_from(withheld, 60_000), recorded).accounts.map(account => {
+  recorded = payments_from(paid)
+  settle(planned_in_2027(withheld, 60_000), recorded).accounts.map(account => {
     account.shares.map(share => "{share.payment.line}: {share.amount}").join(", ")
   })
 }
@@ -202,16 +195,19 @@ test "a carried deposit is paid under a month in which some of it was withheld" 
     == ["0.00 late, 150.00 unpaid", "150.00 left over"]
 }
 
-// The model's days are counted from 2027-03-25, so that they cross the end of a quarter.
+// Days are counted from this one, so that they cross the end of a quarter.
+const day_zero = date("2027-03-25")
+
 type Offset = Int where 0 <= it <= 14
 type Units = Int where 1 <= it <= 5
 type Breadth = Int where 0 <= it <= 4
 
 data Paid { on: Offset, units: Units, about: Offset, breadth: Breadth }
 
-fn day_at(offset: Offset) -> time.Date {
-  samples.date("2027-03-25").plus_days(offset) else panic("that's in 2027")
-}
+fn Paid.date(self) -> time.Date { day_from(day_zero, @on) }
+
+// What its column "for" says.
+fn Paid.mark(self) -> Text { label(day_from(day_zero, @about), @breadth) }
 
 // What the column "for" would say of a day, at each breadth.
 fn label(day: time.Date, breadth: Breadth) -> Text {
@@ -226,10 +222,12 @@ fn label(day: time.Date, breadth: Breadth) -> Text {
 
 fn Paid.is_for(self, deposit: Deposit) -> Bool {
   days = deposit.first_day().through(deposit.last_day())
-  days.any(day => label(day, @breadth) == label(day_at(@about), @breadth))
+  days.any(day => label(day, @breadth) == @mark())
 }
 
-fn Paid.is_for_month(self, month: Int) -> Bool { @breadth == 1 and day_at(@about).month == month }
+fn Paid.is_for_month(self, month: Int) -> Bool {
+  @breadth == 1 and day_from(day_zero, @about).month == month
+}
 
 // The deadline of each unit of a deposit that no payment for one of its days covers.
 fn wants(deposit: Deposit, units: [Paid]) -> List<time.Date> {
@@ -245,7 +243,7 @@ fn wants_in(month: Int, later: [Deposit], units: [Paid]) -> List<time.Date> {
 
 // Tries giving `deposit` more and more of a month's units, for as long as nobody is late.
 fn spare_on_time(month: Int, deposit: Deposit, later: [Deposit], units: [Paid]) -> Int {
-  paid_on = units.filter(unit => unit.is_for_month(month)).map(unit => day_at(unit.on)).sorted()
+  paid_on = units.filter(unit => unit.is_for_month(month)).map(unit => unit.date()).sorted()
   var wanted = wants_in(month, later, units), spare = 0
   while wanted.size < paid_on.size {
     wanted.insert(0, deposit.deadline.date)
@@ -299,7 +297,7 @@ fn pay_by_unit(due: [Deposit], paid: [Paid], usually: List<List<Paid>>?) -> List
         unit => (
           not unit.is_for(deposit),
           due[at + 1..].any(later => unit.is_for(later)),
-          day_at(unit.on) > deposit.deadline.date,
+          unit.date() > deposit.deadline.date,
           if spare is some(left) and unit.is_for_month(3) {
             if left > 0 { 0 } else { 2 }
           } else {
@@ -347,8 +345,8 @@ fn give_way_by_unit(
       chosen = units.find_min_by(
         unit => (
           not unit.is_for_month(other),
-          day_at(unit.on) > due[at].deadline.date,
-          due.any(deposit => unit.is_for(deposit) and day_at(unit.on) <= deposit.deadline.date),
+          unit.date() > due[at].deadline.date,
+          due.any(deposit => unit.is_for(deposit) and unit.date() <= deposit.deadline.date),
           unit.on,
         )
       ) else panic("there is a unit")
@@ -368,11 +366,8 @@ fn expect_same_as_model(
       + "twice_weekly_business_days,2027-01-01,{business_days}\n"
       + "reporting_period,2027-01-01,{reporting.name}"
   )
-  rows = withheld.map((offset, units) => "{day_at(offset)},{units}\n").join("")
-  planned = deposits.plan(ledger.parse("date,amount\n{rows}"), Calendar {
-    rules: rules.parse(rules_text),
-    holidays: Set(),
-  })
+  rows = withheld.map((offset, units) => "{day_from(day_zero, offset)},{units}\n").join("")
+  planned = planned_from(rows, rules_text)
 
   due = planned.sorted_by(deposit => deposit.deadline.date)
   units = paid.flat_map(each => List.filled(each.units, each))
@@ -384,12 +379,11 @@ fn expect_same_as_model(
   var owed = List<Money>(), late = List<Money>()
   for at, deposit in due {
     owed.push(deposit.amount() - Money(received[at].size))
-    late.push(Money(received[at].count(unit => day_at(unit.on) > deposit.deadline.date)))
+    late.push(Money(received[at].count(unit => unit.date() > deposit.deadline.date)))
   }
 
-  lines =
-    paid.map(each => "{day_at(each.on)},{each.units},{label(day_at(each.about), each.breadth)}\n")
-  accounts = settle(planned, payments.parse("date,amount,for\n{lines.join("")}")).accounts
+  lines = paid.map(each => "{each.date()},{each.units},{each.mark()}\n")
+  accounts = settle(planned, payments_from(lines.join(""))).accounts
   expect accounts.map(account => Money(account.unpaid)) == owed
   expect accounts.map(account => account.late_shares().sum(share => share.amount)) == late
 }
@@ -413,18 +407,15 @@ test "staff who pay every cent on time are told so, however they fill in the col
   more_rules = "lookback_total,2027-01-01,{Int(is_twice_weekly) * 60_000}\n"
     + "twice_weekly_business_days,2027-01-01,{business_days}\n"
     + "next_day_threshold,2027-01-01,over 8\nreporting_period,2027-01-01,{reporting.name}"
-  rows = withheld.map((offset, units) => "{day_at(offset)},{units.size}\n").join("")
-  planned = deposits.plan(ledger.parse("date,amount\n{rows}"), Calendar {
-    rules: rules.parse(rules_with(more_rules)),
-    holidays: Set(),
-  })
+  rows = withheld.map((offset, units) => "{day_from(day_zero, offset)},{units.size}\n").join("")
+  planned = planned_from(rows, rules_with(more_rules))
 
-  var paid = "date,amount,for\n"
+  var paid = ""
   for offset, units in withheld {
-    day = day_at(offset)
+    day = day_from(day_zero, offset)
     for habit in units {
       at = planned.find_where(deposit => day <= deposit.last_day()) else panic("it's deposited")
-      on = planned[at].deadline.date.plus_days(-habit.days_early) else panic("that's in 2027")
+      on = day_from(planned[at].deadline.date, -habit.days_early)
       breadth = if spans_months_and_overtakes(planned[at], planned[..at]) {
         0
       } else {
@@ -435,7 +426,7 @@ test "staff who pay every cent on time are told so, however they fill in the col
     }
   }
 
-  settled = settle(planned, payments.parse(paid))
+  settled = settle(planned, payments_from(paid))
   expect settled.accounts.all(account => account.unpaid == 0 and account.late_shares().is_empty())
   expect settled.left_over.is_empty()
 }
@@ -491,9 +482,7 @@ test "staff who pay on time by month or by day are told so where months are carr
   expect_told_on_time(quieter, more_rules)
 }
 
-fn near_end(month: Int, at: Int) -> time.Date {
-  samples.date(month_ends[month]).plus_days(at - 4) else panic("that's in 2027")
-}
+fn near_end(month: Int, at: Int) -> time.Date { day_from(date(month_ends[month]), at - 4) }
 
 fn expect_told_on_time(around_ends: [[Marked; 8]; 3], more_rules: Str) {
   var withheld = Map<time.Date, Marked>()
@@ -504,15 +493,12 @@ fn expect_told_on_time(around_ends: [[Marked; 8]; 3], more_rules: Str) {
   }
 
   rows = withheld.map((day, marked) => "{day},{marked.units}\n").join("")
-  planned = deposits.plan(ledger.parse("date,amount\n{rows}"), Calendar {
-    rules: rules.parse(rules_with("{more_rules}\nreporting_period,2027-01-01,year")),
-    holidays: Set(),
-  })
+  planned = planned_from(rows, rules_with("{more_rules}\nreporting_period,2027-01-01,year"))
 
-  var paid = "date,amount,for\n"
+  var paid = ""
   for day, marked in withheld {
     deposit = planned.first_where(each => day <= each.last_day()) else panic("it's deposited")
-    on = deposit.deadline.date.plus_days(-marked.days_early) else panic("that's in 2027")
+    on = day_from(deposit.deadline.date, -marked.days_early)
     about = match marked.mark {
       :first_month => label(deposit.first_day(), 1)
       :last_month => label(deposit.last_day(), 1)
@@ -522,7 +508,7 @@ fn expect_told_on_time(around_ends: [[Marked; 8]; 3], more_rules: Str) {
     paid.add("{on},{marked.units},{about}\n")
   }
 
-  settled = settle(planned, payments.parse(paid))
+  settled = settle(planned, payments_from(paid))
   expect settled.accounts.all(account => account.unpaid == 0 and account.late_shares().is_empty())
   expect settled.left_over.is_empty()
 }
@@ -545,7 +531,7 @@ fn busy_month_ends(edit rng: random.Rng) -> List<Deposit> {
     + "next_day_threshold,2027-01-01,over {3 + rng.below(6)}\n"
     + "monthly_minimum,2027-01-01,{rng.below(8)}\n"
     + "twice_weekly_business_days,2027-01-01,{1 + rng.below([5, 45][rng.below(2)])}"
-  planned_from(rows.join(" "), rng.below(3) * 60_000, more_rules)
+  planned_in_2027(rows.join(" "), rng.below(3) * 60_000, more_rules)
 }
 
 // A row for each unit of each deposit, marked with one of its months. Some deposits are paid late.
@@ -555,7 +541,7 @@ fn paid_by_month(planned: [Deposit], edit rng: random.Rng) -> List<Text> {
     (most_days_late, in_first) = ([0, 0, 3, 40][rng.below(4)], rng.below(3))
     for _ in 0..deposit.amount().to_int(:half_even) {
       days_late = rng.below(most_days_late + 3) - 2
-      on = deposit.deadline.date.plus_days(days_late) else panic("that's in 2027")
+      on = day_from(deposit.deadline.date, days_late)
       about = if rng.below(2) < in_first { deposit.first_day() } else { deposit.last_day() }
       rows.push("{on},1,{about.year_month()}\n")
     }
@@ -571,7 +557,7 @@ test "staff who pay in full by month, on time or late, have nothing unpaid or le
   for _ in 0..10 {
     planned = busy_month_ends(edit rng)
     rows = paid_by_month(planned, edit rng)
-    settled = settle(planned, payments.parse("date,amount,for\n{rows.join("")}"))
+    settled = settle(planned, payments_from(rows.join("")))
     expect settled.accounts.all(account => account.unpaid == 0) and settled.left_over.is_empty()
   }
 }
@@ -599,7 +585,7 @@ test "whatever is paid by month, no other way to apply it would leave less unpai
   for _ in 0..10 {
     planned = busy_month_ends(edit rng)
     rows = paid_by_month(planned, edit rng).map(row => row.repeat([0, 1, 1, 1, 1, 2][rng.below(6)]))
-    recorded = payments.parse("date,amount,for\n{rows.join("")}")
+    recorded = payments_from(rows.join(""))
     expect settle(planned, recorded).accounts.sum(account => account.unpaid)
       == least_unpaid(planned, recorded)
   }

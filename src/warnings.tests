@@ -1,6 +1,6 @@
 import ./dates
-import ./rules
-import ./samples { date, rules_with }
+import ./planning { calendar_from, ledger_from }
+import ./samples { date, day_from, rules_with }
 
 // These records start with the year.
 fn warnings_for(rows: Str, more_rules: Str = "") -> List<Text> {
@@ -8,9 +8,8 @@ fn warnings_for(rows: Str, more_rules: Str = "") -> List<Text> {
 }
 
 fn warnings_from(rows: Str, rules_text: Str) -> List<Text> {
-  calendar = Calendar { rules: rules.parse(rules_text), holidays: Set.of([date("2027-01-01")]) }
-
-  withheld = ledger.parse("date,amount\n{rows}")
+  calendar = calendar_from(rules_text, [date("2027-01-01")])
+  withheld = ledger_from(rows)
   find(deposits.plan(withheld, calendar), withheld, calendar)
 }
 
@@ -131,23 +130,24 @@ test "each year that a long count passes through gets the holiday warning" {
   expect warned.map(warning => warning.words().list()[5]) == ["2028,", "2029,", "2030,"]
 }
 
-// Days are counted from 2027-03-20, so that they cross the end of a quarter.
+// Days are counted from this one, so that they cross the end of a quarter.
+const day_zero = date("2027-03-20")
+
 type Offset = Int where 0 <= it <= 20
 type Units = Int where 0 <= it <= 6
 
-fn day_at(offset: Offset) -> Date {
-  date("2027-03-20").plus_days(offset) else panic("that's in 2027")
-}
-
 fn rows_between(start: Offset, end: Offset, amounts: Map<Offset, Units>) -> Text {
-  var text = "date,amount\n"
-  for offset in start..=end { text.add("{day_at(offset)},{amounts.get(offset) else 0}\n") }
+  var text = ""
+  for offset in start..=end {
+    text.add("{day_from(day_zero, offset)},{amounts.get(offset) else 0}\n")
+  }
+
   text
 }
 
 // These start with the month, so that only their end can get a warning.
 fn ledger_until(end: Offset, amounts: Map<Offset, Units>) -> Ledger {
-  ledger.parse("{rows_between(0, end, amounts)}2027-03-01,0")
+  ledger_from("{rows_between(0, end, amounts)}2027-03-01,0")
 }
 
 fn calendar_with(
@@ -155,12 +155,14 @@ fn calendar_with(
   is_twice_weekly: Map<Offset, Bool>,
   more_rules: Str = "",
 ) -> Calendar {
-  rows = thresholds.map((from, limit) => "next_day_threshold,{day_at(from)},over {limit * 2}\n")
-    + is_twice_weekly.map((from, is_so) => "lookback_total,{day_at(from)},{Int(is_so) * 60_000}\n")
-  Calendar {
-    rules: rules.parse(rules_with("lookback_total,2027-01-01,0\n{rows.join("")}{more_rules}")),
-    holidays: Set.of([date("2027-01-01")]),
-  }
+  rows = thresholds.map(
+    (from, limit) => "next_day_threshold,{day_from(day_zero, from)},over {limit * 2}\n"
+  )
+    + is_twice_weekly.map(
+      (from, is_so) => "lookback_total,{day_from(day_zero, from)},{Int(is_so) * 60_000}\n"
+    )
+  rules_text = rules_with("lookback_total,2027-01-01,0\n{rows.join("")}{more_rules}")
+  calendar_from(rules_text, [date("2027-01-01")])
 }
 
 test "without a warning, no later withholding changes a deposit or its deadline" (
@@ -190,13 +192,13 @@ test "without a warning, no earlier withholding changes a deposit or its deadlin
   closes: Map<Offset, dates.Weekday>,
   minimums: Map<Offset, Offset>,
 ) {
-  rows = closes.map((from, day) => "twice_weekly_closes,{day_at(from)},{day.name}\n")
-    + minimums.map((from, amount) => "monthly_minimum,{day_at(from)},{amount}\n")
+  rows = closes.map((from, day) => "twice_weekly_closes,{day_from(day_zero, from)},{day.name}\n")
+    + minimums.map((from, amount) => "monthly_minimum,{day_from(day_zero, from)},{amount}\n")
   calendar =
     calendar_with(thresholds, is_twice_weekly, "{rows.join("")}switch_starts,2027-01-01,never")
   from_the_start = deposits.plan(ledger_until(20, amounts), calendar)
   for start in 1..=20 {
-    known = ledger.parse("{rows_between(start, 20, amounts)}2027-12-31,0")
+    known = ledger_from("{rows_between(start, 20, amounts)}2027-12-31,0")
     planned = deposits.plan(known, calendar)
     if not find(planned, known, calendar).is_empty() { continue }
     for at, deposit in planned {
@@ -212,9 +214,7 @@ type Near = Int where -7 <= it <= 2
 
 data NewYear { year: Year where it > 2026, near: Near }
 
-fn NewYear.day(self) -> Date {
-  date("{@year}-01-01").plus_days(@near) else panic("that's near 2028")
-}
+fn NewYear.day(self) -> Date { day_from(date("{@year}-01-01"), @near) }
 
 test "a year with no holidays gets a warning exactly if some could move a deadline" (
   amounts: Map<NewYear, Units>,
@@ -228,13 +228,10 @@ test "a year with no holidays gets a warning exactly if some could move a deadli
 
   more_rules = "twice_weekly_business_days,2026-01-01,{business_days + 1}\n"
     + "next_day_threshold,2026-01-01,over 5\n{rows.join("")}"
-  calendar = Calendar {
-    rules: rules.parse(rules_with(more_rules)),
-    holidays: Set.of(listed.map(year => date("{year}-01-01"))),
-  }
+  calendar = calendar_from(rules_with(more_rules), listed.map(year => date("{year}-01-01")))
 
   days = amounts.map((when, units) => "{when.day()},{units}\n").join("")
-  withheld = ledger.parse("date,amount\n2026-01-01,0\n2029-12-31,0\n{days}")
+  withheld = ledger_from("2026-01-01,0\n2029-12-31,0\n{days}")
   planned = deposits.plan(withheld, calendar)
 
   var expected = List<Text>()

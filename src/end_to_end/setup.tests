@@ -1,7 +1,7 @@
 // Runs the real main on a simulated machine. The other files in this folder have a subject each.
 import server/scenarios { run_command, write_file }
 import ../main
-import ../samples { rules_with }
+import ../samples { csv_file, rules_with }
 
 pub const arguments = "withheld.csv --rules rules.csv --holidays holidays.csv"
 
@@ -39,9 +39,6 @@ pub const minimum = "monthly_minimum,2020-01-01,200.00"
 pub const usual_tiers = "penalty_tiers,2020-01-01,1:2% 6:5% 16:10%"
 pub const usual_allowance = "shortfall_allowed,2020-01-01,100.00 or 2% by day 15"
 pub const no_allowance = "shortfall_allowed,2020-01-01,none"
-
-// `rows` has a word or a line for each row.
-fn csv_file(header: Str, rows: Str) -> Text { "{header}\n{rows.replace(" ", "\n")}" }
 
 pub fn with_files(files: Files, scene: fn()) {
   scenarios.run(main.main, autostart: false, () => {
