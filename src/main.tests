@@ -5,8 +5,8 @@ import ./end_to_end/setup {
   quarterly_files, tables, twice_weekly, twice_weekly_in_2026, usual_allowance, usual_tiers,
   with_example_files, with_files, write_payments,
 }
-import ./lateness { Terms }
-import ./printed { read_calendar }
+import ./end_to_end/penalties_model { Terms }
+import ./end_to_end/printed { Printed, PrintedDeposit, read_calendar }
 import ./samples { date, day_from }
 
 test "deposits are listed by deadline, each with its reason" with scenarios {
@@ -1102,7 +1102,7 @@ fn Paid.day(self) -> Text { "{day_from(day_zero, @on)}" }
 
 fn quarter_of(day: Str) -> Text { "{day[..4]}-Q{(date(day).month + 2) / 3}" }
 
-fn expect_every_cent_withheld(calendar: printed.Printed, withheld: Map<Offset, Cents>) {
+fn expect_every_cent_withheld(calendar: Printed, withheld: Map<Offset, Cents>) {
   var found = List.filled(calendar.deposits.size, 0)
   for offset, cents in withheld {
     if cents == 0 { continue }
@@ -1119,7 +1119,7 @@ fn expect_every_cent_withheld(calendar: printed.Printed, withheld: Map<Offset, C
   expect calendar.total_cents == found.sum()
 }
 
-fn expect_every_cent_paid(calendar: printed.Printed, paid: [Paid]) {
+fn expect_every_cent_paid(calendar: Printed, paid: [Paid]) {
   received = calendar.deposits.sum(row => row.cents - row.unpaid_cents)
   expect received + calendar.left_over.sum(share => share.cents) == paid.sum(each => each.cents)
 
@@ -1209,10 +1209,11 @@ test "a report for a day is the plain one so far, with a model's opening and pen
 
     calendar = read_calendar(result.stdout)
     expect result.stdout.lines()[..3].join("\n")
-      == lateness.opening_lines(calendar, as_of).join("\n")
-    expect calendar.penalties == lateness.penalty_rows(calendar, as_of, holidays, deadline => {
-      if deadline < day_from(day_zero, terms_change) { (terms[0], 15) } else { (terms[1], 17) }
-    })
+      == penalties_model.opening_lines(calendar, as_of).join("\n")
+    expect calendar.penalties
+      == penalties_model.penalty_rows(calendar, as_of, holidays, deadline => {
+        if deadline < day_from(day_zero, terms_change) { (terms[0], 15) } else { (terms[1], 17) }
+      })
 
     expect calendar.penalties.is_empty() == result.stdout.contains("\nNo penalty is owed.\n")
 
@@ -1221,9 +1222,9 @@ test "a report for a day is the plain one so far, with a model's opening and pen
     plain = read_calendar(run_command("{arguments} --payments paid.csv").stdout)
     expect calendar.late == plain.late and calendar.left_over == plain.left_over
     expect calendar.deposits == plain.deposits.map(row => if date(row.deadline) < as_of {
-      printed.PrintedDeposit { ..row, unpaid_cents: 0, overdue_cents: row.unpaid_cents }
+      PrintedDeposit { ..row, unpaid_cents: 0, overdue_cents: row.unpaid_cents }
     } else {
-      printed.PrintedDeposit { ..row, unpaid_cents: 0, to_pay_cents: row.unpaid_cents }
+      PrintedDeposit { ..row, unpaid_cents: 0, to_pay_cents: row.unpaid_cents }
     })
   })
 }

@@ -3,7 +3,7 @@
 // code.
 import time { Date }
 import ./printed { Printed, PrintedDeposit }
-import ./samples { date }
+import ../samples { date }
 
 // Percentages are in hundredths.
 pub type Rate = Int where 0 <= it <= 10_000
