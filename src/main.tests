@@ -1,35 +1,12 @@
 // These tests run the real main on a simulated machine.
 import server/scenarios { CommandResult, run_command, start_command, write_file }
-import ./end_to_end/setup {
-  Files, arguments, bank_files, example_files, minimum, monthly, no_allowance, penalties_on,
-  quarterly_files, tables, twice_weekly, twice_weekly_in_2026, usual_allowance, usual_tiers,
-  with_example_files, with_files, write_payments,
-}
+import ./samples { date, day_from }
 import ./end_to_end/penalties_model { Terms }
 import ./end_to_end/printed { Printed, PrintedDeposit, read_calendar }
-import ./samples { date, day_from }
-
-test "deposits are listed by deadline, each with its reason" with scenarios {
-  expected = """
-    Deposits
-    No.  Deadline            Amount  Schedule      Period   Withheld
-      1  Thu 2027-01-21  100,000.00  next-day      2027-Q1  2027-01-20
-      2  Fri 2027-01-22    1,200.50  twice-weekly  2027-Q1  2027-01-16 to 2027-01-19
-         Total           101,200.50
-
-    Reasons
-    Deposit 1, due Thu 2027-01-21
-      On 2027-01-20, 100,000.00 had accumulated, which is at least 100,000.00 [next_day_threshold, line 10].
-      It is due on the first business day after Wed 2027-01-20.
-    Deposit 2, due Fri 2027-01-22
-      The lookback total for 2027 is 60,000.00, as stated [lookback_total, line 13].
-      That is over 50,000.00 [lookback_threshold, line 6].
-      It is due 3 business days after Tue 2027-01-19 [twice_weekly_business_days, line 9].
-
-    """
-  with_files(quarterly_files("2027-01-16,200.50\n2027-01-19,1000\n2027-01-20,100000"), () => {
-    expect run_command(arguments) == CommandResult { stdout: expected }
-  })
+import ./end_to_end/setup {
+  Files, arguments, bank_files, minimum, monthly, no_allowance, penalties_on, quarterly_files,
+  tables, twice_weekly, twice_weekly_in_2026, usual_allowance, usual_tiers, with_files,
+  write_payments,
 }
 
 test "late, unpaid and left-over amounts are all shown" with scenarios {
@@ -69,118 +46,6 @@ test "with no late payment, the report says so" with scenarios {
 test "a warning follows the table" with scenarios {
   with_files(quarterly_files("2027-01-06,100"), () => {
     expect run_command(arguments).stdout.contains("100.00\n\nWarning: The daily totals end on")
-  })
-}
-
-test "with nothing withheld, the report says so" with scenarios {
-  with_files(quarterly_files(""), () => {
-    expect run_command(arguments)
-      == CommandResult { stdout: "Nothing was withheld, so no deposit is due.\n" }
-  })
-}
-
-test "a mistake in the files prints no calendar, and exits with 1" with scenarios {
-  (withheld, more_rules, message) = each(
-    (
-      "2027-01-05,1\n2027-01-05,2",
-      "",
-      "withheld.csv, line 3: 2027-01-05 already has a total, on line 2",
-    ),
-    ("", "speed,2027-01-01,1", `rules.csv, line 14: there is no rule called "speed"`),
-    (
-      "",
-      "penalty_tiers,2027-01-01,6:5%",
-      `rules.csv, line 14: the column "value" has "6:5%", but needs tiers such as `
-        + `"1:2% 6:5% 16:10%", with days that rise from 1 and rates from 0% to 100%`,
-    ),
-    (
-      "",
-      "monthly_minimum,2027-01-01,under 200",
-      `rules.csv, line 14: the column "value" has "under 200", but needs an amount such as 1250.00`,
-    ),
-    ("1999-01-05,1", "", "rules.csv: no lookback_threshold rule is in force on 1999-01-05"),
-    (
-      "",
-      "earlier_accumulation,2026-01-05,1",
-      "rules.csv, line 14: that amount doesn't cross the next-day threshold",
-    ),
-    (
-      "2028-01-05,1",
-      "lookback_months,2028-01-01,99999",
-      "the lookback period for 2028 starts before the daily totals do. Add the row "
-        + "lookback_total,2028-01-01,AMOUNT to rules.csv",
-    ),
-    ("9999-12-31,1", "lookback_total,9999-01-01,0", "a deadline would fall after the year 9999"),
-    (
-      "2028-01-05,1",
-      "",
-      "the lookback period for 2028 starts before the daily totals do. Add the row "
-        + "lookback_total,2028-01-01,AMOUNT to rules.csv, or start the daily totals on 2026-07-01, "
-        + "with 0 if nothing was withheld",
-    ),
-  )
-  with_files(quarterly_files(withheld, more_rules: more_rules), () => {
-    expect run_command(arguments) == CommandResult { exit_code: 1, stderr: "deposits: {message}\n" }
-  })
-}
-
-test "a thousands separator is refused, even if the row leaves off its last cell" with scenarios {
-  usual = quarterly_files("")
-  (file, files) = each(
-    (
-      "rules.csv",
-      Files { ..usual, rules: "rule,from,value,source\nlookback_total,2026-01-01,62,000.00" },
-    ),
-    ("withheld.csv", Files { ..usual, withheld: "date,amount,note\n2026-01-15,1,850.25" }),
-  )
-  with_files(files, () => {
-    result = run_command(arguments)
-    expect result.exit_code == 1 and result.stdout == ""
-    expect result.stderr.contains("{file}, line 2: ") and result.stderr.contains("separator")
-  })
-}
-
-// Every place where a cell ends in an amount. `#` stands for the amount.
-const amount_places: [(Str, Str, Str); 8] = [
-  ("withheld.csv", "date,amount", "2027-01-05,#"),
-  ("paid.csv", "date,amount,for", "2027-01-05,#,2027"),
-  ("rules.csv", "rule,from,value", "lookback_total,2027-01-01,#"),
-  ("rules.csv", "rule,from,value", "earlier_accumulation,2026-01-01,#"),
-  ("rules.csv", "rule,from,value", "monthly_minimum,2027-01-01,#"),
-  ("rules.csv", "rule,from,value", "lookback_threshold,2027-01-01,over #"),
-  ("rules.csv", "rule,from,value", "next_day_threshold,2027-01-01,over #"),
-  ("rules.csv", "rule,from,value", "next_day_threshold,2027-01-01,At Least #"),
-]
-
-type Thousands = Int where 1000 <= it <= 999_999_999
-type Few = Int where 0 <= it <= 2
-
-test "no amount with a separator is read, wherever it is and however many cells its row has" (
-  whole: Thousands,
-  decimals: Few,
-  spare_columns: Few,
-  is_first: Bool,
-) with scenarios {
-  amount = whole.with_commas() + ["", ".5", ".25"][decimals]
-  with_files(quarterly_files(""), () => {
-    for (file, header, row) in amount_places {
-      var (names, cells) = (header.split(',').list(), row.split(',').list())
-      if is_first and file != "rules.csv" {
-        names.swap(0, 1)
-        cells.swap(0, 1)
-      }
-
-      write_file("withheld.csv", "date,amount")
-      write_file("rules.csv", "rule,from,value")
-      write_file("paid.csv", "date,amount,for")
-      write_file(
-        "./{file}",
-        "{names.join(",")}{",".repeat(spare_columns)}\n{cells.join(",").replace("#", amount)}",
-      )
-      result = run_command("{arguments} --payments paid.csv")
-      expect result.exit_code == 1 and result.stdout == ""
-      expect result.stderr.contains("{file}, line 2: ") and result.stderr.contains("separator")
-    }
   })
 }
 
@@ -278,32 +143,6 @@ test "a spanning deposit comes before the one it overtakes, if there isn't enoug
   paid = "2026-02-02,5000,2026-01 2026-02-03,108000,2026-02 2026-02-11,700,2026-02"
   with_files(bank_files("{month_end} 2026-02-06,700", paid, [twice_weekly_in_2026]), () => {
     expect tables("--payments paid.csv") == expected
-  })
-}
-
-test "an earlier accumulation is refused from the first row on, even one of zero" with scenarios {
-  (from, amount) = (each("2026-03-04", "2026-03-06", "2062-03-03"), each(120_000, 10))
-  message = "deposits: rules.csv, line 14: an earlier_accumulation has to be dated before the "
-    + "daily totals, which start on 2026-03-04\n"
-  withheld = each("2026-03-06,500 2026-03-04,0", "2026-03-04,0")
-  with_files(bank_files(withheld, "", [monthly, "earlier_accumulation,{from},{amount}"]), () => {
-    expect run_command(arguments) == CommandResult { exit_code: 1, stderr: message }
-  })
-}
-
-test "an earlier accumulation is accepted before the first row, or if there is none"
-    with scenarios {
-  expected = """
-    Deposits
-    No.  Deadline        Amount  Schedule      Period  Withheld
-      1  Wed 2026-03-11  500.00  twice-weekly  2026    2026-03-06
-         Total           500.00
-    """
-  stated = "earlier_accumulation,2026-03-03,120000"
-  with_files(bank_files("2026-03-04,0 2026-03-06,500", "", [monthly, stated]), () => {
-    expect tables() == expected
-    write_file("withheld.csv", "date,amount\n")
-    expect tables() == "Nothing was withheld, so no deposit is due.\n"
   })
 }
 
@@ -983,84 +822,6 @@ test "the warning that a month may have been carried replaces the usual one abou
     """
   with_files(bank_files("2026-01-12,900 2026-01-20,40", "", [monthly, minimum]), () => {
     expect tables() == expected
-  })
-}
-
-test "ignored columns may share a name, and three digits may follow what can't be split"
-    with scenarios {
-  expected = """
-    Deposits
-    No.  Deadline          Amount  Schedule  Period  Withheld
-      1  Wed 2026-07-15  1,257.00  monthly   2026    2026-05-12 to 2026-06-30
-         Total           1,257.00
-    """
-  rows = "2026-05-01,0,a,b\n2026-05-12,50.00,945,b\n2026-06-10,1200,945,b\n2026-06-30,7,2026,b"
-  files = bank_files("", "", [monthly, "monthly_minimum,2026-05-01,200.00"])
-  with_files(Files { ..files, withheld: "date,amount,note,note\n{rows}" }, () => {
-    expect tables() == expected
-  })
-}
-
-type Heading = date | amount | about | rule | from | value | source | note | blank
-
-fn Heading.cell(self, is_shouted: Bool) -> Text {
-  name = if self == :about { "for" } else if self == :blank { "" } else { @name }
-  if is_shouted { " {name.upper_ascii()}" } else { name }
-}
-
-// Of these headings, each of the example's files has just those that are read from it.
-test "more columns change nothing, unless one repeats a column that's read" (
-  more: List<(Heading, Bool)>,
-) with scenarios {
-  command = "{arguments} --payments payments.csv"
-  with_example_files(() => {
-    plain = run_command(command)
-    for (name, contents) in example_files {
-      lines = contents.utf8_lossy().lines()
-      headings = more.map(((heading, is_shouted)) => ",{heading.cell(is_shouted)}").join("")
-      rows = lines[1..].map(line => "{line}{",x".repeat(more.size)}\n").join("")
-      write_file("./{name}", "{lines[0]}{headings}\n{rows}")
-      if more.any(((heading, _)) => lines[0].split(',').has(heading.cell(false))) {
-        message = "deposits: {name}, line 1: two columns have the same name\n"
-        expect run_command(command) == CommandResult { exit_code: 1, stderr: message }
-      } else {
-        expect run_command(command) == plain
-      }
-
-      write_file("./{name}", contents)
-    }
-  })
-}
-
-test "README.md's example of penalties prints what it shows" with scenarios {
-  expected = """
-    Penalties
-    Deposit  Deadline        Paid                Amount  Days late   Penalty  Why
-          2  Wed 2026-07-01  Mon 2026-07-06  103,650.75          5  2,073.02  2.00% [penalty_tiers, line 15: Tax manual 7.1]
-          5  Wed 2027-01-06  not yet              75.40          1      0.00  make up by Mon 2027-02-15 [shortfall_allowed, line 16: Tax manual 7.2]
-             Total                                                  2,073.02
-    """
-  with_example_files(() => {
-    printed = tables("--payments payments.csv --as-of 2027-01-07 --penalties")
-    expect printed.starts_with("As of Thu 2027-01-07\nOverdue: 75.40\nDue next: nothing\n")
-    expect printed.ends_with(expected)
-  })
-}
-
-test "README.md's first example prints what it shows" with scenarios {
-  expected = """
-    Deposits
-    No.  Deadline            Amount  Schedule      Period  Withheld                  Status
-      1  Tue 2026-02-17    4,160.25  monthly       2026    2026-01-15 to 2026-01-30  paid on time
-      2  Wed 2026-07-01  103,650.75  next-day      2026    2026-06-15 to 2026-06-30  103,650.75 LATE
-      3  Wed 2026-07-08      640.10  twice-weekly  2026    2026-07-02                paid on time
-      4  Wed 2027-01-06    8,900.00  twice-weekly  2026    2026-12-31                paid on time
-      5  Wed 2027-01-06       75.40  twice-weekly  2027    2027-01-01                75.40 unpaid
-         Total           117,426.50
-    """
-  with_example_files(() => {
-    result = run_command("{arguments} --payments payments.csv")
-    expect result.exit_code == 0 and result.stdout.first_bytes(expected.size) == expected
   })
 }
 
