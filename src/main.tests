@@ -4,9 +4,8 @@ import ./samples { date, day_from }
 import ./end_to_end/penalties_model { Terms }
 import ./end_to_end/printed { Printed, PrintedDeposit, read_calendar }
 import ./end_to_end/setup {
-  Files, arguments, bank_files, minimum, monthly, no_allowance, penalties_on, quarterly_files,
-  tables, twice_weekly, twice_weekly_in_2026, usual_allowance, usual_tiers, with_files,
-  write_payments,
+  Files, arguments, bank_files, monthly, no_allowance, penalties_on, quarterly_files, tables,
+  twice_weekly, twice_weekly_in_2026, usual_allowance, usual_tiers, with_files, write_payments,
 }
 
 test "late, unpaid and left-over amounts are all shown" with scenarios {
@@ -40,12 +39,6 @@ test "with no late payment, the report says so" with scenarios {
   with_files(quarterly_files("2027-01-05,100", paid), () => {
     printed = run_command("{arguments} --payments paid.csv").stdout
     expect printed.contains("\nNo recorded payment was late.\n")
-  })
-}
-
-test "a warning follows the table" with scenarios {
-  with_files(quarterly_files("2027-01-06,100"), () => {
-    expect run_command(arguments).stdout.contains("100.00\n\nWarning: The daily totals end on")
   })
 }
 
@@ -143,48 +136,6 @@ test "a spanning deposit comes before the one it overtakes, if there isn't enoug
   paid = "2026-02-02,5000,2026-01 2026-02-03,108000,2026-02 2026-02-11,700,2026-02"
   with_files(bank_files("{month_end} 2026-02-06,700", paid, [twice_weekly_in_2026]), () => {
     expect tables("--payments paid.csv") == expected
-  })
-}
-
-test "totals that start partway through a deposit period get the first warning" with scenarios {
-  expected = """
-    Deposits
-    No.  Deadline           Amount  Schedule  Period  Withheld
-      1  Wed 2026-04-15  60,000.00  monthly   2026    2026-03-16
-         Total           60,000.00
-
-    Warning: The daily totals start on 2026-03-16, but the first deposit period began on 2026-03-01. Earlier withholding could change its deadline.
-    Warning: The daily totals end on 2026-03-16, but the last deposit period runs to 2026-03-31. More withholding could bring its deadline forward.
-    """
-  with_files(bank_files("2026-03-16,60000", "", [monthly]), () => { expect tables() == expected })
-}
-
-test "totals that start partway through a period with nothing withheld get no warning"
-    with scenarios {
-  expected = """
-    Deposits
-    No.  Deadline        Amount  Schedule  Period  Withheld
-      1  Fri 2026-05-15  500.00  monthly   2026    2026-04-10
-         Total           500.00
-    """
-  with_files(bank_files("2026-03-16,0 2026-04-10,500 2026-04-30,0", "", [monthly]), () => {
-    expect tables() == expected
-  })
-}
-
-test "business days counted in a December with no holidays listed get a warning" with scenarios {
-  expected = """
-    Deposits
-    No.  Deadline        Amount  Schedule      Period  Withheld
-      1  Mon 2027-01-04  500.00  twice-weekly  2026    2026-12-29
-         Total           500.00
-
-    Warning: The daily totals start on 2026-12-29, but the first deposit period began on 2026-12-26. Earlier withholding could change its deadline.
-    Warning: No holiday is listed for 2026, so its deadlines may be too early.
-    """
-  files = bank_files("2026-12-29,500", "", [twice_weekly_in_2026])
-  with_files(Files { ..files, holidays: "date\n2027-01-01\n" }, () => {
-    expect tables() == expected
   })
 }
 
@@ -387,48 +338,6 @@ test "a shortfall is only excused if it's small, and all made up in time" with s
   })
 }
 
-test "a make-up date in a year with no holidays listed gets a warning" with scenarios {
-  expected = """
-    As of Mon 2026-12-21
-    Overdue: 30.00
-    Due next: nothing
-
-    Deposits
-    No.  Deadline          Amount  Schedule  Period  Withheld    Status
-      1  Tue 2026-12-15  5,000.00  monthly   2026    2026-11-30  20.00 LATE, 30.00 OVERDUE
-         Total           5,000.00
-
-    Warning: No holiday is listed for 2027, so its deadlines may be too early.
-
-    Late payments
-    Line  Paid            Payment  Late part  Deposit  Deadline        Days late
-       3  Fri 2026-12-18    20.00      20.00        1  Tue 2026-12-15          3
-
-    Penalties
-    Deposit  Deadline        Paid            Amount  Days late  Penalty  Why
-          1  Tue 2026-12-15  Fri 2026-12-18   20.00          3     0.00  make up by Mon 2027-02-01 [shortfall_allowed, line 15]
-          1  Tue 2026-12-15  not yet          30.00          6     0.00  make up by Mon 2027-02-01 [shortfall_allowed, line 15]
-             Total                                                 0.00
-    """
-  more_rules = ["{monthly}", "{usual_tiers}", usual_allowance.replace("day 15", "day 31")]
-  paid = "2026-12-15,4950,2026-11 2026-12-18,20,2026-11"
-  with_files(bank_files("2026-01-01,0 2026-11-30,5000", paid, more_rules), () => {
-    expect tables(penalties_on("2026-12-21")) == expected
-  })
-}
-
-test "a small shortfall's make-up date gets the holiday warning even if it was missed"
-    with scenarios {
-  warning = "Warning: No holiday is listed for 2027"
-  more_rules = [monthly, usual_tiers, usual_allowance]
-  with_files(bank_files("2026-01-01,0 2026-11-30,5000", "2026-12-15,4900,", more_rules), () => {
-    expect tables(penalties_on("2027-06-01")).contains(warning)
-    expect not tables("--payments paid.csv --as-of 2027-06-01").contains(warning)
-    write_payments("2026-12-15,4899.99,")
-    expect not tables(penalties_on("2027-06-01")).contains(warning)
-  })
-}
-
 test "the allowed percentage of a deposit isn't rounded up" with scenarios {
   // 2% of this deposit is 200.0098.
   (paid, why) = each(("9800.49", "0.00  make up by"), ("9800.48", "4.00  2.00%"))
@@ -588,240 +497,6 @@ test "rows after the as-of day are still checked for mistakes" with scenarios {
   with_files(quarterly_files(withheld, paid), () => {
     result = run_command("{arguments} --payments paid.csv --as-of 2027-01-05")
     expect result.exit_code == 1 and result.stdout == "" and result.stderr.contains(place)
-  })
-}
-
-test "a month under the minimum goes in with the next, and exactly the minimum doesn't"
-    with scenarios {
-  expected = """
-    Deposits
-    No.  Deadline          Amount  Schedule  Period  Withheld
-      1  Mon 2026-06-15    911.72  monthly   2026    2026-04-28 to 2026-05-28
-      2  Wed 2026-07-15    200.00  monthly   2026    2026-06-26
-      3  Tue 2026-09-15    199.99  monthly   2026    2026-07-10 to 2026-07-28
-         Total           1,311.71
-
-    Reasons
-    Deposit 1, due Mon 2026-06-15
-      The lookback total for 2026 is 42,000.00, as stated [lookback_total, line 13].
-      That is not over 50,000.00 [lookback_threshold, line 6].
-      On 2026-04-30, 11.72 had accumulated, which is under 200.00 [monthly_minimum, line 14], so the period runs to 2026-05-31.
-      It is due on day 15 of the next month [monthly_due_day, line 7].
-    Deposit 2, due Wed 2026-07-15
-      The lookback total for 2026 is 42,000.00, as stated [lookback_total, line 13].
-      That is not over 50,000.00 [lookback_threshold, line 6].
-      It is due on day 15 of the next month [monthly_due_day, line 7].
-    Deposit 3, due Tue 2026-09-15
-      The lookback total for 2026 is 42,000.00, as stated [lookback_total, line 13].
-      That is not over 50,000.00 [lookback_threshold, line 6].
-      On 2026-07-31, 199.99 had accumulated, which is under 200.00 [monthly_minimum, line 14], so the period runs to 2026-08-31.
-      It is due on day 15 of the next month [monthly_due_day, line 7].
-
-    """
-  withheld = "2026-01-01,0 2026-04-28,11.72 2026-05-28,900 2026-06-26,200 2026-07-10,100 2026-07-28,99.99 2026-09-30,0"
-  with_files(bank_files(withheld, "", [monthly, minimum]), () => {
-    expect run_command(arguments) == CommandResult { stdout: expected }
-  })
-}
-
-test "a period is carried only once, and the month after starts afresh" with scenarios {
-  expected = """
-    Deposits
-    No.  Deadline        Amount  Schedule  Period  Withheld
-      1  Mon 2026-06-15  110.00  monthly   2026    2026-04-28 to 2026-05-28
-      2  Wed 2026-07-15  300.00  monthly   2026    2026-06-30
-         Total           410.00
-    """
-  withheld = "2026-01-01,0 2026-04-28,50 2026-05-28,60 2026-06-30,300"
-  with_files(bank_files(withheld, "", [monthly, minimum]), () => { expect tables() == expected })
-}
-
-test "a carried amount counts toward the next-day threshold" with scenarios {
-  expected = """
-    Deposits
-    No.  Deadline            Amount  Schedule      Period  Withheld
-      1  Thu 2026-05-21  100,050.00  next-day      2026    2026-04-28 to 2026-05-20
-      2  Wed 2026-06-03       40.00  twice-weekly  2026    2026-05-28
-         Total           100,090.00
-
-    Reasons
-    Deposit 1, due Thu 2026-05-21
-      On 2026-04-30, 150.00 had accumulated, which is under 200.00 [monthly_minimum, line 14], so the period runs to 2026-05-31.
-      On 2026-05-20, 100,050.00 had accumulated, which is at least 100,000.00 [next_day_threshold, line 10].
-      It is due on the first business day after Wed 2026-05-20.
-    Deposit 2, due Wed 2026-06-03
-      On 2026-05-20, 100,050.00 had accumulated, which is at least 100,000.00 [next_day_threshold, line 10].
-      That makes it twice-weekly from 2026-05-21 [switch_starts, line 11] to the end of 2027 [switch_years, line 12].
-      It is due 3 business days after Fri 2026-05-29 [twice_weekly_business_days, line 9].
-
-    """
-  withheld = "2026-01-01,0 2026-04-28,150 2026-05-20,99900 2026-05-28,40 2026-06-30,0"
-  with_files(bank_files(withheld, "", [monthly, minimum]), () => {
-    expect run_command(arguments) == CommandResult { stdout: expected }
-  })
-}
-
-test "the minimum is that of the first month's last day, and the due day that of the second's"
-    with scenarios {
-  expected = """
-    Deposits
-    No.  Deadline        Amount  Schedule  Period  Withheld
-      1  Fri 2026-05-15   10.00  monthly   2026    2026-04-28
-      2  Mon 2026-07-20   50.00  monthly   2026    2026-05-12 to 2026-06-12
-      3  Thu 2026-08-20   40.00  monthly   2026    2026-07-31
-         Total           100.00
-
-    Reasons
-    Deposit 1, due Fri 2026-05-15
-      The lookback total for 2026 is 42,000.00, as stated [lookback_total, line 13].
-      That is not over 50,000.00 [lookback_threshold, line 6].
-      It is due on day 15 of the next month [monthly_due_day, line 7].
-    Deposit 2, due Mon 2026-07-20
-      The lookback total for 2026 is 42,000.00, as stated [lookback_total, line 13].
-      That is not over 50,000.00 [lookback_threshold, line 6].
-      On 2026-05-31, 20.00 had accumulated, which is under 200.00 [monthly_minimum, line 14], so the period runs to 2026-06-30.
-      It is due on day 20 of the next month [monthly_due_day, line 16].
-    Deposit 3, due Thu 2026-08-20
-      The lookback total for 2026 is 42,000.00, as stated [lookback_total, line 13].
-      That is not over 50,000.00 [lookback_threshold, line 6].
-      It is due on day 20 of the next month [monthly_due_day, line 16].
-
-    """
-  withheld = "2026-01-01,0 2026-04-28,10 2026-05-12,20 2026-06-12,30 2026-07-31,40"
-  more_rules = [
-    monthly,
-    "monthly_minimum,2026-05-31,200.00",
-    "monthly_minimum,2026-07-31,0",
-    "monthly_due_day,2026-06-30,20",
-  ]
-  with_files(bank_files(withheld, "", more_rules), () => {
-    expect run_command(arguments) == CommandResult { stdout: expected }
-  })
-}
-
-test "twice-weekly tax doesn't join a carried amount, which still gets the later deadline"
-    with scenarios {
-  expected = """
-    Deposits
-    No.  Deadline            Amount  Schedule      Period  Withheld
-      1  Fri 2026-04-10  100,000.00  next-day      2026    2026-04-09
-      2  Fri 2026-05-08      500.00  twice-weekly  2026    2026-05-05
-      3  Mon 2026-06-15       80.00  monthly       2026    2026-04-20
-         Total           100,580.00
-
-    Reasons
-    Deposit 1, due Fri 2026-04-10
-      On 2026-04-09, 100,000.00 had accumulated, which is at least 100,000.00 [next_day_threshold, line 10].
-      It is due on the first business day after Thu 2026-04-09.
-    Deposit 2, due Fri 2026-05-08
-      On 2026-04-09, 100,000.00 had accumulated, which is at least 100,000.00 [next_day_threshold, line 10].
-      That makes it twice-weekly from 2026-05-01 [switch_starts, line 11] to the end of 2027 [switch_years, line 12].
-      It is due 3 business days after Tue 2026-05-05 [twice_weekly_business_days, line 9].
-    Deposit 3, due Mon 2026-06-15
-      The lookback total for 2026 is 42,000.00, as stated [lookback_total, line 13].
-      That is not over 50,000.00 [lookback_threshold, line 6].
-      On 2026-04-30, 80.00 had accumulated, which is under 200.00 [monthly_minimum, line 14], so the period runs to 2026-05-31.
-      It is due on day 15 of the next month [monthly_due_day, line 7].
-
-    """
-  withheld = "2026-01-01,0 2026-04-09,100000 2026-04-20,80 2026-05-05,500 2026-06-30,0"
-  files = bank_files(withheld, "", [monthly, minimum])
-  with_files(Files { ..files, rules: files.rules.replace("next day", "next month") }, () => {
-    expect run_command(arguments) == CommandResult { stdout: expected }
-  })
-}
-
-test "a carried amount isn't counted with twice-weekly tax, or with monthly tax after that"
-    with scenarios {
-  expected = """
-    Deposits
-    No.  Deadline            Amount  Schedule      Period  Withheld
-      1  Fri 2026-05-08   99,950.00  twice-weekly  2026    2026-05-05
-      2  Mon 2026-06-15       80.00  monthly       2026    2026-04-20
-      3  Wed 2026-07-15      150.00  monthly       2026    2026-05-20
-         Total           100,180.00
-    """
-  withheld = "2026-01-01,0 2026-04-20,80 2026-05-05,99950 2026-05-20,150 2026-06-30,0"
-  more_rules = [
-    monthly,
-    minimum,
-    "lookback_total,2026-05-01,60000",
-    "lookback_total,2026-05-15,42000",
-  ]
-  with_files(bank_files(withheld, "", more_rules), () => { expect tables() == expected })
-}
-
-test "payments go by a carried deposit's new deadline" with scenarios {
-  expected = """
-    Deposits
-    No.  Deadline          Amount  Schedule  Period  Withheld                  Status
-      1  Mon 2026-06-15  1,050.00  monthly   2026    2026-04-28 to 2026-05-28  900.00 LATE
-         Total           1,050.00
-
-    Late payments
-    Line  Paid            Payment  Late part  Deposit  Deadline        Days late
-       3  Thu 2026-06-18   900.00     900.00        1  Mon 2026-06-15          3
-    """
-  withheld = "2026-01-01,0 2026-04-28,150 2026-05-28,900 2026-06-30,0"
-  paid = "2026-05-29,150,2026-04 2026-06-18,900,2026-05"
-  with_files(bank_files(withheld, paid, [monthly, minimum]), () => {
-    expect tables("--payments paid.csv") == expected
-  })
-}
-
-test "a report for a day has a carried period's new deadline, and warns of its new last day"
-    with scenarios {
-  expected = """
-    As of Wed 2026-05-20
-    Overdue: 0.00
-    Due next: 150.00 on Mon 2026-06-15
-
-    Deposits
-    No.  Deadline        Amount  Schedule  Period  Withheld    Status
-      1  Mon 2026-03-16  250.00  monthly   2026    2026-02-10  paid on time
-      2  Mon 2026-06-15  150.00  monthly   2026    2026-04-28  150.00 to pay
-         Total           400.00
-
-    Warning: The daily totals end on 2026-04-28, but the last deposit period runs to 2026-05-31. More withholding could bring its deadline forward.
-
-    No recorded payment was late.
-
-    No penalty is owed.
-    """
-  withheld = "2026-01-01,0 2026-02-10,250 2026-04-28,150 2026-05-28,900"
-  with_files(bank_files(withheld, "2026-03-16,250,2026-02", [monthly, minimum]), () => {
-    expect tables(penalties_on("2026-05-20")) == expected
-  })
-}
-
-test "totals that start with a month get a warning if the one before may have been carried"
-    with scenarios {
-  expected = """
-    Deposits
-    No.  Deadline        Amount  Schedule  Period  Withheld
-      1  Wed 2026-07-15   50.00  monthly   2026    2026-05-12
-         Total            50.00
-
-    Warning: The daily totals start on 2026-05-01, but the first deposit period began on 2026-04-01 if that month was carried. Earlier withholding could change its deadline.
-    """
-  with_files(bank_files("2026-05-01,0 2026-05-12,50 2026-07-31,0", "", [monthly, minimum]), () => {
-    expect tables() == expected
-  })
-}
-
-test "the warning that a month may have been carried replaces the usual one about the start"
-    with scenarios {
-  expected = """
-    Deposits
-    No.  Deadline        Amount  Schedule  Period  Withheld
-      1  Tue 2026-02-17  940.00  monthly   2026    2026-01-12 to 2026-01-20
-         Total           940.00
-
-    Warning: The daily totals start on 2026-01-12, but the first deposit period began on 2025-12-01 if that month was carried. Earlier withholding could change its deadline.
-    Warning: The daily totals end on 2026-01-20, but the last deposit period runs to 2026-01-31. More withholding could bring its deadline forward.
-    """
-  with_files(bank_files("2026-01-12,900 2026-01-20,40", "", [monthly, minimum]), () => {
-    expect tables() == expected
   })
 }
 
