@@ -1,45 +1,12 @@
 // These tests run the real main on a simulated machine.
 import server/scenarios { CommandResult, run_command, start_command, write_file }
 import ./samples { date, day_from }
+import ./end_to_end/generated { Cents, Mark, Offset, Paid, amount_cell, day_zero, rows_until }
 import ./end_to_end/penalties_model { Terms }
-import ./end_to_end/printed { Printed, PrintedDeposit, read_calendar }
+import ./end_to_end/printed { PrintedDeposit, read_calendar }
 import ./end_to_end/setup {
   Files, arguments, bank_files, monthly, no_allowance, penalties_on, quarterly_files, tables,
-  twice_weekly, twice_weekly_in_2026, usual_allowance, usual_tiers, with_files, write_payments,
-}
-
-test "late, unpaid and left-over amounts are all shown" with scenarios {
-  expected = """
-    Deposits
-    No.  Deadline        Amount  Schedule      Period   Withheld    Status
-      1  Fri 2027-01-08  100.00  twice-weekly  2027-Q1  2027-01-05  paid on time
-      2  Wed 2027-01-13  200.00  twice-weekly  2027-Q1  2027-01-06  150.00 LATE, 20.00 unpaid
-         Total           300.00
-
-    Late payments
-    Line  Paid            Payment  Late part  Deposit  Deadline        Days late
-       3  Tue 2027-01-19   150.00     150.00        2  Wed 2027-01-13          6
-
-    Payments of more than was owed for their day or period
-    Line  Paid            Payment  Left over
-       4  Wed 2027-01-20     5.00       5.00
-
-    Reasons
-    """
-  paid = "2027-01-08,130, 2027-01-19,150, 2027-01-20,5,2026"
-  files = quarterly_files("2027-01-02,0\n2027-01-05,100\n2027-01-06,200\n2027-01-08,0", paid)
-  with_files(files, () => {
-    result = run_command("{arguments} --payments paid.csv")
-    expect result.exit_code == 0 and result.stdout.first_bytes(expected.size) == expected
-  })
-}
-
-test "with no late payment, the report says so" with scenarios {
-  paid = "2027-01-08,100,2027-Q1"
-  with_files(quarterly_files("2027-01-05,100", paid), () => {
-    printed = run_command("{arguments} --payments paid.csv").stdout
-    expect printed.contains("\nNo recorded payment was late.\n")
-  })
+  twice_weekly, usual_allowance, usual_tiers, with_files, write_payments,
 }
 
 test "a wrong command line or a missing file exits with 2" with scenarios {
@@ -81,61 +48,6 @@ test "output that is lost exits with 3" with scenarios {
     process = start_command(arguments)
     process.close_output()
     expect process.wait_for_exit(1m) == 3
-  })
-}
-
-const month_end = "2026-01-28,0 2026-01-30,5000 2026-01-31,90000 2026-02-02,20000"
-
-test "a deposit that spans two months may be paid whole under the second" with scenarios {
-  expected = """
-    Deposits
-    No.  Deadline            Amount  Schedule      Period  Withheld                  Status
-      1  Tue 2026-02-03  110,000.00  next-day      2026    2026-01-31 to 2026-02-02  paid on time
-      2  Wed 2026-02-04    5,000.00  twice-weekly  2026    2026-01-30                paid on time
-      3  Wed 2026-02-11      700.00  twice-weekly  2026    2026-02-06                paid on time
-         Total           115,700.00
-
-    No recorded payment was late.
-    """
-  paid = "2026-02-02,5000,2026-01 2026-02-03,110000,2026-02 2026-02-11,700,2026-02"
-  with_files(bank_files("{month_end} 2026-02-06,700", paid, [twice_weekly_in_2026]), () => {
-    expect tables("--payments paid.csv") == expected
-  })
-}
-
-test "a deposit that spans two months may be paid in part under each" with scenarios {
-  expected = """
-    Deposits
-    No.  Deadline            Amount  Schedule      Period  Withheld                  Status
-      1  Tue 2026-02-03  110,000.00  next-day      2026    2026-01-31 to 2026-02-02  paid on time
-      2  Wed 2026-02-04    5,000.00  twice-weekly  2026    2026-01-30                paid on time
-      3  Fri 2026-02-06      700.00  twice-weekly  2026    2026-02-03                paid on time
-         Total           115,700.00
-
-    No recorded payment was late.
-    """
-  paid = "2026-01-30,5000,2026-01 2026-02-02,90000,2026-01 2026-02-02,20000,2026-02 "
-    + "2026-02-03,700,2026-02"
-  with_files(bank_files("{month_end} 2026-02-03,700", paid, [twice_weekly_in_2026]), () => {
-    expect tables("--payments paid.csv") == expected
-  })
-}
-
-test "a spanning deposit comes before the one it overtakes, if there isn't enough for both"
-    with scenarios {
-  expected = """
-    Deposits
-    No.  Deadline            Amount  Schedule      Period  Withheld                  Status
-      1  Tue 2026-02-03  110,000.00  next-day      2026    2026-01-31 to 2026-02-02  paid on time
-      2  Wed 2026-02-04    5,000.00  twice-weekly  2026    2026-01-30                2,000.00 unpaid
-      3  Wed 2026-02-11      700.00  twice-weekly  2026    2026-02-06                paid on time
-         Total           115,700.00
-
-    No recorded payment was late.
-    """
-  paid = "2026-02-02,5000,2026-01 2026-02-03,108000,2026-02 2026-02-11,700,2026-02"
-  with_files(bank_files("{month_end} 2026-02-06,700", paid, [twice_weekly_in_2026]), () => {
-    expect tables("--payments paid.csv") == expected
   })
 }
 
@@ -391,79 +303,6 @@ test "penalties come after what's left over, and cite their rule's source" with 
   })
 }
 
-// The owner has settled this, and README.md gives it as a limit.
-test "a spanning deposit still leaves its first month's payments for one not yet due"
-    with scenarios {
-  withheld = "2026-01-28,0 2026-01-30,5000 2026-01-31,90000 2026-02-01,20000 2026-02-02,100000"
-  paid = "2026-02-02,90000,2026-01 2026-02-02,20000,2026-02 2026-02-02,100000,2026-02"
-  with_files(bank_files(withheld, paid, [twice_weekly]), () => {
-    command = "--payments paid.csv --as-of 2026-02-04"
-    expect read_calendar(tables(command)).deposits.map(row => row.overdue_cents) == [0, 500_000, 0]
-    write_payments("{paid} 2026-02-04,5000,2026-01")
-    expect tables(command).count("paid on time") == 3
-  })
-}
-
-// All that's printed ahead of the reasons on March 31, if January's 5,000 and February's 700 are
-// paid on time, and `spanning` is what was paid for the 110,000.
-fn expect_month_end_report(spanning: Str, expected: Str) {
-  paid = "2026-02-02,5000,2026-01 2026-02-11,700,2026-02 {spanning}"
-  more_rules = [twice_weekly_in_2026, usual_tiers, usual_allowance]
-  with_files(bank_files("{month_end} 2026-02-06,700", paid, more_rules), () => {
-    expect tables(penalties_on("2026-03-31")) == expected
-  })
-}
-
-test "a spanning deposit that's partly late doesn't make a paid one overdue" with scenarios {
-  expected = """
-    As of Tue 2026-03-31
-    Overdue: 0.00
-    Due next: nothing
-
-    Deposits
-    No.  Deadline            Amount  Schedule      Period  Withheld                  Status
-      1  Tue 2026-02-03  110,000.00  next-day      2026    2026-01-31 to 2026-02-02  2,000.00 LATE
-      2  Wed 2026-02-04    5,000.00  twice-weekly  2026    2026-01-30                paid on time
-      3  Wed 2026-02-11      700.00  twice-weekly  2026    2026-02-06                paid on time
-         Total           115,700.00
-
-    Late payments
-    Line  Paid             Payment  Late part  Deposit  Deadline        Days late
-       5  Thu 2026-02-12  2,000.00   2,000.00        1  Tue 2026-02-03          9
-
-    Penalties
-    Deposit  Deadline        Paid              Amount  Days late  Penalty  Why
-          1  Tue 2026-02-03  Thu 2026-02-12  2,000.00          9     0.00  made up by Mon 2026-03-16 [shortfall_allowed, line 15]
-             Total                                                   0.00
-    """
-  expect_month_end_report("2026-02-03,108000,2026-02 2026-02-12,2000,2026-02", expected)
-}
-
-test "a spanning deposit that's all a day late doesn't make a paid one overdue" with scenarios {
-  expected = """
-    As of Tue 2026-03-31
-    Overdue: 0.00
-    Due next: nothing
-
-    Deposits
-    No.  Deadline            Amount  Schedule      Period  Withheld                  Status
-      1  Tue 2026-02-03  110,000.00  next-day      2026    2026-01-31 to 2026-02-02  110,000.00 LATE
-      2  Wed 2026-02-04    5,000.00  twice-weekly  2026    2026-01-30                paid on time
-      3  Wed 2026-02-11      700.00  twice-weekly  2026    2026-02-06                paid on time
-         Total           115,700.00
-
-    Late payments
-    Line  Paid               Payment   Late part  Deposit  Deadline        Days late
-       4  Wed 2026-02-04  110,000.00  110,000.00        1  Tue 2026-02-03          1
-
-    Penalties
-    Deposit  Deadline        Paid                Amount  Days late   Penalty  Why
-          1  Tue 2026-02-03  Wed 2026-02-04  110,000.00          1  2,200.00  2.00% [penalty_tiers, line 14]
-             Total                                                  2,200.00
-    """
-  expect_month_end_report("2026-02-04,110000,2026-02", expected)
-}
-
 test "a bad as-of day, or an option without the one it needs, exits with 2" with scenarios {
   (options, message) = each(
     ("--as-of 2027-01-05", "--as-of needs --payments"),
@@ -498,87 +337,6 @@ test "rows after the as-of day are still checked for mistakes" with scenarios {
     result = run_command("{arguments} --payments paid.csv --as-of 2027-01-05")
     expect result.exit_code == 1 and result.stdout == "" and result.stderr.contains(place)
   })
-}
-
-// The days run from this one into 2028. The amounts reach past the next-day threshold.
-const day_zero = date("2027-12-01")
-
-type Offset = Int where 0 <= it <= 70
-type Cents = Int where 0 <= it <= 12_345_678
-
-// What the column "for" says of a day: the start of its date, with this many characters.
-table Mark | size: Size {
-  day      | 10
-  month    | 7
-  year     | 4
-  blank    | 0
-}
-
-data Paid { on: Offset, cents: Cents, about: Offset, mark: Mark }
-
-// The ways in which a spreadsheet may write the same daily totals.
-data Style { is_amount_first: Bool, is_quoted: Bool, drops_zeros: Bool, has_crlf: Bool }
-
-fn amount_cell(cents: Cents) -> Text { "{cents / 100}.{(cents % 100).zero_pad(2)}" }
-
-fn Style.line(self, day: Str, amount: Str) -> Text {
-  short = if @drops_zeros { amount.trim_suffix("0").trim_suffix(".0") } else { amount }
-  cell = if @is_quoted { "\" {short} \"" } else { "{short}" }
-  cells = if @is_amount_first { "{cell},,{day}" } else { "{day},{cell}" }
-  "{cells}{if @has_crlf { "\r\n" } else { "\n" }}"
-}
-
-fn Paid.line(self) -> Text {
-  about = "{day_from(day_zero, @about)}"
-  "{@day()},{amount_cell(@cents)},{about[..@mark.size]}\n"
-}
-
-// The day on which it was paid, as it's printed.
-fn Paid.day(self) -> Text { "{day_from(day_zero, @on)}" }
-
-fn quarter_of(day: Str) -> Text { "{day[..4]}-Q{(date(day).month + 2) / 3}" }
-
-fn expect_every_cent_withheld(calendar: Printed, withheld: Map<Offset, Cents>) {
-  var found = List.filled(calendar.deposits.size, 0)
-  for offset, cents in withheld {
-    if cents == 0 { continue }
-    day = "{day_from(day_zero, offset)}"
-    expect calendar.deposits.count(row => row.first_day <= day <= row.last_day) == 1
-    for at, row in calendar.deposits {
-      if not (row.first_day <= day <= row.last_day) { continue }
-      expect row.period == quarter_of(day) and day < row.deadline
-      found[at] += cents
-    }
-  }
-
-  expect calendar.deposits.map(row => row.cents) == found
-  expect calendar.total_cents == found.sum()
-}
-
-fn expect_every_cent_paid(calendar: Printed, paid: [Paid]) {
-  received = calendar.deposits.sum(row => row.cents - row.unpaid_cents)
-  expect received + calendar.left_over.sum(share => share.cents) == paid.sum(each => each.cents)
-
-  for share in calendar.late + calendar.left_over {
-    payment = paid[share.line - 2]
-    expect share.paid == payment.day() and share.payment_cents == payment.cents
-  }
-
-  for at, row in calendar.deposits {
-    late = calendar.late.filter(share => share.deposit == at + 1)
-    expect late.sum(share => share.cents) == row.late_cents
-    expect late.all(share => share.paid > row.deadline)
-
-    // No more is shown as paid on time than had been paid by then.
-    due = calendar.deposits.filter(other => other.deadline <= row.deadline)
-    expect due.sum(other => other.cents - other.late_cents - other.unpaid_cents)
-      <= paid.filter(each => each.day() <= row.deadline).sum(each => each.cents)
-  }
-}
-
-// A blank line takes each later row's place, so that the others keep their numbers.
-fn rows_until(as_of: time.Date, rows: [Text]) -> Text {
-  rows.map(row => if date(row[..10]) <= as_of { row } else { "\n" }).join("")
 }
 
 test "nothing withheld or paid after the as-of day changes the report for that day" (
@@ -662,27 +420,5 @@ test "a report for a day is the plain one so far, with a model's opening and pen
     } else {
       PrintedDeposit { ..row, unpaid_cents: 0, to_pay_cents: row.unpaid_cents }
     })
-  })
-}
-
-test "every cent in the files is in the printed tables, once" (
-  withheld: Map<Offset, Cents>,
-  style: Style,
-  paid: List<Paid>,
-) with scenarios {
-  rows =
-    withheld.map((offset, cents) => style.line("{day_from(day_zero, offset)}", amount_cell(cents)))
-  files = Files {
-    ..quarterly_files("", paid.map(each => each.line()).join(""), "lookback_total,2028-01-01,0"),
-    withheld: style.line("date", "amount") + rows.join(""),
-  }
-
-  with_files(files, () => {
-    result = run_command("{arguments} --payments paid.csv")
-    expect result.exit_code == 0
-
-    calendar = read_calendar(result.stdout)
-    expect_every_cent_withheld(calendar, withheld)
-    expect_every_cent_paid(calendar, paid)
   })
 }
