@@ -204,3 +204,39 @@ test "a report for a day has a carried period's new deadline, and warns of its n
     expect tables(penalties_on("2026-05-20")) == expected
   })
 }
+
+test "a carried deposit of its own isn't paid by a payment for the month that it's carried into"
+    with scenarios {
+  expected = """
+    Deposits
+    No.  Deadline          Amount  Schedule  Period   Withheld    Status
+      1  Fri 2026-05-15    150.00  monthly   2026-Q1  2026-03-27  150.00 unpaid
+      2  Fri 2026-05-15    900.00  monthly   2026-Q2  2026-04-28  paid on time
+         Total           1,050.00
+
+    No recorded payment was late.
+
+    Payments of more than was owed for their day or period
+    Line  Paid             Payment  Left over
+       2  Fri 2026-05-15  1,050.00     150.00
+
+    Reasons
+    Deposit 1, due Fri 2026-05-15
+      The lookback total for 2026 is 42,000.00, as stated [lookback_total, line 13].
+      That is not over 50,000.00 [lookback_threshold, line 6].
+      On 2026-03-31, 150.00 had accumulated, which is under 200.00 [monthly_minimum, line 15], so the period runs to 2026-04-30.
+      It is due on day 15 of the next month [monthly_due_day, line 7].
+    Deposit 2, due Fri 2026-05-15
+      The lookback total for 2026 is 42,000.00, as stated [lookback_total, line 13].
+      That is not over 50,000.00 [lookback_threshold, line 6].
+      On 2026-03-31, 150.00 had accumulated, which is under 200.00 [monthly_minimum, line 15], so the period runs to 2026-04-30.
+      It is due on day 15 of the next month [monthly_due_day, line 7].
+
+    """
+  withheld = "2026-03-01,0.00 2026-03-27,150.00 2026-04-28,900.00 2026-04-30,0.00"
+  paid = "2026-05-15,1050.00,2026-04"
+  more_rules = [monthly, "reporting_period,2026-01-01,quarter", "monthly_minimum,2026-03-01,200.00"]
+  with_files(bank_files(withheld, paid, more_rules), () => {
+    expect run_command("{arguments} --payments paid.csv") == CommandResult { stdout: expected }
+  })
+}

@@ -5,6 +5,28 @@ import ./setup {
   with_files,
 }
 
+test "a spreadsheet's export is read, with its columns and rows in any order" with scenarios {
+  expected = """
+    Deposits
+    No.  Deadline          Amount  Schedule  Period  Withheld
+      1  Mon 2026-06-15  1,257.50  monthly   2026    2026-05-12 to 2026-05-31
+         Total           1,257.50
+
+    Reasons
+    Deposit 1, due Mon 2026-06-15
+      The lookback total for 2026 is 42,000.00, as stated [lookback_total, line 13].
+      That is not over 50,000.00 [lookback_threshold, line 6].
+      It is due on day 15 of the next month [monthly_due_day, line 7].
+
+    """
+  withheld = "\u{feff}Branch, Amount ,DATE\r\n\"North, 2\", 7 ,2026-05-31\r\n,,\r\n"
+    + "South,1250.5,2026-05-12\r\nSouth,0,2026-05-01\r\n"
+  files = Files { ..bank_files("", "", [monthly]), withheld }
+  with_files(files, () => {
+    expect run_command(arguments) == CommandResult { stdout: expected }
+  })
+}
+
 test "a mistake in the files prints no calendar, and exits with 1" with scenarios {
   (withheld, more_rules, message) = each(
     (
@@ -123,6 +145,14 @@ test "ignored columns may share a name, and three digits may follow what can't b
   files = bank_files("", "", [monthly, "monthly_minimum,2026-05-01,200.00"])
   with_files(Files { ..files, withheld: "date,amount,note,note\n{rows}" }, () => {
     expect tables() == expected
+  })
+}
+
+test "a column that's read can't be repeated, even in other capitals" with scenarios {
+  withheld = "date,amount,Amount\n2026-01-15,500.00,600.00\n"
+  message = "deposits: withheld.csv, line 1: two columns have the same name\n"
+  with_files(Files { ..bank_files("", "", [monthly]), withheld }, () => {
+    expect run_command(arguments) == CommandResult { exit_code: 1, stderr: message }
   })
 }
 

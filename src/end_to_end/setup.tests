@@ -26,7 +26,7 @@ pub fn bank_files(withheld: Str, paid: Str, more_rules: [Str]) -> Files {
   Files {
     withheld: csv_file("date,amount", withheld),
     paid: csv_file("date,amount,for", paid),
-    rules: rules_with(more_rules.join("\n")).replace(",quarter", ",year"),
+    rules: rules_with(more_rules.join("\n")).replace("2000-01-01,quarter", "2000-01-01,year"),
     holidays: "date\n" + holidays.words().map(day => "2026-{day}\n").join(""),
   }
 }
