@@ -5,8 +5,9 @@ import ./deposits { Deposit }
 import ./funds { Funds, Share, includes, recorded_as, total, total_for, total_from }
 import ./ledger
 import ./money { Amount, Money }
+import ./paying/queue { Queue, covers, is_by_deadline, is_last_chance }
 import ./payments { Payment, Target }
-import ./spanning { Months, Swap }
+import ./spanning { Swap }
 
 pub type Account {
   pub readonly deposit: Deposit,
@@ -35,20 +36,8 @@ pub fn Account.late_shares(self) -> List<Share> {
   @shares.filter(share => share.payment.date > @deposit.deadline.date)
 }
 
-spec fn covers(target: Target, deposit: Deposit) -> Bool {
-  target.overlaps(deposit.first_day(), deposit.last_day())
-}
-
 spec fn spans_months(deposit: Deposit) -> Bool {
   dates.month_number(deposit.first_day()) != dates.month_number(deposit.last_day())
-}
-
-// None of the deposits after the one `at` could use a payment with this target.
-spec fn is_last_chance(target: Target, at: Int, due: [Deposit]) -> Bool {
-  opaque
-  every later in 0..due.size {
-    if at < later { not covers(target, due[later]) }
-  }
 }
 
 // A deposit takes the payment with the lowest rank first. This is kept apart from `choose`, which
@@ -134,12 +123,6 @@ spec fn Settlement.is_late_only_if_short(self, due: [Deposit]) -> Bool {
   }
 }
 
-spec fn is_by_deadline(due: [Deposit]) -> Bool {
-  every later in 0..due.size {
-    every earlier in 0..later { due[earlier].deadline.date <= due[later].deadline.date }
-  }
-}
-
 // A next-day deposit can fall due before one that was withheld earlier.
 fn by_deadline(planned: [Deposit]) -> List<Deposit> {
   claim is_permutation(result, planned) and is_by_deadline(result)
@@ -172,7 +155,7 @@ pub fn settle(planned: [Deposit], recorded: [Payment]) -> Settlement {
   claim result.is_late_only_if_short(by_deadline(planned))
 
   // Only a deposit that spans two months gives way, and only if less is then unpaid and left over.
-  spec usually = pay_in_turn(by_deadline(planned), recorded, none)
+  spec usually = pay_in_turn(Queue(by_deadline(planned)), recorded, none)
   claim every account in result.accounts {
     if account.gave_way { spans_months(account.deposit) }
   }
@@ -181,12 +164,13 @@ pub fn settle(planned: [Deposit], recorded: [Payment]) -> Settlement {
     or (result.unpaid() < usually.unpaid() and total(result.left_over) < total(usually.left_over))
 
   due = by_deadline(planned)
-  usual = pay_in_turn(due, recorded, none)
+  queue = Queue(due)
+  usual = pay_in_turn(queue, recorded, none)
   if usual.left_over.is_empty() or usual.unpaid() == 0 { return usual }
 
   // What payments with other marks will cover is only known once they've all been applied. Giving
   // way can move those too, and so may turn out not to help.
-  mended = pay_in_turn(due, recorded, usual.accounts.map(account => account.owed_by_month()))
+  mended = pay_in_turn(queue, recorded, usual.accounts.map(account => account.owed_by_month()))
   if mended.unpaid() < usual.unpaid() { mended } else { usual }
 }
 
@@ -199,8 +183,8 @@ fn Account.owed_by_month(self) -> Amount {
 }
 
 // Given what each deposit is `owed` by month, one that spans two months gives way where it has to.
-fn pay_in_turn(due: [Deposit], recorded: [Payment], owed: List<Amount>?) -> Settlement {
-  proved require is_by_deadline(due)
+fn pay_in_turn(queue: Queue, recorded: [Payment], owed: List<Amount>?) -> Settlement {
+  spec due = queue.due
   claim result.accounts.map(account => account.deposit) == due
   claim applied(result.accounts) + result.accounts.sum(account => account.unpaid)
     == due.sum(deposit => ledger.sum_of(deposit.days))
@@ -220,10 +204,8 @@ fn pay_in_turn(due: [Deposit], recorded: [Payment], owed: List<Amount>?) -> Sett
     if account.gave_way { owed is not none and spans_months(account.deposit) }
   }
 
-  last_chances = find_last_chances(due)
-  months = Months(due)
   var accounts = List<Account>(), unspent = Funds(recorded)
-  for at in 0..due.size {
+  for at in 0..queue.due.size {
     invariant applied(accounts) + accounts.sum(account => account.unpaid)
       == due[..at].sum(deposit => ledger.sum_of(deposit.days))
     invariant applied(accounts) + unspent.left() == recorded.sum(payment => payment.amount)
@@ -238,13 +220,13 @@ fn pay_in_turn(due: [Deposit], recorded: [Payment], owed: List<Amount>?) -> Sett
       }
     }
 
-    shared = shared_month(at, due, last_chances)
-    spare: Amount = if shared is none { 0 } else { months.spare_for(at, unspent) }
-    var account = pay(at, due, last_chances, spare, edit unspent)
+    shared = shared_month(queue, at)
+    spare: Amount = if shared is none { 0 } else { spanning.spare_for(queue, at, unspent) }
+    var account = pay(queue, at, spare, edit unspent)
     if owed is some(amounts)
         and account.unpaid == 0
-        and months.swap_for(at, account.shares, amounts, unspent) is some(swap) {
-      account.give_way(swap, due[last_chances[swap.takes]].deadline.date, edit unspent)
+        and spanning.swap_for(queue, at, account.shares, amounts, unspent) is some(swap) {
+      account.give_way(swap, queue.last_deadline_for(swap.takes), edit unspent)
     }
 
     accounts.push(account)
@@ -296,94 +278,46 @@ spec fn applied_from(payment: Payment, accounts: [Account]) -> Money {
   accounts.sum(account => total_from(payment, account.shares))
 }
 
-spec fn are_last_chances(positions: Map<Target, Size>, due: [Deposit]) -> Bool {
-  every at, deposit in due {
-    every target: Target {
-      if covers(target, deposit) {
-        (positions.get(target) == at) == is_last_chance(target, at, due)
-      }
-    }
-  }
-}
-
-// For each target, the position of the last deposit that it covers.
-fn find_last_chances(due: [Deposit]) -> Map<Target, Size> {
-  claim are_last_chances(result, due)
-
-  var positions = Map<Target, Size>()
-  for at, deposit in due {
-    invariant every target: Target {
-      every done in 0..at {
-        if covers(target, due[done]) {
-          positions.get(target) is some(last) and done <= last < at and covers(target, due[last])
-        }
-      }
-    }
-
-    spec before = positions
-    targets = payments.targets_over(deposit.first_day(), deposit.last_day())
-    for count, target in targets {
-      invariant every other: Target {
-        if targets[..count].has(other) {
-          positions.get(other) == at
-        } else {
-          positions.get(other) == before.get(other)
-        }
-      }
-
-      positions[target] = at
-    }
-  }
-
-  positions
-}
-
 // The first month of a deposit that spans two, if it's due before others that were withheld then.
-fn shared_month(at: Size, due: [Deposit], last_chances: Map<Target, Size>) -> Target? {
-  proved require at < due.size and are_last_chances(last_chances, due)
-  claim every target: Target { (result == target) == is_shared_month(target, at, due) }
+fn shared_month(queue: Queue, at: Size) -> Target? {
+  proved require at < queue.due.size
+  claim every target: Target { (result == target) == is_shared_month(target, at, queue.due) }
 
-  first = due[at].first_day().year_month()
+  first = queue.due[at].first_day().year_month()
   month = payments.month_target(first)
-  if first == due[at].last_day().year_month() or last_chances.get(month) == at { return none }
+  if first == queue.due[at].last_day().year_month() or queue.is_last_for(month, at) { return none }
   month
 }
 
 // Pays the deposit `at` in `due`, once all before it have had their turn. If it shares its first
 // month, `spare` is how much of that month's payments the others can do without.
-fn pay(
-  at: Size,
-  due: [Deposit],
-  last_chances: Map<Target, Size>,
-  spare: Amount,
-  edit unspent: Funds,
-) -> Account {
-  proved require at < due.size and are_last_chances(last_chances, due)
-  claim result.deposit == due[at] and not result.gave_way
+fn pay(queue: Queue, at: Size, spare: Amount, edit unspent: Funds) -> Account {
+  proved require at < queue.due.size
+  claim result.deposit == queue.due[at] and not result.gave_way
   claim total(result.shares) + unspent.left() == (old unspent).left()
   claim every payment: Payment {
     total_from(payment, result.shares) + unspent.left_of(payment) == (old unspent).left_of(payment)
   }
 
   claim every share in result.shares {
-    (old unspent).has(share.payment) and covers(share.payment.target, due[at])
+    (old unspent).has(share.payment) and covers(share.payment.target, queue.due[at])
   }
 
   claim every payment: Payment {
     if unspent.has(payment) {
-      (old unspent).has(payment) and result.has_no_need_of(payment, at, due)
+      (old unspent).has(payment) and result.has_no_need_of(payment, at, queue.due)
     }
   }
 
   // It only takes more than that if it has no other way to be paid on time.
   claim every month: Target {
-    if is_shared_month(month, at, due) and total_for(month, result.shares) > spare {
-      has_none_in_time_but(month, due[at], unspent)
+    if is_shared_month(month, at, queue.due) and total_for(month, result.shares) > spare {
+      has_none_in_time_but(month, queue.due[at], unspent)
     }
   }
 
-  deposit = due[at]
-  shared = shared_month(at, due, last_chances)
+  deposit = queue.due[at]
+  shared = shared_month(queue, at)
   targets = payments.targets_over(deposit.first_day(), deposit.last_day())
   var shares = List<Share>(), unpaid: Amount = deposit.amount(), spare_left: Amount = spare
   while unpaid > 0 {
@@ -397,7 +331,7 @@ fn pay(
 
     invariant every payment: Payment {
       if unspent.has(payment) and covers(payment.target, deposit) {
-        every share in shares { may_precede(share.payment, payment, at, due) }
+        every share in shares { may_precede(share.payment, payment, at, queue.due) }
       }
     }
 
@@ -406,7 +340,7 @@ fn pay(
         or (spare_left == 0 and has_none_in_time_but(month, deposit, unspent))
     }
 
-    next = choose(targets, at, due, last_chances, shared, spare_left > 0, unspent) else break
+    next = choose(targets, queue, at, shared, spare_left > 0, unspent) else break
     is_spare = next.target == shared and spare_left > 0
     share = unspent.draw(next.target, if is_spare { min(unpaid, spare_left) } else { unpaid })
     if is_spare { spare_left -= share.amount }
@@ -422,29 +356,33 @@ fn pay(
 // chances. But a `shared` month comes before the rest while it has some to spare, and then after.
 fn choose(
   targets: [Target],
+  queue: Queue,
   at: Size,
-  due: [Deposit],
-  last_chances: Map<Target, Size>,
   shared: Target?,
   has_spare: Bool,
   unspent: Funds,
 ) -> Payment? {
-  proved require every target: Target { (shared == target) == is_shared_month(target, at, due) }
-  proved require at < due.size and are_last_chances(last_chances, due)
-  proved require every target in targets { covers(target, due[at]) }
+  proved require every target: Target {
+    (shared == target) == is_shared_month(target, at, queue.due)
+  }
+
+  proved require at < queue.due.size
+  proved require every target in targets { covers(target, queue.due[at]) }
   claim if result is some(next) {
     unspent.has(next) and targets.has(next.target) and unspent.earliest(next.target) == next
   }
 
   claim every other: Payment {
     if unspent.has(other) and targets.has(other.target) {
-      result is some(next) and may_precede(next, other, at, due)
+      result is some(next) and may_precede(next, other, at, queue.due)
     }
   }
 
   claim every other: Payment {
     if result is some(next) and next.target == shared and not has_spare {
-      if unspent.has(other) and targets.has(other.target) and other.date <= due[at].deadline.date {
+      if unspent.has(other)
+          and targets.has(other.target)
+          and other.date <= queue.due[at].deadline.date {
         other.target == next.target
       }
     }
@@ -454,8 +392,8 @@ fn choose(
     .filter_map(target => unspent.earliest(target))
     .min_by(
       payment => (
-        last_chances.get(payment.target) != at,
-        payment.date > due[at].deadline.date,
+        not queue.is_last_for(payment.target, at),
+        payment.date > queue.due[at].deadline.date,
         (payment.target == shared) != has_spare,
         payments.breadth(payment.target),
         payment.date,

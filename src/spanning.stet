@@ -4,50 +4,35 @@ import time { Date, YearMonth }
 import ./deposits { Deposit }
 import ./funds { Funds, Share }
 import ./money { Amount, Money }
+import ./paying/queue { Queue, months_of }
 import ./payments { Target, month_target }
-
-// The deposits in order of deadline, and the positions of those that overlap each month.
-pub type Months { due: [Deposit], overlapping: Map<YearMonth, List<Int>> }
-
-pub fn Months.new(due: [Deposit]) -> Months {
-  var overlapping = Map<YearMonth, List<Int>>()
-  for at, deposit in due {
-    for month in months_of(deposit) { overlapping.get_or_insert(month, []).push(at) }
-  }
-
-  Months { due, overlapping }
-}
-
-fn months_of(deposit: Deposit) -> List<YearMonth> {
-  deposit.first_day().year_month().through(deposit.last_day().year_month())
-}
 
 // What a deposit that hasn't had its turn will need of one month's payments.
 data Need { deadline: Date, amount: Amount }
 
 // What the first month can spare for the deposit `at`, whose turn it is.
-pub fn Months.spare_for(self, at: Int, unspent: Funds) -> Amount {
-  deposit = @due[at]
+pub fn spare_for(queue: Queue, at: Int, unspent: Funds) -> Amount {
+  deposit = queue.due[at]
   (first, last) = (deposit.first_day().year_month(), deposit.last_day().year_month())
-  in_time = @spare_in_time(first, deposit, at, unspent)
+  in_time = spare_in_time(queue, first, deposit, at, unspent)
 
   // Taking more leaves the others a payment that's late. That's only right if the deposit would
   // otherwise take what its last month's deposits need, since then the late one isn't an extra.
-  owed = @needs(first, at, unspent).sum(need => need.amount)
+  owed = needs(queue, first, at, unspent).sum(need => need.amount)
   in_all = unspent.balance(month_target(first)) - owed
-  short = unpaid_by_day(deposit, unspent) - @spare_in_time(last, deposit, at, unspent)
+  short = unpaid_by_day(deposit, unspent) - spare_in_time(queue, last, deposit, at, unspent)
   max(in_time, min(in_all, short))
 }
 
 // The most that `month` can pay `deposit` on time, and still pay on time those that end in it.
-fn Months.spare_in_time(
-  self,
+fn spare_in_time(
+  queue: Queue,
   month: YearMonth,
   deposit: Deposit,
   turn: Int,
   unspent: Funds,
 ) -> Amount {
-  needs = @needs(month, turn, unspent)
+  needs = needs(queue, month, turn, unspent)
   own = deposit.deadline.date
   deadlines = [own] + needs.map(need => need.deadline).filter(date => date > own)
   margins = deadlines.map(date => {
@@ -59,16 +44,15 @@ fn Months.spare_in_time(
 }
 
 // One for each deposit that ends in `month` and comes after `turn`.
-fn Months.needs(self, month: YearMonth, turn: Int, unspent: Funds) -> List<Need> {
-  positions = @overlapping.get(month) else return []
+fn needs(queue: Queue, month: YearMonth, turn: Int, unspent: Funds) -> List<Need> {
   var needs = List<Need>()
-  for at in positions {
-    deposit = @due[at]
+  for at in queue.overlapping(month) {
+    deposit = queue.due[at]
     if at <= turn or deposit.last_day().year_month() != month { continue }
     var amount: Amount = unpaid_by_day(deposit, unspent)
     for earlier in months_of(deposit) {
       if earlier < month {
-        amount -= min(amount, @spare_in_time(earlier, deposit, turn, unspent))
+        amount -= min(amount, spare_in_time(queue, earlier, deposit, turn, unspent))
       }
     }
 
@@ -90,21 +74,21 @@ pub data Swap { gives_back: Target, takes: Target, amount: Amount }
 // The swap that the deposit `at` has to make if it has just taken `shares`, so that no other goes
 // short while money is left over. `owed` has what each deposit needs of payments marked with a
 // month.
-pub fn Months.swap_for(self, at: Int, shares: [Share], owed: [Amount], unspent: Funds) -> Swap? {
+pub fn swap_for(queue: Queue, at: Int, shares: [Share], owed: [Amount], unspent: Funds) -> Swap? {
   claim if result is some(swap) {
-    (first, last) = (@due[at].first_day(), @due[at].last_day())
+    (first, last) = (queue.due[at].first_day(), queue.due[at].last_day())
     first.year_month() != last.year_month() and swap.takes.overlaps(first, last)
   }
 
-  (first, last) = (@due[at].first_day().year_month(), @due[at].last_day().year_month())
+  (first, last) = (queue.due[at].first_day().year_month(), queue.due[at].last_day().year_month())
   if first == last { return none }
 
   for (needed, other) in [(first, last), (last, first)] {
     gives_back = month_target(needed)
     taken: Money =
       shares.filter(share => share.payment.target == gives_back).sum(share => share.amount)
-    short = -@surplus(needed, at, at, owed, unspent)
-    amount = min(taken, min(short, @surplus(other, at, at, owed, unspent)))
+    short = -surplus(queue, needed, at, at, owed, unspent)
+    amount = min(taken, min(short, surplus(queue, other, at, at, owed, unspent)))
     if amount > 0 {
       return Swap { gives_back, takes: month_target(other), amount }
     }
@@ -116,8 +100,8 @@ pub fn Months.swap_for(self, at: Int, shares: [Share], owed: [Amount], unspent: 
 // What's left of `month`'s payments once the deposits after `turn` are paid, however late, leaving
 // out the one `asking`. It's negative if they're short. One that spans two months takes all that it
 // can from the other. No deposit spans two years, so that chain ends within the year.
-fn Months.surplus(
-  self,
+fn surplus(
+  queue: Queue,
   month: YearMonth,
   asking: Int,
   turn: Int,
@@ -125,11 +109,13 @@ fn Months.surplus(
   unspent: Funds,
 ) -> Money {
   var left: Money = unspent.balance(month_target(month))
-  for at in @overlapping[month] {
+  for at in queue.overlapping(month) {
     if at <= turn or at == asking { continue }
     var needed: Money = owed[at]
-    for other in months_of(@due[at]) {
-      if other != month { needed -= max(@surplus(other, at, turn, owed, unspent), 0) }
+    for other in months_of(queue.due[at]) {
+      if other != month {
+        needed -= max(surplus(queue, other, at, turn, owed, unspent), 0)
+      }
     }
 
     left -= max(needed, 0)
