@@ -2,12 +2,13 @@
 import time { Date }
 import ./dates
 import ./deposits { Deposit }
-import ./funds { Funds, Share, includes, recorded_as, total, total_for, total_from }
+import ./funds { Funds, Share, recorded_as, total, total_for, total_from }
 import ./ledger
 import ./money { Amount, Money }
+import ./paying/giving_way
 import ./paying/queue { Queue, covers, is_by_deadline, is_last_chance }
 import ./payments { Payment, Target }
-import ./spanning { Swap }
+import ./spanning
 
 pub type Account {
   pub readonly deposit: Deposit,
@@ -170,17 +171,12 @@ pub fn settle(planned: [Deposit], recorded: [Payment]) -> Settlement {
 
   // What payments with other marks will cover is only known once they've all been applied. Giving
   // way can move those too, and so may turn out not to help.
-  mended = pay_in_turn(queue, recorded, usual.accounts.map(account => account.owed_by_month()))
+  owed = usual.accounts.map(account => giving_way.owed_by_month(account.shares, account.unpaid))
+  mended = pay_in_turn(queue, recorded, owed)
   if mended.unpaid() < usual.unpaid() { mended } else { usual }
 }
 
 fn Settlement.unpaid(self) -> Money { @accounts.sum(account => account.unpaid) }
-
-// All of the deposit that payments with other marks than a month didn't cover.
-fn Account.owed_by_month(self) -> Amount {
-  by_month = @shares.filter(share => share.payment.target is :period(:month(_, _)))
-  @unpaid + by_month.sum(share => share.amount)
-}
 
 // Given what each deposit is `owed` by month, one that spans two months gives way where it has to.
 fn pay_in_turn(queue: Queue, recorded: [Payment], owed: List<Amount>?) -> Settlement {
@@ -225,8 +221,9 @@ fn pay_in_turn(queue: Queue, recorded: [Payment], owed: List<Amount>?) -> Settle
     var account = pay(queue, at, spare, edit unspent)
     if owed is some(amounts)
         and account.unpaid == 0
-        and spanning.swap_for(queue, at, account.shares, amounts, unspent) is some(swap) {
-      account.give_way(swap, queue.last_deadline_for(swap.takes), edit unspent)
+        and giving_way.swap_for(queue, at, account.shares, amounts, unspent) is some(swap) {
+      swap.make(queue, at, edit account.shares, edit unspent)
+      account.gave_way = proof_only(true)
     }
 
     accounts.push(account)
@@ -399,69 +396,4 @@ fn choose(
         payment.date,
       )
     )
-}
-
-// What a deposit takes in place of what it gives back, in order.
-type Instead = timely | too_late_for_all | late
-
-// `last_deadline` is that of the last deposit that could use what it takes.
-fn Account.give_way(edit self, swap: Swap, last_deadline: Date, edit unspent: Funds) {
-  claim @deposit == old @deposit and @unpaid == old @unpaid
-  claim total(@shares) + unspent.left() == total(old @shares) + (old unspent).left()
-  claim every payment: Payment {
-    total_from(payment, @shares) + unspent.left_of(payment)
-      == total_from(payment, old @shares) + (old unspent).left_of(payment)
-  }
-
-  claim every share in @shares {
-    includes(old @shares, share.payment)
-      or ((old unspent).has(share.payment) and share.payment.target == swap.takes)
-  }
-
-  claim every payment: Payment {
-    if unspent.has(payment) { (old unspent).has(payment) or includes(old @shares, payment) }
-  }
-
-  claim @gave_way
-
-  @gave_way = proof_only(true)
-  given_back =
-    funds.take_last(edit @shares, swap.amount, payment => payment.target == swap.gives_back)
-  for at, share in given_back {
-    invariant every payment: Payment {
-      unspent.left_of(payment)
-        == (old unspent).left_of(payment) + total_from(payment, given_back[..at])
-    }
-
-    unspent.put_back(share)
-  }
-
-  deadline = @deposit.deadline.date
-  var short: Amount = given_back.sum(share => share.amount)
-  for kind in Instead.all {
-    invariant total(@shares) + short == total(old @shares)
-    invariant every payment: Payment {
-      total_from(payment, @shares) + unspent.left_of(payment)
-        == total_from(payment, old @shares) + (old unspent).left_of(payment)
-    }
-
-    invariant every share in @shares {
-      includes(old @shares, share.payment)
-        or ((old unspent).has(share.payment) and share.payment.target == swap.takes)
-    }
-
-    drawn = unspent.draw_where(
-      swap.takes,
-      short,
-      payment => kind == instead(payment.date, deadline, last_deadline),
-    )
-    short -= drawn.sum(share => share.amount)
-    funds.add_shares(edit @shares, drawn)
-  }
-
-  if short > 0 { panic("the other month has that much to spare") }
-}
-
-fn instead(paid: Date, deadline: Date, last_deadline: Date) -> Instead {
-  if paid <= deadline { :timely } else if paid > last_deadline { :too_late_for_all } else { :late }
 }

@@ -2,8 +2,8 @@
 // enough for the deposits that are due after it.
 import time { Date, YearMonth }
 import ./deposits { Deposit }
-import ./funds { Funds, Share }
-import ./money { Amount, Money }
+import ./funds { Funds }
+import ./money { Amount }
 import ./paying/queue { Queue, months_of }
 import ./payments { Target, month_target }
 
@@ -66,60 +66,4 @@ fn needs(queue: Queue, month: YearMonth, turn: Int, unspent: Funds) -> List<Need
 fn unpaid_by_day(deposit: Deposit, unspent: Funds) -> Amount {
   days = deposit.first_day().through(deposit.last_day())
   max(deposit.amount() - days.sum(day => unspent.balance(:day(day))), 0)
-}
-
-// A deposit gives back some of one month's payments, and takes as much of the other's instead.
-pub data Swap { gives_back: Target, takes: Target, amount: Amount }
-
-// The swap that the deposit `at` has to make if it has just taken `shares`, so that no other goes
-// short while money is left over. `owed` has what each deposit needs of payments marked with a
-// month.
-pub fn swap_for(queue: Queue, at: Int, shares: [Share], owed: [Amount], unspent: Funds) -> Swap? {
-  claim if result is some(swap) {
-    (first, last) = (queue.due[at].first_day(), queue.due[at].last_day())
-    first.year_month() != last.year_month() and swap.takes.overlaps(first, last)
-  }
-
-  (first, last) = (queue.due[at].first_day().year_month(), queue.due[at].last_day().year_month())
-  if first == last { return none }
-
-  for (needed, other) in [(first, last), (last, first)] {
-    gives_back = month_target(needed)
-    taken: Money =
-      shares.filter(share => share.payment.target == gives_back).sum(share => share.amount)
-    short = -surplus(queue, needed, at, at, owed, unspent)
-    amount = min(taken, min(short, surplus(queue, other, at, at, owed, unspent)))
-    if amount > 0 {
-      return Swap { gives_back, takes: month_target(other), amount }
-    }
-  }
-
-  none
-}
-
-// What's left of `month`'s payments once the deposits after `turn` are paid, however late, leaving
-// out the one `asking`. It's negative if they're short. One that spans two months takes all that it
-// can from the other. No deposit spans two years, so that chain ends within the year.
-fn surplus(
-  queue: Queue,
-  month: YearMonth,
-  asking: Int,
-  turn: Int,
-  owed: [Amount],
-  unspent: Funds,
-) -> Money {
-  var left: Money = unspent.balance(month_target(month))
-  for at in queue.overlapping(month) {
-    if at <= turn or at == asking { continue }
-    var needed: Money = owed[at]
-    for other in months_of(queue.due[at]) {
-      if other != month {
-        needed -= max(surplus(queue, other, at, turn, owed, unspent), 0)
-      }
-    }
-
-    left -= max(needed, 0)
-  }
-
-  left
 }
