@@ -1,14 +1,14 @@
 // Applies the recorded payments to the deposits, and finds those that were late.
-import time { Date }
 import ./dates
 import ./deposits { Deposit }
-import ./funds { Funds, Share, recorded_as, total, total_for, total_from }
+import ./funds { Funds, Share, recorded_as, total, total_from }
 import ./ledger
 import ./money { Amount, Money }
 import ./paying/giving_way
-import ./paying/queue { Queue, covers, is_by_deadline, is_last_chance }
-import ./payments { Payment, Target }
-import ./spanning
+import ./paying/queue { Queue, covers, is_by_deadline }
+import ./paying/setting_aside
+import ./paying/usual_order { is_in_time_for, may_precede }
+import ./payments { Payment }
 
 pub type Account {
   pub readonly deposit: Deposit,
@@ -41,35 +41,6 @@ spec fn spans_months(deposit: Deposit) -> Bool {
   dates.month_number(deposit.first_day()) != dates.month_number(deposit.last_day())
 }
 
-// A deposit takes the payment with the lowest rank first. This is kept apart from `choose`, which
-// it judges.
-spec fn rank(payment: Payment, at: Int, due: [Deposit]) -> (Bool, Bool, Int, Date) {
-  (
-    not is_last_chance(payment.target, at, due),
-    due.get(at) is some(deposit) and payment.date > deposit.deadline.date,
-    payment.target.most_days(),
-    payment.date,
-  )
-}
-
-// The deposit `at` spans two months, this is the first, and a deposit due later could use it too.
-spec fn is_shared_month(target: Target, at: Int, due: [Deposit]) -> Bool {
-  due.get(at) is some(deposit)
-    and target == :period(:month(deposit.first_day().year, deposit.first_day().month))
-    and not target.overlaps(deposit.last_day(), deposit.last_day())
-    and not is_last_chance(target, at, due)
-}
-
-// Breadth and date don't decide between a shared month and another target. What it can spare does.
-spec fn may_precede(first: Payment, other: Payment, at: Int, due: [Deposit]) -> Bool {
-  (a, b) = (rank(first, at, due), rank(other, at, due))
-  if is_shared_month(first.target, at, due) == is_shared_month(other.target, at, due) {
-    a <= b
-  } else {
-    (a.0, a.1) <= (b.0, b.1)
-  }
-}
-
 // If `payment` is for this deposit, that was paid in full. Unless it gave way, that was by payments
 // that may precede it.
 spec fn Account.has_no_need_of(self, payment: Payment, at: Int, due: [Deposit]) -> Bool {
@@ -87,16 +58,6 @@ spec fn are_paid_in_order(accounts: [Account], due: [Deposit]) -> Bool {
         accounts[earlier].has_no_need_of(share.payment, earlier, due)
       }
     }
-  }
-}
-
-spec fn is_in_time_for(payment: Payment, deposit: Deposit) -> Bool {
-  covers(payment.target, deposit) and payment.date <= deposit.deadline.date
-}
-
-spec fn has_none_in_time_but(month: Target, deposit: Deposit, unspent: Funds) -> Bool {
-  every payment: Payment {
-    if unspent.has(payment) and is_in_time_for(payment, deposit) { payment.target == month }
   }
 }
 
@@ -216,9 +177,14 @@ fn pay_in_turn(queue: Queue, recorded: [Payment], owed: List<Amount>?) -> Settle
       }
     }
 
-    shared = shared_month(queue, at)
-    spare: Amount = if shared is none { 0 } else { spanning.spare_for(queue, at, unspent) }
-    var account = pay(queue, at, spare, edit unspent)
+    shared = setting_aside.shared_month(queue, at, unspent)
+    taken = usual_order.pay(queue, at, shared, edit unspent)
+    var account = Account {
+      deposit: queue.due[at],
+      shares: take taken.shares,
+      unpaid: taken.unpaid,
+    }
+
     if owed is some(amounts)
         and account.unpaid == 0
         and giving_way.swap_for(queue, at, account.shares, amounts, unspent) is some(swap) {
@@ -273,127 +239,4 @@ spec fn applied(accounts: [Account]) -> Money { accounts.sum(account => total(ac
 
 spec fn applied_from(payment: Payment, accounts: [Account]) -> Money {
   accounts.sum(account => total_from(payment, account.shares))
-}
-
-// The first month of a deposit that spans two, if it's due before others that were withheld then.
-fn shared_month(queue: Queue, at: Size) -> Target? {
-  proved require at < queue.due.size
-  claim every target: Target { (result == target) == is_shared_month(target, at, queue.due) }
-
-  first = queue.due[at].first_day().year_month()
-  month = payments.month_target(first)
-  if first == queue.due[at].last_day().year_month() or queue.is_last_for(month, at) { return none }
-  month
-}
-
-// Pays the deposit `at` in `due`, once all before it have had their turn. If it shares its first
-// month, `spare` is how much of that month's payments the others can do without.
-fn pay(queue: Queue, at: Size, spare: Amount, edit unspent: Funds) -> Account {
-  proved require at < queue.due.size
-  claim result.deposit == queue.due[at] and not result.gave_way
-  claim total(result.shares) + unspent.left() == (old unspent).left()
-  claim every payment: Payment {
-    total_from(payment, result.shares) + unspent.left_of(payment) == (old unspent).left_of(payment)
-  }
-
-  claim every share in result.shares {
-    (old unspent).has(share.payment) and covers(share.payment.target, queue.due[at])
-  }
-
-  claim every payment: Payment {
-    if unspent.has(payment) {
-      (old unspent).has(payment) and result.has_no_need_of(payment, at, queue.due)
-    }
-  }
-
-  // It only takes more than that if it has no other way to be paid on time.
-  claim every month: Target {
-    if is_shared_month(month, at, queue.due) and total_for(month, result.shares) > spare {
-      has_none_in_time_but(month, queue.due[at], unspent)
-    }
-  }
-
-  deposit = queue.due[at]
-  shared = shared_month(queue, at)
-  targets = payments.targets_over(deposit.first_day(), deposit.last_day())
-  var shares = List<Share>(), unpaid: Amount = deposit.amount(), spare_left: Amount = spare
-  while unpaid > 0 {
-    invariant every share in shares {
-      (old unspent).has(share.payment) and covers(share.payment.target, deposit)
-    }
-
-    invariant every payment: Payment {
-      if unspent.has(payment) { (old unspent).has(payment) }
-    }
-
-    invariant every payment: Payment {
-      if unspent.has(payment) and covers(payment.target, deposit) {
-        every share in shares { may_precede(share.payment, payment, at, queue.due) }
-      }
-    }
-
-    invariant if shared is some(month) {
-      total_for(month, shares) + spare_left == spare
-        or (spare_left == 0 and has_none_in_time_but(month, deposit, unspent))
-    }
-
-    next = choose(targets, queue, at, shared, spare_left > 0, unspent) else break
-    is_spare = next.target == shared and spare_left > 0
-    share = unspent.draw(next.target, if is_spare { min(unpaid, spare_left) } else { unpaid })
-    if is_spare { spare_left -= share.amount }
-    unpaid -= share.amount
-    funds.add_share(edit shares, share)
-  }
-
-  Account { deposit, shares, unpaid }
-}
-
-// The payment that the deposit `at` takes next. One that no later deposit could use goes first, or
-// it would be left over. Then come those made in time, narrowest first, since a wider one has more
-// chances. But a `shared` month comes before the rest while it has some to spare, and then after.
-fn choose(
-  targets: [Target],
-  queue: Queue,
-  at: Size,
-  shared: Target?,
-  has_spare: Bool,
-  unspent: Funds,
-) -> Payment? {
-  proved require every target: Target {
-    (shared == target) == is_shared_month(target, at, queue.due)
-  }
-
-  proved require at < queue.due.size
-  proved require every target in targets { covers(target, queue.due[at]) }
-  claim if result is some(next) {
-    unspent.has(next) and targets.has(next.target) and unspent.earliest(next.target) == next
-  }
-
-  claim every other: Payment {
-    if unspent.has(other) and targets.has(other.target) {
-      result is some(next) and may_precede(next, other, at, queue.due)
-    }
-  }
-
-  claim every other: Payment {
-    if result is some(next) and next.target == shared and not has_spare {
-      if unspent.has(other)
-          and targets.has(other.target)
-          and other.date <= queue.due[at].deadline.date {
-        other.target == next.target
-      }
-    }
-  }
-
-  targets
-    .filter_map(target => unspent.earliest(target))
-    .min_by(
-      payment => (
-        not queue.is_last_for(payment.target, at),
-        payment.date > queue.due[at].deadline.date,
-        (payment.target == shared) != has_spare,
-        payments.breadth(payment.target),
-        payment.date,
-      )
-    )
 }
