@@ -96,6 +96,7 @@ pub fn Swap.make(self, queue: Queue, at: Int, edit shares: List<Share>, edit uns
 
   given_back = funds.take_last(edit shares, @amount, payment => payment.target == @gives_back)
   for done, share in given_back {
+    invariant unspent.left() == (old unspent).left() + total(given_back[..done])
     invariant every payment: Payment {
       unspent.left_of(payment)
         == (old unspent).left_of(payment) + total_from(payment, given_back[..done])
@@ -108,6 +109,7 @@ pub fn Swap.make(self, queue: Queue, at: Int, edit shares: List<Share>, edit uns
   var short: Amount = given_back.sum(share => share.amount)
   for kind in Instead.all {
     invariant total(shares) + short == total(old shares)
+    invariant unspent.left() == (old unspent).left() + short
     invariant every payment: Payment {
       total_from(payment, shares) + unspent.left_of(payment)
         == total_from(payment, old shares) + (old unspent).left_of(payment)
