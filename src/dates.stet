@@ -12,8 +12,8 @@ pub fn day_after(date: Date) -> Date {
   date.plus_days(1) else fail PastLastDate {}
 }
 
-// A report for the day `as_of` leaves out what happened after it. With none, everything counts.
-pub fn counts(date: Date, as_of: Date?) -> Bool {
+// Whether a row with this date is in the report for the day `as_of`. With none, every row is.
+pub fn has_happened_by(date: Date, as_of: Date?) -> Bool {
   last = as_of else return true
   date <= last
 }

@@ -68,7 +68,7 @@ fn rows_by(as_of: Date?, rows: [Withholding]) -> List<Withholding> {
 
   claim if has_distinct_dates(rows) { has_distinct_dates(result) }
 
-  rows.filter(row => dates.counts(row.date, as_of))
+  rows.filter(row => dates.has_happened_by(row.date, as_of))
 }
 
 fn Ledger.new(take rows: List<Withholding>) -> Ledger {

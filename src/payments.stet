@@ -26,7 +26,7 @@ pub fn parse(text: Str, as_of: Date? = none) -> List<Payment> {
 fn made_by(as_of: Date?, payments: [Payment]) -> List<Payment> {
   claim result == payments.filter(payment => not (as_of is some(last) and last < payment.date))
 
-  payments.filter(payment => dates.counts(payment.date, as_of))
+  payments.filter(payment => dates.has_happened_by(payment.date, as_of))
 }
 
 fn target(row: Row) -> Target {

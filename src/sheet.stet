@@ -15,34 +15,40 @@ pub fn each_row(
   handle: fn(Row) fails BadLine,
   optional_columns: [Str] = [],
 ) {
-  {
-    var reader = csv.reader(text, ',')
-    names: List<Text> = if reader.next() {
-      reader.row.map(name => name.trim().lower_ascii())
-    } else {
-      []
-    }
+  var reader = csv.reader(text, ',')
+  names: List<Text> = if next_row(edit reader) {
+    reader.row.map(name => name.trim().lower_ascii())
+  } else {
+    []
+  }
 
-    if (required_columns + optional_columns).any(
-      column => names.count(name => name == column) > 1
-    ) {
-      fail csv.ParseError { line: reader.line, kind: :duplicate_column }
-    }
+  check_header(names, reader.line, required_columns, optional_columns)
+  while next_row(edit reader) {
+    row = Row { line: reader.line, names, cells: reader.row }
+    if row.cells.size != names.size { fail row.wrong_length() }
+    if row.cells.all(cell => cell.is_blank()) { continue }
+    handle(row)
+  }
+}
 
-    for column in required_columns {
-      if not names.any(name => name == column) {
-        fail BadLine { line: reader.line, message: "the header has no column \"{column}\"" }
-      }
-    }
-
-    while reader.next() {
-      row = Row { line: reader.line, names, cells: reader.row }
-      if row.cells.size != names.size { fail row.wrong_length() }
-      if row.cells.all(cell => cell.is_blank()) { continue }
-      handle(row)
-    }
-  } catch csv.ParseError(error) {
+// Returns false at the end of the file.
+fn next_row(edit reader: csv.Reader) -> Bool {
+  reader.next() catch error {
     fail BadLine { line: error.line, message: "{error.kind.message()}" }
+  }
+}
+
+fn check_header(names: [Text], line: Int, required_columns: [Str], optional_columns: [Str]) {
+  for column in required_columns + optional_columns {
+    if names.count(name => name == column) > 1 {
+      fail BadLine { line, message: "two columns have the same name" }
+    }
+  }
+
+  for column in required_columns {
+    if not names.any(name => name == column) {
+      fail BadLine { line, message: "the header has no column \"{column}\"" }
+    }
   }
 }
 
