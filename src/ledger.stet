@@ -42,18 +42,15 @@ pub fn parse(text: Str, as_of: Date? = none) -> Ledger {
   }
 
   var rows = List<Withholding>(), lines = Map<Date, Int>(), total: Money = 0
-  sheet.each_row(text, ["date", "amount"], row => {
+  sheet.each_row_with_amount(text, ["date", "amount"], (row, amount) => {
     invariant has_distinct_dates(rows) and every other in rows { lines.has(other.date) }
 
-    // The amount is read first, since a separator in it can spill into the date.
-    amount = row.amount("amount")
     day = Withholding { date: row.date("date"), amount }
     if lines.get(day.date) is some(line) {
       fail row.mistake("{day.date} already has a total, on line {line}")
     }
 
-    // Once the whole file's total fits, so does the total of any part of it.
-    total = total.checked_add(day.amount) else fail row.mistake("the total is too large to hold")
+    row.add_to_total(edit total, amount)
     lines[day.date] = row.line
     rows.push(day)
   })

@@ -14,9 +14,8 @@ pub fn parse(text: Str, as_of: Date? = none) -> List<Payment> {
   var payments = List<Payment>(), total: Money = 0
 
   // "for" may be blank, but its column is required, so that a misspelled heading isn't ignored.
-  sheet.each_row(text, ["date", "amount", "for"], row => {
-    amount = row.amount("amount")
-    total = total.checked_add(amount) else fail row.mistake("the total is too large to hold")
+  sheet.each_row_with_amount(text, ["date", "amount", "for"], (row, amount) => {
+    row.add_to_total(edit total, amount)
     payments.push(Payment { line: row.line, date: row.date("date"), amount, target: target(row) })
   })
 

@@ -177,10 +177,9 @@ fn weekdays(text: Str) -> ClosingDays? {
 
 // The comparison has to be spelled out, since a total can land exactly on a round threshold.
 fn threshold(row: Row) -> Threshold {
-  row.refuse_split_amount("value")
-  match value(row).words().list() {
-    ["over", limit] if money.parse(limit) is some(amount) => :over(amount)
-    ["at", "least", limit] if money.parse(limit) is some(amount) => :at_least(amount)
+  match row.words_and_amount("value") {
+    some(("over", limit)) => :over(limit)
+    some(("at least", limit)) => :at_least(limit)
     else => fail row.unexpected("value", "\"over AMOUNT\" or \"at least AMOUNT\"")
   }
 }

@@ -1,7 +1,7 @@
 // What the input files share: each is CSV with a header, and a mistake is reported by its line.
 import csv
 import time { Date }
-import ./money { Amount }
+import ./money { Amount, Money }
 
 pub data BadLine { line: Int, message: Text }
 
@@ -29,6 +29,16 @@ pub fn each_row(
     if row.cells.all(cell => cell.is_blank()) { continue }
     handle(row)
   }
+}
+
+// The same, for a file with a column "amount". That is read before `handle` can read another, since
+// a thousands separator in it spills into the next cell, which would then get the blame.
+pub fn each_row_with_amount(
+  text: Str,
+  required_columns: [Str],
+  handle: fn(Row, Amount) fails BadLine,
+) {
+  each_row(text, required_columns, row => handle(row, row.amount("amount")))
 }
 
 // Returns false at the end of the file.
@@ -84,9 +94,18 @@ pub fn Row.amount(self, column: Str) -> Amount {
   money.parse(@cell(column)) else fail @unexpected(column, "an amount such as 1250.00")
 }
 
-// Call this for any cell that ends in an amount, before reading the next. If the row leaves off its
-// last cell, a thousands separator gives it the right length, and cuts the amount short.
-pub fn Row.refuse_split_amount(self, column: Str) {
+// Reads a cell such as "At least 500" as the words before its amount, in lower case, and that
+// amount. It's none if the cell doesn't end in one.
+pub fn Row.words_and_amount(self, column: Str) -> (Text, Amount)? {
+  @refuse_split_amount(column)
+  var words = @cell(column).words().list()
+  amount = try money.parse(try words.pop())
+  (words.join(" ").lower_ascii(), amount)
+}
+
+// If the row leaves off its last cell, a thousands separator gives it the right length, and cuts
+// the amount short.
+fn Row.refuse_split_amount(self, column: Str) {
   at = @names.find_where(name => name == column) else return
   if @cells.get(at + 1) is some(next) and money.looks_split(@cells[at], next) {
     fail @mistake(
@@ -94,4 +113,10 @@ pub fn Row.refuse_split_amount(self, column: Str) {
         + "Leave the separator out, or if these are two cells, write the amount with its decimals"
     )
   }
+}
+
+// Adds this row's amount to the `total` of those before it. Once the whole file's total fits, so
+// does the total of any part of it.
+pub fn Row.add_to_total(self, edit total: Money, amount: Amount) {
+  total = total.checked_add(amount) else fail @mistake("the total is too large to hold")
 }
