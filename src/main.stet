@@ -39,6 +39,21 @@ Options is cli.Cli {
   as_of as "--as-of DATE"
 }
 
+fn read_options() -> Options {
+  options = cli.read<Options>("deposits", reject_repeats: true)
+
+  // `reject_repeats` lets a flag be repeated.
+  if times_given("--penalties") > 1 { fail cli.invalid("deposits", "--penalties was given twice") }
+  options
+}
+
+// After "--", the same word would be a file's name.
+fn times_given(flag: Str) -> Int {
+  words = Env.args()
+  end = words.find_where(word => word == "--") else words.size
+  words[..end].count(word => word == flag)
+}
+
 // Something in the files that staff have to correct.
 data Mistake { message: Text }
 
@@ -125,17 +140,7 @@ fn complain(exit_code: u8, message: Str) -> u8 {
 }
 
 fn main() -> u8 {
-  options = cli.read<Options>("deposits", reject_repeats: true) catch error {
-    return cli.report(error)
-  }
-
-  // `reject_repeats` lets a flag be repeated. After "--", the same word would be a file's name.
-  words = Env.args()
-  end = words.find_where(word => word == "--") else words.size
-  if words[..end].count(word => word == "--penalties") > 1 {
-    return cli.report(cli.invalid("deposits", "--penalties was given twice"))
-  }
-
+  options = read_options() catch error { return cli.report(error) }
   text = run(options) catch failure {
     return match failure {
       Mistake(mistake) => complain(1, mistake.message)
