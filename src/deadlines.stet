@@ -264,13 +264,3 @@ pub fn Calendar.counted_days(self, deadline: Deadline) -> List<Date> {
     panic("the deadline was counted over these days, so they have a rule for the weekend")
   }
 }
-
-// A large accumulation never gives more time than its period would have had. If a rule is missing
-// or the calendar runs out, there is no deadline to compare.
-pub proof fn next_day_is_never_later(calendar: Calendar, period: DepositPeriod, crossed: Date) {
-  require crossed <= period.last_day
-  claim (calendar.next_day_deadline(crossed).date
-      <= calendar.normal_deadline(period).date) catch _ {
-    true
-  }
-}

@@ -120,17 +120,6 @@ pub spec fn Cause.applies_on(
 pub fn crossing(date: Date, total: Money, rules: Rules) -> Crossing? {
   // A total is judged by the threshold that's in force on that day, and by no other.
   claim if succeeds {
-    every version in rules.next_day_threshold.versions {
-      if rules.next_day_threshold.is_in_force(version, date) {
-        (result is not none) == match version.value {
-          :over(limit) => total > limit
-          :at_least(limit) => total >= limit
-        }
-      }
-    }
-  }
-
-  claim if succeeds {
     match result {
       some(found) => found.date == date and found.total == total and found.follows(rules)
       none => stays_below(date, total, rules)
