@@ -1,5 +1,6 @@
 // Applying payments: the usual order, leaving money for earlier deposits, and giving way.
 import server/scenarios { CommandResult, run_command }
+import ../samples { date, day_from }
 import ./printed { read_calendar }
 import ./setup {
   arguments, bank_files, monthly, no_allowance, penalties_on, quarterly_files, tables, twice_weekly,
@@ -255,5 +256,27 @@ test "a payment that's too late for every deposit only comes first for what is t
   with_files(bank_files(withheld, paid, more_rules), () => {
     expect run_command("{arguments} {penalties_on("2026-03-31")}")
       == CommandResult { stdout: expected }
+  })
+}
+
+// README.md gives this as a limit. The 110,000 is paid a day late, and each later day's tax on
+// time.
+test "with tax withheld daily, a false OVERDUE can last for weeks, unless a day is given as \"for\""
+    with scenarios {
+  days = date("2026-02-03").through(date("2026-02-28"))
+  withheld = month_end + days.map(day => " {day},6000").join("")
+  later = days.map(day => " {day_from(day, 3)},6000,2026-02").join("")
+  (january, spanning, overdue) = each(
+    ("2026-01", "2026-02", "5,000.00"),
+    ("2026-01-30", "2026-02", "0.00"),
+    ("2026-01", "2026-02-02", "0.00"),
+  )
+  paid = "2026-02-02,5000,{january} 2026-02-04,110000,{spanning}{later}"
+  with_files(bank_files(withheld, paid, [twice_weekly_in_2026]), () => {
+    for as_of in ["2026-02-05", "2026-02-16", "2026-02-27"] {
+      expect tables("--payments paid.csv --as-of {as_of}").lines()[1] == "Overdue: {overdue}"
+    }
+
+    expect tables("--payments paid.csv --as-of 2026-03-31").lines()[1] == "Overdue: 0.00"
   })
 }
