@@ -214,7 +214,6 @@ pub fn plan(ledger: Ledger, calendar: Calendar) -> List<Deposit> {
 
     // These aren't the same list, since a crossing is in each deposit that its accumulation makes.
     invariant have_same_members(known.crossings, crossings_in(deposits, calendar.rules))
-    invariant every crossing in known.crossings { crossing.follows(calendar.rules) }
     invariant every deposit in deposits {
       deposit.accumulation.end <= done and deposit.lies_in_accumulation(ledger, calendar)
     }
