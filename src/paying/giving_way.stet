@@ -1,6 +1,6 @@
-// Stage 3 of paying: giving way. The usual order may leave one deposit short while money is left
-// over. A deposit that spans two months then gives back some of one month's payments, and takes as
-// much of the other month's instead, even if that makes it late.
+// Giving way. The usual order may leave one deposit short while money is left over. A deposit that
+// spans two months then gives back some of one month's payments, and takes as much of the other
+// month's instead, even if that makes it late.
 import time { Date, YearMonth }
 import ../funds { Funds, Share, includes, total, total_from }
 import ../money { Amount, Money }

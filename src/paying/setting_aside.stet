@@ -1,6 +1,6 @@
-// Stage 2 of paying: leaving money for earlier deposits. A deposit that spans two months can fall
-// due before others that were withheld in its first month. It then takes only what that month's
-// payments can spare, unless it has no other way to be paid on time.
+// Leaving money for earlier deposits. A deposit that spans two months can fall due before others
+// that were withheld in its first month. This finds how much that month's payments can spare for
+// it, and usual_order takes that much ahead of its other payments, and the rest after them.
 import time { Date, YearMonth }
 import ../deposits { Deposit }
 import ../funds { Funds }
@@ -24,7 +24,7 @@ pub fn shared_month(queue: Queue, at: Size, unspent: Funds) -> SharedMonth? {
   SharedMonth { target, spare: spare_of_first_month(queue, at, unspent) }
 }
 
-// What leaves the others paid on time, or where the deposit needs more, what leaves them paid.
+// What the first month can spare for the deposit `at`, going by the others' deadlines where it can.
 fn spare_of_first_month(queue: Queue, at: Int, unspent: Funds) -> Amount {
   deposit = queue.due[at]
   (first, last) = (deposit.first_day().year_month(), deposit.last_day().year_month())
@@ -32,7 +32,7 @@ fn spare_of_first_month(queue: Queue, at: Int, unspent: Funds) -> Amount {
 
   // Taking more leaves the others a payment that's late. That's only right if the deposit would
   // otherwise take what its last month's deposits need, since then the late one isn't an extra.
-  owed = needs(queue, first, at, unspent).sum(need => need.amount)
+  owed = needs_in(queue, first, at, unspent).sum(need => need.amount)
   in_all = unspent.balance(month_target(first)) - owed
   short =
     unpaid_by_day(deposit, unspent) - spare_with_others_on_time(queue, last, deposit, at, unspent)
@@ -47,7 +47,7 @@ fn spare_with_others_on_time(
   turn: Int,
   unspent: Funds,
 ) -> Amount {
-  needs = needs(queue, month, turn, unspent)
+  needs = needs_in(queue, month, turn, unspent)
   own = deposit.deadline.date
   deadlines = [own] + needs.map(need => need.deadline).filter(date => date > own)
   margins = deadlines.map(date => {
@@ -62,7 +62,7 @@ fn spare_with_others_on_time(
 data Need { deadline: Date, amount: Amount }
 
 // One for each deposit that ends in `month` and comes after `turn`.
-fn needs(queue: Queue, month: YearMonth, turn: Int, unspent: Funds) -> List<Need> {
+fn needs_in(queue: Queue, month: YearMonth, turn: Int, unspent: Funds) -> List<Need> {
   var needs = List<Need>()
   for at in queue.overlapping(month) {
     deposit = queue.due[at]

@@ -1,4 +1,4 @@
-// Stage 1 of paying: the usual order, in which a deposit takes the payments that are for it.
+// The usual order, in which a deposit takes the payments that are for it.
 import time { Date }
 import ../deposits { Deposit }
 import ../funds { Funds, Share, total, total_for, total_from }
